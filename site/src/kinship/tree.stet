@@ -1,0 +1,159 @@
+// Who is whose parent, and who is in a couple. Every relationship is derived from a Tree alone. It
+// doesn't know which links are adoptive, so nothing that's derived can count them for less.
+import json { Json }
+
+// That's room for two birth parents and two adoptive ones.
+pub const max_parents = 4
+
+pub type Id = Int
+pub data Link is Json { child: Id, parent: Id }
+pub data Couple is Json { first: Id, second: Id } where first < second
+
+pub type Refusal = same_person | already_linked | too_many_parents | own_ancestor
+
+pub type Tree { pub readonly links: List<Link> = [], pub readonly couples: List<Couple> = [] }
+  // Links that went round in a loop couldn't be put in this order.
+  claim is_eldest_first(@links)
+
+pub Tree is Json
+
+// Whether everyone's links to their parents come before the links to their children.
+fn is_eldest_first(links: [Link]) -> Bool {
+  every later in 0..links.size {
+    every earlier in 0..=later { links[earlier].parent != links[later].child }
+  }
+}
+
+pub fn Tree.new() -> Tree { Tree {} }
+
+pub fn Tree.is_parent(self, parent: Id, child: Id) -> Bool { @links.has(Link { child, parent }) }
+
+pub fn Tree.are_couple(self, one: Id, other: Id) -> Bool {
+  one != other and @couples.has(Couple { first: min(one, other), second: max(one, other) })
+}
+
+pub fn Tree.parents(self, child: Id) -> List<Id> {
+  claim every parent: Id { result.has(parent) == @is_parent(parent, child) }
+
+  @links.filter(link => link.child == child).map(link => link.parent).sorted()
+}
+
+pub fn Tree.children(self, parent: Id) -> List<Id> {
+  claim every child: Id { result.has(child) == @is_parent(parent, child) }
+
+  @links.filter(link => link.parent == parent).map(link => link.child).sorted()
+}
+
+pub fn Tree.partners(self, person: Id) -> List<Id> {
+  claim every partner: Id { result.has(partner) == @are_couple(person, partner) }
+
+  var partners = List<Id>()
+  for couple in @couples {
+    if couple.first == person { partners.push(couple.second) }
+    if couple.second == person { partners.push(couple.first) }
+  }
+
+  partners
+}
+
+pub fn Tree.add_link(edit self, link: Link) {
+  claim if fails { identical(self, old self) }
+  claim if succeeds {
+    every other: Link {
+      @links.has(other) == (other == link or old @links.has(other))
+    }
+  }
+
+  claim @couples == old @couples
+
+  if link.child == link.parent { fail Refusal.same_person }
+  if @links.has(link) { fail Refusal.already_linked }
+  if @parents(link.child).size >= max_parents { fail Refusal.too_many_parents }
+  @links = eldest_first(copy @links + [link]) else fail Refusal.own_ancestor
+}
+
+// Puts the links in order, or returns none if they go round in a loop.
+fn eldest_first(links: [Link]) -> List<Link>? {
+  claim if result is some(sorted) {
+    is_eldest_first(sorted) and every link: Link { sorted.has(link) == links.has(link) }
+  }
+
+  var sorted = List<Link>(), waiting: List<Link> = links
+  while not waiting.is_empty() {
+    invariant is_eldest_first(sorted)
+    invariant every done in sorted {
+      every link in waiting { done.parent != link.child }
+    }
+
+    invariant every link: Link { links.has(link) == (sorted.has(link) or waiting.has(link)) }
+
+    ready = try waiting.find_where(link => waiting.all(other => other.child != link.parent))
+    sorted.push(waiting.remove(ready))
+  }
+
+  sorted
+}
+
+pub fn Tree.remove_link(edit self, link: Link) { @links.retain(other => other != link) }
+
+pub fn Tree.add_couple(edit self, one: Id, other: Id) {
+  if one == other { fail Refusal.same_person }
+  if @are_couple(one, other) { fail Refusal.already_linked }
+  @couples.push(Couple { first: min(one, other), second: max(one, other) })
+}
+
+pub fn Tree.remove_couple(edit self, one: Id, other: Id) {
+  @couples.retain(couple => (couple.first, couple.second) != (min(one, other), max(one, other)))
+}
+
+pub fn Tree.remove_person(edit self, person: Id) {
+  @links.retain(link => link.child != person and link.parent != person)
+  @couples.retain(couple => couple.first != person and couple.second != person)
+}
+
+// A line from a person is that person, then one of their parents, then one of that parent's, and so
+// on. It may stop anywhere.
+pub spec fn Tree.is_line_from(self, person: Id, line: [Id]) -> Bool {
+  if line.first() != person { return false }
+  line.size == 1 or (@is_parent(line[1], person) and @is_line_from(line[1], line[1..]))
+}
+
+pub fn Tree.lines_from(self, person: Id) -> List<List<Id>> {
+  claim every line: List<Id> { result.has(line) == @is_line_from(person, line) }
+
+  var lines: List<List<Id>> = [[person]]
+  parents = @parents(person)
+  for done, parent in parents {
+    invariant every line: List<Id> {
+      lines.has(line)
+        == (@is_line_from(person, line) and (line.size == 1 or parents[..done].has(line[1])))
+    }
+
+    lines.append(starting_at(person, @lines_from(parent)))
+  }
+
+  lines
+}
+
+fn starting_at(person: Id, lines: [List<Id>]) -> List<List<Id>> {
+  claim every line: List<Id> {
+    result.has(line) == (line.first() == person and lines.has(line[1..]))
+  }
+
+  lines.map(line => [person] + line)
+}
+
+pub proof fn nobody_is_their_own_ancestor(tree: Tree, person: Id, line: [Id], steps: Int) {
+  require tree.is_line_from(person, line) and 1 <= steps < line.size
+  claim line[steps] != person
+  claim seniority(tree, line[steps]) < seniority(tree, person)
+
+  if steps > 1 {
+    nobody_is_their_own_ancestor(tree, line[1], line[1..], steps - 1)
+  }
+}
+
+// Where someone first appears as a parent.
+spec fn seniority(tree: Tree, person: Id) -> Int {
+  tree.links.find_where(link => link.parent == person) else tree.links.size
+}

@@ -1,0 +1,54 @@
+fn linked(pairs: [(Id, Id)]) -> Tree {
+  var tree = Tree()
+  for (child, parent) in pairs { tree.add_link(Link { child, parent }) }
+  tree
+}
+
+test "links can be entered in any order" {
+  tree = linked([(1, 2), (3, 4), (2, 3), (1, 5)])
+  expect tree.parents(1) == [2, 5] and tree.children(3) == [2]
+  expect tree.lines_from(1) == [[1], [1, 2], [1, 2, 3], [1, 2, 3, 4], [1, 5]]
+}
+
+test "impossible links are refused" {
+  expect linked([(1, 1)]) fails Refusal.same_person
+  expect linked([(1, 2), (1, 2)]) fails Refusal.already_linked
+  expect linked([(1, 2), (2, 3), (3, 1)]) fails Refusal.own_ancestor
+  expect linked([(1, 2), (1, 3), (1, 4), (1, 5), (1, 6)]) fails Refusal.too_many_parents
+}
+
+test "a couple is the same from either side" {
+  var tree = Tree()
+  tree.add_couple(2, 1)
+  expect tree.partners(1) == [2] and tree.partners(2) == [1]
+  expect tree.add_couple(1, 2) fails Refusal.already_linked
+  tree.remove_couple(1, 2)
+  expect not tree.are_couple(2, 1)
+}
+
+test "a person's links go with them" {
+  var tree = linked([(1, 2), (2, 3), (4, 3)])
+  tree.add_couple(2, 5)
+  tree.remove_person(2)
+  expect tree.links == [Link { child: 4, parent: 3 }] and tree.couples.is_empty()
+}
+
+type Few = Int where 0 <= it < 5
+
+test "a link is refused as a loop only if it would make one" (pairs: List<(Few, Few)>) {
+  var tree = Tree()
+  for (child, parent) in pairs {
+    if child == parent or tree.is_parent(parent, child) { continue }
+    if tree.lines_from(parent).any(line => line.has(child)) {
+      expect tree.add_link(Link { child, parent }) fails Refusal.own_ancestor
+    } else {
+      tree.add_link(Link { child, parent })
+    }
+  }
+}
+
+test "saved links that go round in a loop can't be read" {
+  looped = `{"links":[{"child":1,"parent":2},{"child":2,"parent":1}]}`
+  expect json.try_decode<Tree>(looped) is none
+  expect json.try_decode<Tree>(`{"links":[{"child":1,"parent":2}]}`) is not none
+}
