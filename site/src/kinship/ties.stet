@@ -1,0 +1,219 @@
+// Finds every way in which two people are related, by tracing both up the tree.
+import ./terms { Bond, Term }
+import ./tree { Id, Tree }
+
+// One person's half of a tie. For someone who married in, the line starts at their partner.
+pub data Side { person: Id, line: List<Id> } where line.size >= 1
+
+// One way in which two people are related. Their lines end at a shared ancestor, or else, for
+// partners and stepsiblings, at the two members of a couple.
+pub data Tie { subject: Side, other: Side }
+
+pub fn Side.steps(self) -> Size { @line.size - 1 }
+
+pub fn Side.top(self) -> Id { @line[@steps()] }
+
+pub fn Side.is_by_marriage(self) -> Bool { @line[0] != @person }
+
+// The child through whom the line reaches its top, if it climbs at all.
+fn Side.below_top(self) -> Id? { @line.get(@steps() - 1) }
+
+pub fn Tie.reversed(self) -> Tie { Tie { subject: @other, other: @subject } }
+
+pub fn Tie.term(self, tree: Tree) -> Term {
+  Term { role: terms.role_for(@subject.steps(), @other.steps()), bond: @bond(tree) }
+}
+
+fn Tie.bond(self, tree: Tree) -> Bond {
+  if @subject.top() != @other.top() {
+    return if @subject.steps() == 0 { :full } else { :step }
+  }
+
+  if is_step_ancestor(@subject) or is_step_ancestor(@other) { return :step }
+  if @subject.is_by_marriage() or @other.is_by_marriage() { return :in_law }
+  if @subject.below_top() is some(one) and @other.below_top() is some(other) {
+    if are_half_siblings(tree, one, other, @subject.top()) { return :half }
+  }
+
+  :full
+}
+
+// Whether this is the partner of the very ancestor at whom the lines meet.
+fn is_step_ancestor(side: Side) -> Bool { side.is_by_marriage() and side.steps() == 0 }
+
+// A parent who simply wasn't entered doesn't make anyone a half sibling, so each of the two needs a
+// parent of their own.
+fn are_half_siblings(tree: Tree, one: Id, other: Id, shared: Id) -> Bool {
+  tree.parents(one).all(parent => parent == shared or not tree.is_parent(parent, other))
+    and tree.parents(one).any(parent => parent != shared)
+    and tree.parents(other).any(parent => parent != shared)
+}
+
+// Whether two sides make a tie.
+fn meet(tree: Tree, one: Side, other: Side) -> Bool {
+  if one.person == other.person { return false }
+  if one.top() != other.top() { return meet_at_a_couple(tree, one, other) }
+  if one.is_by_marriage() and other.is_by_marriage() { return false }
+  one.steps() + other.steps() > 0
+    and keeps_clear(tree, one, other)
+    and keeps_clear(tree, other, one)
+}
+
+// Partners are a couple themselves. Stepsiblings have parents who are, and no parent in common.
+fn meet_at_a_couple(tree: Tree, one: Side, other: Side) -> Bool {
+  if one.is_by_marriage() or other.is_by_marriage() { return false }
+  if not tree.are_couple(one.top(), other.top()) { return false }
+  match (one.steps(), other.steps()) {
+    (0, 0) => true
+    (1, 1) => not tree.parents(one.person).any(parent => tree.is_parent(parent, other.person))
+    else => false
+  }
+}
+
+// Lines count only up to where they first meet, or siblings would be cousins too. And someone who's
+// on the other line, or is a parent at the top of it, isn't there by marriage.
+fn keeps_clear(tree: Tree, side: Side, other: Side) -> Bool {
+  if side.line[..side.steps()].any(person => other.line.has(person)) { return false }
+  if not side.is_by_marriage() { return true }
+  if other.line.has(side.person) { return false }
+  not (side.steps() == 0
+    and other.below_top() is some(child)
+    and tree.is_parent(side.person, child))
+}
+
+// Whether each step of a side is a link or a couple that was entered.
+pub spec fn is_side_of(tree: Tree, person: Id, side: Side) -> Bool {
+  side.person == person
+    and (side.line[0] == person or tree.are_couple(person, side.line[0]))
+    and tree.is_line_from(side.line[0], side.line)
+}
+
+pub spec fn is_tie(tree: Tree, subject: Id, other: Id, tie: Tie) -> Bool {
+  is_side_of(tree, subject, tie.subject)
+    and is_side_of(tree, other, tie.other)
+    and meet(tree, tie.subject, tie.other)
+}
+
+fn sides_of(tree: Tree, person: Id) -> List<Side> {
+  claim every side: Side { result.has(side) == is_side_of(tree, person, side) }
+
+  var sides = List<Side>()
+  starts = [person] + tree.partners(person)
+  for done, start in starts {
+    invariant every side: Side {
+      sides.has(side) == (is_side_of(tree, person, side) and starts[..done].has(side.line[0]))
+    }
+
+    sides.append(tree.lines_from(start).map(line => Side { person, line }))
+  }
+
+  sides
+}
+
+// Every tie between two people. Lines that end at a couple give one for each of its members.
+pub fn between(tree: Tree, subject: Id, other: Id) -> List<Tie> {
+  claim every tie: Tie { result.has(tie) == is_tie(tree, subject, other, tie) }
+
+  var found = List<Tie>()
+  (subject_sides, other_sides) = (sides_of(tree, subject), sides_of(tree, other))
+  for done, one in subject_sides {
+    invariant every tie: Tie {
+      found.has(tie)
+        == (is_tie(tree, subject, other, tie) and subject_sides[..done].has(tie.subject))
+    }
+
+    found.append(ties_with(tree, one, other_sides))
+  }
+
+  found
+}
+
+fn ties_with(tree: Tree, subject: Side, sides: [Side]) -> List<Tie> {
+  claim every tie: Tie {
+    result.has(tie)
+      == (tie.subject == subject and sides.has(tie.other) and meet(tree, subject, tie.other))
+  }
+
+  sides.filter(other => meet(tree, subject, other)).map(other => Tie { subject, other })
+}
+
+// Whether the subject is this to the other, in any way.
+pub fn is_true(tree: Tree, subject: Id, other: Id, term: Term) -> Bool {
+  claim result == any tie: Tie { is_tie(tree, subject, other, tie) and tie.term(tree) == term }
+
+  between(tree, subject, other).any(tie => tie.term(tree) == term)
+}
+
+// The ties as a person would count them, closest first. Two that differ only in which parent they
+// end at are one.
+pub fn distinct(tree: Tree, subject: Id, other: Id) -> List<Tie> {
+  claim every tie in result { is_tie(tree, subject, other, tie) }
+
+  var kept = List<Tie>()
+  for tie in between(tree, subject, other) {
+    if not kept.any(earlier => earlier.route(tree) == tie.route(tree)) { kept.push(tie) }
+  }
+
+  kept.sorted_by(tie => (tie.is_by_marriage(), tie.subject.steps() + tie.other.steps()))
+}
+
+fn Tie.route(self, tree: Tree) -> (Term, List<Id>, List<Id>) {
+  (@term(tree), @subject.line[..@subject.steps()], @other.line[..@other.steps()])
+}
+
+pub fn Tie.is_by_marriage(self) -> Bool {
+  @subject.is_by_marriage() or @other.is_by_marriage() or @subject.top() != @other.top()
+}
+
+// Everyone at whom both lines end, which is usually a couple.
+pub fn Tie.shared_ancestors(self, tree: Tree) -> List<Id> {
+  if @subject.top() != @other.top() { return [] }
+  if @subject.below_top() is some(one) and @other.below_top() is some(other) {
+    return tree.parents(one).filter(parent => tree.is_parent(parent, other))
+  }
+
+  [@subject.top()]
+}
+
+pub proof fn asking_in_reverse_gives_the_matching_term(tree: Tree, one: Id, other: Id, term: Term) {
+  claim is_true(tree, one, other, term) == is_true(tree, other, one, term.reversed())
+
+  holds_in_reverse(tree, one, other, term)
+  holds_in_reverse(tree, other, one, term.reversed())
+}
+
+proof fn holds_in_reverse(tree: Tree, one: Id, other: Id, term: Term) {
+  claim if is_true(tree, one, other, term) { is_true(tree, other, one, term.reversed()) }
+
+  if between(tree, one, other).first_where(tie => tie.term(tree) == term) is some(tie) {
+    a_tie_holds_in_reverse(tree, one, other, tie)
+    prove between(tree, other, one).has(tie.reversed())
+  }
+}
+
+proof fn a_tie_holds_in_reverse(tree: Tree, one: Id, other: Id, tie: Tie) {
+  claim is_tie(tree, one, other, tie) == is_tie(tree, other, one, tie.reversed())
+  claim if is_tie(tree, one, other, tie) { tie.reversed().term(tree) == tie.term(tree).reversed() }
+}
+
+// This and the next are about the harm that a mistake in `meet` could do.
+pub proof fn close_family_is_never_denied(tree: Tree, parent: Id, child: Id, sibling: Id) {
+  require tree.is_parent(parent, child)
+  claim is_true(tree, parent, child, Term { role: :ancestor(1) })
+  claim if sibling != child and tree.is_parent(parent, sibling) {
+    is_true(tree, child, sibling, Term { role: :sibling })
+      or is_true(tree, child, sibling, Term { role: :sibling, bond: :half })
+  }
+
+  top = Side { person: parent, line: [parent] }
+  child_side = Side { person: child, line: [child, parent] }
+  sibling_side = Side { person: sibling, line: [sibling, parent] }
+  prove between(tree, parent, child).has(Tie { subject: top, other: child_side })
+  if sibling != child and tree.is_parent(parent, sibling) {
+    prove between(tree, child, sibling).has(Tie { subject: child_side, other: sibling_side })
+  }
+}
+
+pub proof fn nobody_is_related_to_themselves(tree: Tree, person: Id, term: Term) {
+  claim not is_true(tree, person, person, term)
+}
