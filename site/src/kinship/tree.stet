@@ -5,11 +5,15 @@ import json { Json }
 // That's room for two birth parents and two adoptive ones.
 pub const max_parents = 4
 
+// Tracing tries each of a person's lines, and their number doubles with every generation in which
+// close relatives have children together. Eight complete generations come to 255.
+const max_lines = 500
+
 pub type Id = Int
 pub data Link is Json { child: Id, parent: Id }
 pub data Couple is Json { first: Id, second: Id } where first < second
 
-pub type Refusal = same_person | already_linked | too_many_parents | own_ancestor
+pub type Refusal = same_person | already_linked | too_many_parents | own_ancestor | too_tangled
 
 pub type Tree { pub readonly links: List<Link> = [], pub readonly couples: List<Couple> = [] }
   // Links that went round in a loop couldn't be put in this order.
@@ -69,7 +73,21 @@ pub fn Tree.add_link(edit self, link: Link) {
   if link.child == link.parent { fail Refusal.same_person }
   if @links.has(link) { fail Refusal.already_linked }
   if @parents(link.child).size >= max_parents { fail Refusal.too_many_parents }
-  @links = eldest_first(copy @links + [link]) else fail Refusal.own_ancestor
+  links = eldest_first(copy @links + [link]) else fail Refusal.own_ancestor
+  if has_too_many_lines(links) { fail Refusal.too_tangled }
+  @links = links
+}
+
+// The links come eldest first, so a parent's count is complete by the time that it's needed.
+fn has_too_many_lines(links: [Link]) -> Bool {
+  var counts = Map<Id, Int>()
+  for link in links {
+    count = (counts.get(link.child) else 1) + (counts.get(link.parent) else 1)
+    if count > max_lines { return true }
+    counts[link.child] = count
+  }
+
+  false
 }
 
 // Puts the links in order, or returns none if they go round in a loop.

@@ -52,3 +52,18 @@ test "saved links that go round in a loop can't be read" {
   expect json.try_decode<Tree>(looped) is none
   expect json.try_decode<Tree>(`{"links":[{"child":1,"parent":2}]}`) is not none
 }
+
+// In each generation, the same two siblings have two children.
+fn ladder(generations: Int) -> Tree {
+  var pairs = List<(Id, Id)>()
+  for child in 2..generations * 2 {
+    pairs.extend([(child, child / 2 * 2 - 2), (child, child / 2 * 2 - 1)])
+  }
+
+  linked(pairs)
+}
+
+test "a family with too many lines to trace is refused" {
+  expect ladder(8).lines_from(15).size == 255
+  expect ladder(9) fails Refusal.too_tangled
+}

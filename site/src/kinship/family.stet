@@ -1,0 +1,146 @@
+// A family: its people, with their names, and the tree that links them.
+import json { Json }
+import unicode
+import ./ties { Tie }
+import ./tree { Id, Link, Tree }
+import ./words { Gender }
+
+pub const max_name_length = 40
+
+pub data Person is Json { key id: Id, name: Text, gender: Gender }
+
+// A question names its people, so no two may have the same name.
+pub type BadName = blank | too_long | taken(Text)
+
+pub type Family {
+  pub readonly people: List<Person> = [],
+  pub readonly tree: Tree = Tree(),
+  adoptions: List<Link> = [],
+  // The person who's getting ready for the reunion.
+  pub readonly me: Id? = none,
+  next_id: Id = 1,
+}
+  // Every link and every couple is between people of this family.
+  // allow(slow-guard): A family has a few hundred people at most, and is checked as it's loaded.
+  claim every link in @tree.links {
+    is_among(link.child, @people) and is_among(link.parent, @people)
+  }
+  // allow(slow-guard): The same goes for its couples.
+  claim every couple in @tree.couples {
+    is_among(couple.first, @people) and is_among(couple.second, @people)
+  }
+  claim if @me is some(me) { is_among(me, @people) }
+  claim every person in @people { person.id < @next_id }
+
+pub Family is Json
+
+fn is_among(id: Id, people: [Person]) -> Bool { people.any(person => person.id == id) }
+
+pub fn Family.new() -> Family { Family {} }
+
+pub fn Family.has(self, id: Id) -> Bool { is_among(id, @people) }
+
+pub fn Family.ids(self) -> List<Id> { @people.map(person => person.id) }
+
+pub fn Family.person(self, id: Id) -> Person {
+  @people.first_where(person => person.id == id) else panic("nobody in the family has this id")
+}
+
+pub fn Family.name(self, id: Id) -> Text { @person(id).name }
+
+pub fn Family.named(self, name: Str) -> Id? {
+  claim if result is some(id) { @has(id) }
+
+  wanted = unicode.name_key(unicode.trim(name))
+  @people.first_where(person => unicode.name_key(person.name) == wanted)?.id
+}
+
+pub fn Family.is_adoptive(self, link: Link) -> Bool { @adoptions.has(link) }
+
+// What a tie makes its subject, such as "great-aunt".
+pub fn Family.word_for(self, tie: Tie) -> Text {
+  words.for_term(tie.term(@tree), @person(tie.subject.person).gender)
+}
+
+// All that the subject is to the other, closest first.
+pub fn Family.words_for(self, subject: Id, other: Id) -> List<Text> {
+  var found = List<Text>()
+  for tie in ties.distinct(@tree, subject, other) {
+    word = @word_for(tie)
+    if not found.has(word) { found.push(word) }
+  }
+
+  found
+}
+
+// Trims a name, and fails unless `owner`, or else a new person, can have it.
+fn Family.vet_name(self, name: Str, owner: Id?) -> Text {
+  trimmed = unicode.trim(name)
+  if unicode.name_key(trimmed).is_blank() { fail BadName.blank }
+  if trimmed.char_count() > max_name_length { fail BadName.too_long }
+  if @named(trimmed) is some(holder) and holder != owner { fail BadName.taken(@name(holder)) }
+  trimmed
+}
+
+// The first person to be added is taken to be the one who's using the page.
+pub fn Family.add_person(edit self, name: Str, gender: Gender) -> Id {
+  person = Person { id: @next_id, name: @vet_name(name, none), gender }
+  if @people.is_empty() { @me = person.id }
+  @people.push(person)
+  @next_id += 1
+  person.id
+}
+
+pub fn Family.change_person(edit self, id: Id, name: Str, gender: Gender) {
+  vetted = @vet_name(name, id)
+  @people = @people.map(person => if person.id == id {
+    Person { id, name: vetted, gender }
+  } else {
+    person
+  })
+}
+
+pub fn Family.remove_person(edit self, id: Id) {
+  @tree.remove_person(id)
+  @adoptions.retain(link => link.child != id and link.parent != id)
+  @people.retain(person => person.id != id)
+  if @me == id { @me = none }
+}
+
+pub fn Family.set_me(edit self, id: Id) {
+  proved require @has(id)
+
+  @me = id
+}
+
+pub fn Family.add_parent(edit self, link: Link, is_adoptive: Bool = false) {
+  proved require @has(link.child) and @has(link.parent)
+
+  // An adoptive link goes into the tree just as any other does.
+  claim if succeeds { @tree.is_parent(link.parent, link.child) }
+
+  @tree.add_link(link)
+  @set_adoptive(link, is_adoptive)
+}
+
+pub fn Family.set_adoptive(edit self, link: Link, is_adoptive: Bool) {
+  // No relationship changes, since they're all derived from the tree.
+  claim identical(@tree, old @tree)
+  claim @is_adoptive(link) == is_adoptive
+
+  @adoptions.retain(other => other != link)
+  if is_adoptive { @adoptions.push(link) }
+}
+
+pub fn Family.remove_parent(edit self, link: Link) {
+  @tree.remove_link(link)
+  @set_adoptive(link, false)
+}
+
+pub fn Family.add_couple(edit self, one: Id, other: Id) {
+  proved require @has(one) and @has(other)
+
+  @tree.add_couple(one, other)
+}
+
+pub fn Family.remove_couple(edit self, one: Id, other: Id) { @tree.remove_couple(one, other) }

@@ -1,0 +1,63 @@
+// A family written out by name, as it is in a file that's passed round the cousins.
+import json { Json }
+import ./family { Family }
+import ./tree { Id, Link }
+import ./words { Gender }
+
+pub data Entry is Json {
+  name: Text,
+  gender: Gender = :neutral,
+  parents: List<Text> = [],
+  adoptive_parents: List<Text> = [],
+  partners: List<Text> = [],
+}
+
+pub data Roster is Json { people: List<Entry>, me: Text? = none }
+
+pub data UnknownName { name: Text }
+
+pub fn of(from: Family) -> Roster {
+  Roster { people: from.ids().map(id => entry_for(from, id)), me: from.me.map(me => from.name(me)) }
+}
+
+fn entry_for(from: Family, child: Id) -> Entry {
+  person = from.person(child)
+  partners = from.tree.partners(child).sorted().map(partner => from.name(partner))
+  var entry = Entry { name: person.name, gender: person.gender, partners }
+  for parent in from.tree.parents(child) {
+    edit names = if from.is_adoptive(Link { child, parent }) {
+      entry.adoptive_parents
+    } else {
+      entry.parents
+    }
+
+    names.push(from.name(parent))
+  }
+
+  entry
+}
+
+// Enters the people and their links one at a time, so a file has to keep the same rules as typing.
+pub fn Roster.family(self) -> Family {
+  var made = Family()
+  for entry in @people { _ = made.add_person(entry.name, entry.gender) }
+  for entry in @people { add_links(edit made, entry) }
+  if @me is some(me) { made.set_me(id_of(made, me)) }
+  made
+}
+
+fn add_links(edit made: Family, entry: Entry) {
+  child = id_of(made, entry.name)
+  for name in entry.parents { made.add_parent(Link { child, parent: id_of(made, name) }) }
+  for name in entry.adoptive_parents {
+    made.add_parent(Link { child, parent: id_of(made, name) }, is_adoptive: true)
+  }
+
+  // A couple may be listed under either partner, or under both.
+  for name in entry.partners {
+    partner = id_of(made, name)
+    if not made.tree.are_couple(child, partner) { made.add_couple(child, partner) }
+  }
+}
+
+fn id_of(made: Family, name: Str) -> Id { made.named(name) else fail UnknownName { name } }
