@@ -1,0 +1,35 @@
+import ./invented { id, lindqvists }
+
+fn shown(subject: Str, other: Str) -> List<Text> {
+  tie = ties.distinct(lindqvists.tree, id(subject), id(other))[0]
+  [sentence(lindqvists, tie)] + steps(lindqvists, tie).map(step => step.text)
+}
+
+test "cousins get a degree and a removal" {
+  expect shown("Rosa", "Ben") == [
+    "Rosa is Ben’s second cousin once removed.",
+    "Rosa is 3 steps below Alma and Otto, and Ben is 4.",
+    "Take one from the shorter climb. 3 − 1 = 2: second cousins.",
+    "Take the difference. 4 − 3 = 1: once removed.",
+  ]
+}
+
+test "an aunt by marriage is counted from her partner" {
+  expect shown("Lena", "Ben") == [
+    "Lena is Ben’s great-aunt by marriage.",
+    "Lena is Ray’s partner, so count from Ray.",
+    "Ray is 1 step below Walt and Pearl, and Ben is 3.",
+    "Ray is a sibling of Ben’s grandmother June, and so Ben’s great-uncle.",
+  ]
+}
+
+test "adoptions, halves and steps are explained" {
+  expect shown("Zoe", "Ray")[..3] == [
+    "Zoe is Ray’s granddaughter.",
+    "Zoe is 2 steps below Ray.",
+    "Ray adopted Iris, and that counts in full.",
+  ]
+  expect shown("Finn", "Lucy").last() == "Finn and Lucy share just one parent."
+  expect shown("Omar", "Finn")[1]
+    == "They share no parent, but their parents Kim and Theo are a couple."
+}
