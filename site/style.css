@@ -52,21 +52,43 @@ html, body { background: var(--lawn) }
 
 .panel { display: grid; gap: 1rem; padding: 1.25rem }
 .panel :is(h2, h3, p) { margin: 0 }
+h2 { font: 700 1.45rem / 1.2 var(--font-heading) }
 
 .stage {
   position: sticky;
   top: 1rem;
   display: grid;
-  grid-template: minmax(0, 1fr) / minmax(0, 1fr);
+  grid-template: auto minmax(0, 1fr) / minmax(0, 1fr);
   height: max(26rem, 100dvh - 7rem);
   overflow: hidden;
 }
+
+.stage > header {
+  display: flex;
+  flex-wrap: wrap;
+  align-items: center;
+  justify-content: space-between;
+  gap: .5rem 1rem;
+  padding: .9rem 1.25rem .25rem;
+}
+
+.stage > header p { margin: 0; font-size: .875rem; color: var(--muted-foreground) }
+
+.subject { color: var(--subject) }
+.other { color: var(--other) }
+
+/* A row of choices, of which one is pressed. */
+.chips { display: flex; flex-wrap: wrap; gap: .375rem }
+.chips button { border-radius: 2rem; padding-inline: .8rem }
+.chips button[aria-pressed="true"] { background: var(--primary); border-color: var(--primary); color: var(--primary-foreground) }
 
 /* The lines of both charts. */
 .band { fill: var(--band) }
 .branch { fill: none; stroke: var(--twig); stroke-width: 2.5; stroke-linecap: round }
 .branch.adoptive { stroke-dasharray: 1 7; stroke-width: 3.5 }
 .branch.couple { stroke-width: 5 }
+.branch.lit { stroke: var(--subject); stroke-width: 5.5 }
+.branch.lit.others { stroke: var(--other) }
 
 @media screen and (max-width: 56rem) {
   .masthead { padding-inline: .75rem }

@@ -1,15 +1,14 @@
 // A kinship drill for a family reunion.
 import ./kinship/invented
-import ./views/tree_chart { TreeChart }
+import ./views/explore { Explore }
+
+var pair = (invented.id("Rosa"), invented.id("Ben"))
 
 view Page() {
   <header class="masthead">
     <h1>"Second Cousin " <em>"Once Removed"</em></h1>
   </header>
   <main>
-    <div class="screen">
-      <section class="panel"></section>
-      <section class="stage"><TreeChart family={invented.lindqvists}/></section>
-    </div>
+    <Explore family={invented.lindqvists} subject={@pair.0} other={@pair.1} on.ask={@pair = value}/>
   </main>
 }

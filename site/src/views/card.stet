@@ -1,11 +1,9 @@
 // A person's name tag, as it's drawn in the charts.
 import ../chart/drawing { Point, card_height, card_width }
+import ../kinship/trace { Part }
 
 const stripe_height = 9.0
 const caption_line = 13.0
-
-// What someone is in the question at hand, which gives their tag its color.
-pub type Part = plain | subject | other | subject_line | other_line | shared | unknown
 
 pub view Card(name: Str, at: Point, part: Part = :plain, caption: Str = "", ...g) {
   names = drawing.wrapped(name, 12, 2)

@@ -1,0 +1,37 @@
+import ../kinship/invented { id, lindqvists }
+
+fn ladder_for(subject: Str, other: Str, known: Size = 99) -> Ladder {
+  tie = ties.distinct(lindqvists.tree, id(subject), id(other))[0]
+  of(lindqvists, tie, known, known == 99)
+}
+
+// Each tag's name and row, from left to right.
+fn Ladder.tags(self) -> Text {
+  stops = @stops.sorted_by(stop => (stop.at.x.to_int() else 0, stop.at.y.to_int() else 0))
+  stops
+    .map(
+      stop => "{stop.person.map(person => lindqvists.name(person)) else "?"}{(stop.at.y / step_height).to_fixed(0)}"
+    )
+    .join(" ")
+}
+
+test "rungs give the degree, and what hangs below gives the removal" {
+  ladder = ladder_for("Rosa", "Ben")
+  expect ladder.tags() == "Hugo1 Carmen2 Rosa3 Alma0 Otto0 Pearl1 June2 Nora3 Ben4"
+  expect ladder.labels.map(label => label.text)
+    == ["siblings", "first cousins", "second cousins", "once removed"]
+  expect ladder.rails.filter_map(rail => rail.step) == [1, 2, 3, 1, 2, 3, 4]
+}
+
+test "a climb shows only as far as it has gone" {
+  expect ladder_for("Rosa", "Ben", known: 1).tags() == "?1 Carmen2 Rosa3 Ben4"
+  expect ladder_for("Rosa", "Ben", known: 3).tags() == "Alma0 Hugo1 Carmen2 Rosa3 ?3 Ben4"
+}
+
+test "direct lines, in-laws and stepsiblings have ladders too" {
+  expect ladder_for("June", "Ben").tags() == "June0 Nora1 Ben2"
+  expect ladder_for("June", "Ben").labels.map(label => label.text) == ["daughter", "grandson"]
+  expect ladder_for("Kim", "Finn").tags() == "Kim0 Theo0 Finn1"
+  expect ladder_for("Kim", "Ben").tags() == "Kim1 Theo1 Sam0 June0 Nora1 Ben2"
+  expect ladder_for("Omar", "Finn").tags() == "Kim0 Omar1 Theo0 Finn1"
+}

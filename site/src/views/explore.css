@@ -1,0 +1,3 @@
+.lookup { display: flex; align-items: center; gap: .4rem; white-space: nowrap }
+.lookup :global(select) { flex: 1; min-width: 0; font-weight: 700 }
+.panel :global(.ladder) { max-height: 22rem }

@@ -1,0 +1,32 @@
+import test_tabs { css, open_tab }
+
+with test_tabs
+
+test "a lookup gives the term, the ladder and the reverse" {
+  tab = open_tab("/")
+  tab.type("Who", "Theo")
+  tab.type("To whom", "Maya")
+  expect tab.texts(css("h2")) == ["Theo is Maya’s uncle."]
+  expect tab.texts(css(".reverse")) == ["Maya is Theo’s niece."]
+  expect tab.texts(css(".ladder .name")) == ["Theo", "Maya", "Nora", "Sam", "June"]
+  expect tab.texts(css(`.tree [data-part="shared"] .name`)) == ["Sam", "June"]
+  expect tab.count(css(".tree .lit")) == 3
+  tab.click("Ask in reverse")
+  expect tab.texts(css("h2")) == ["Maya is Theo’s niece."]
+}
+
+test "each tag says what its person is, and can be picked" {
+  tab = open_tab("/")
+  tab.type("To whom", "Maya")
+  expect tab.texts(css(`[aria-label="Pick Tess"] .caption`)) == ["third cousin"]
+  expect tab.texts(css(`[aria-label="Pick Zoe"] .caption`)) == ["first cousin", "+1"]
+  tab.click("Pick Zoe")
+  expect tab.texts(css(`.tree [data-part="shared"] .name`)) == ["Asha"]
+  tab.click("second cousin")
+  expect tab.texts(css("h2")) == ["Zoe is Maya’s second cousin."]
+  expect tab.texts(css(`.tree [data-part="shared"] .name`)) == ["Walt", "Pearl"]
+  tab.click("Pick Gail")
+  expect tab.texts(css("h2")) == ["There’s no word for what Gail is to Maya."]
+  tab.click("Pick Maya")
+  expect tab.is_visible("Pick someone else in the tree, to see what they are to Maya.")
+}
