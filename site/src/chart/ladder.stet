@@ -63,7 +63,8 @@ fn Ladder.add_line(
   known: Int,
   is_subjects: Bool = true,
 ) {
-  (side, sign) = if is_subjects { (tie.subject, -1.0) } else { (tie.other, 1.0) }
+  side = if is_subjects { tie.subject } else { tie.other }
+  sign = if is_subjects { -1.0 } else { 1.0 }
   var row: Int = side.steps()
   var at = point_on(tie, shown, sign, row)
   if side.is_by_marriage() { at = at.moved(sign * (beside + 16.0), 0.0) }
@@ -108,13 +109,9 @@ fn path(from: Point, to: Point) -> Text {
 
 fn labels(family: Family, tie: Tie) -> List<Label> {
   if tie.subject.top() != tie.other.top() { return [] }
-  shorter = min(tie.subject.steps(), tie.other.steps())
-  (longer, sign) = if tie.subject.steps() > shorter {
-    (tie.subject, 1.0)
-  } else {
-    (tie.other, -1.0)
-  }
-
+  shorter = tie.shorter().steps()
+  longer = tie.longer()
+  sign = if tie.subject.steps() > shorter { 1.0 } else { -1.0 }
   half = if tie.term(family.tree).bond == :half { "half " } else { "" }
   var found = List<Label>()
   for row in 1..=longer.steps() {

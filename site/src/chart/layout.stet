@@ -53,7 +53,7 @@ fn arrange(tree: Tree, people: Rows) -> Columns {
   for _ in 0..sorting_rounds {
     for pull in Pull.all {
       seating.sweep(tree, pull, is_sorting: true)
-      tried.push(seating)
+      tried.push(copy seating)
     }
   }
 

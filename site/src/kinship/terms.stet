@@ -45,6 +45,20 @@ pub fn Role.reversed(self) -> Role {
 
 pub fn Term.reversed(self) -> Term { Term { role: @role.reversed(), bond: @bond } }
 
+// Whether two roles differ at most in their numbers.
+pub fn Role.is_like(self, other: Role) -> Bool { @simplest() == other.simplest() }
+
+fn Role.simplest(self) -> Role {
+  match self {
+    :ancestor(_) => :ancestor(1)
+    :descendant(_) => :descendant(1)
+    :aunt(_) => :aunt(1)
+    :niece(_) => :niece(1)
+    :cousin(_, _) => :cousin(1, 0)
+    :partner | :sibling => self
+  }
+}
+
 // How many generations apart the two people are.
 pub fn Role.gap(self) -> Int {
   match self {

@@ -20,6 +20,14 @@ fn Side.below_top(self) -> Id? { @line.get(@steps() - 1) }
 
 pub fn Tie.reversed(self) -> Tie { Tie { subject: @other, other: @subject } }
 
+pub fn Tie.shorter(self) -> read Side {
+  if @subject.steps() <= @other.steps() { @subject } else { @other }
+}
+
+pub fn Tie.longer(self) -> read Side {
+  if @subject.steps() <= @other.steps() { @other } else { @subject }
+}
+
 pub fn Tie.term(self, tree: Tree) -> Term {
   Term { role: terms.role_for(@subject.steps(), @other.steps()), bond: @bond(tree) }
 }
@@ -148,9 +156,18 @@ pub fn is_true(tree: Tree, subject: Id, other: Id, term: Term) -> Bool {
 // end at are one.
 pub fn distinct(tree: Tree, subject: Id, other: Id) -> List<Tie> {
   claim every tie in result { is_tie(tree, subject, other, tie) }
+  claim every tie in between(tree, subject, other) {
+    result.any(kept => kept.term(tree) == tie.term(tree))
+  }
 
   var kept = List<Tie>()
-  for tie in between(tree, subject, other) {
+  found = between(tree, subject, other)
+  for done, tie in found {
+    invariant every each in kept { found.has(each) }
+    invariant every each in found[..done] {
+      kept.any(earlier => earlier.term(tree) == each.term(tree))
+    }
+
     if not kept.any(earlier => earlier.route(tree) == tie.route(tree)) { kept.push(tie) }
   }
 

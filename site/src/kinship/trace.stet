@@ -16,6 +16,11 @@ pub fn Hop.holds(self, tree: Tree) -> Bool {
   }
 }
 
+// Whether a pick answers "Who is their parent?", or whatever else the hop's way asks.
+pub fn Hop.is_met_by(self, tree: Tree, picked: Id?) -> Bool {
+  picked is some(to) and (Hop { ..self, to }).holds(tree)
+}
+
 // The same link, from its other end.
 pub fn Hop.reversed(self) -> Hop {
   way: Way = match @way {

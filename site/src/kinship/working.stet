@@ -69,12 +69,8 @@ fn adoption_steps(family: Family, tie: Tie) -> List<Step> {
 }
 
 fn naming_steps(family: Family, tie: Tie) -> List<Step> {
-  (nearer, further) = if tie.subject.steps() <= tie.other.steps() {
-    (tie.subject, tie.other)
-  } else {
-    (tie.other, tie.subject)
-  }
-
+  nearer = tie.shorter()
+  further = tie.longer()
   gap = further.steps() - nearer.steps()
   if nearer.steps() >= 2 { return cousin_steps(nearer.steps(), gap) }
   if gap == 0 {
