@@ -59,6 +59,17 @@ fn Role.simplest(self) -> Role {
   }
 }
 
+// The two climbs that make this role, with the shorter first.
+pub fn Role.climbs(self) -> (Int, Int) {
+  shorter = match self {
+    :partner | :ancestor(_) | :descendant(_) => 0
+    :sibling | :aunt(_) | :niece(_) => 1
+    :cousin(degree, _) => degree + 1
+  }
+
+  (shorter, shorter + @gap())
+}
+
 // How many generations apart the two people are.
 pub fn Role.gap(self) -> Int {
   match self {

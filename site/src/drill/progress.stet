@@ -1,0 +1,80 @@
+// What someone has got wrong and is still working on, and how they're doing.
+import json { Json }
+import ../kinship/terms { Term }
+import ../kinship/trace { Hop }
+import ../kinship/tree { Id }
+
+// A weak spot is mended by this many right answers in a row.
+pub const streak_to_mend = 3
+
+// What there is to practice: one link, or one shape wherever it turns up in the tree.
+pub type Focus is Json = link(Hop) | shape(Term)
+
+pub data Pair is Json { subject: Id, other: Id }
+
+// `origin` is the question at which it last went wrong.
+pub data Spot is Json { focus: Focus, origin: Pair, streak: Int = 0 }
+  where 0 <= streak < streak_to_mend
+
+// How a question ended. `faults` is what went wrong, and `practiced` what it was asked for.
+pub data Outcome { pair: Pair, is_right: Bool, faults: List<Focus> = [], practiced: Focus? = none }
+
+pub data Progress is Json {
+  spots: List<Spot> = [],
+  asked: Int = 0,
+  right: Int = 0,
+  streak: Int = 0,
+  mended: Int = 0,
+}
+
+// A link is the same link from either end.
+pub fn on_link(hop: Hop) -> Focus {
+  is_backward = hop.way == :child or (hop.way == :partner and hop.from > hop.to)
+  :link(if is_backward { hop.reversed() } else { hop })
+}
+
+// A term and its reverse are one shape, which is named from the elder's side.
+pub fn on_shape(term: Term) -> Focus {
+  :shape(if term.role is :descendant(_) | :niece(_) { term.reversed() } else { term })
+}
+
+pub fn Pair.reversed(self) -> Pair { Pair { subject: @other, other: @subject } }
+
+pub fn Pair.has(self, person: Id) -> Bool { person == @subject or person == @other }
+
+pub fn Progress.spot(self, focus: Focus) -> Spot? {
+  @spots.first_where(spot => spot.focus == focus)
+}
+
+pub fn Progress.record(edit self, outcome: Outcome) {
+  // Whatever went wrong has to be practiced from the start.
+  claim every fault in outcome.faults { @spots.has(Spot { focus: fault, origin: outcome.pair }) }
+
+  // A spot is only ever dropped by the right answer that completes its streak.
+  claim every spot in old @spots {
+    @spots.any(kept => kept.focus == spot.focus)
+      or (outcome.is_right
+        and outcome.practiced == spot.focus
+        and spot.streak == streak_to_mend - 1)
+  }
+
+  @asked += 1
+  @right += if outcome.is_right { 1 } else { 0 }
+  @streak = if outcome.is_right { @streak + 1 } else { 0 }
+  if outcome.is_right and outcome.practiced is some(focus) { @credit(focus) }
+  for fault in outcome.faults {
+    @spots.retain(spot => spot.focus != fault)
+    @spots.push(Spot { focus: fault, origin: outcome.pair })
+  }
+}
+
+fn Progress.credit(edit self, focus: Focus) {
+  at = @spots.find_where(spot => spot.focus == focus) else return
+  spot = @spots.remove(at)
+  if spot.streak + 1 == streak_to_mend {
+    @mended += 1
+  } else {
+    // It goes to the back, so that the other spots get their turn.
+    @spots.push(Spot { ..spot, streak: spot.streak + 1 })
+  }
+}

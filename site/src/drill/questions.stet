@@ -1,0 +1,165 @@
+// Chooses whom to ask about.
+import random { Rng }
+import ../chart/generations
+import ../kinship/family { Family }
+import ../kinship/terms { Term }
+import ../kinship/ties
+import ../kinship/trace { Hop }
+import ../kinship/tree { Id, Tree }
+import ./progress { Focus, Pair }
+
+const decoy_count = 5
+
+fn is_recent(pair: Pair, recent: [Pair]) -> Bool { recent.has(pair) or recent.has(pair.reversed()) }
+
+fn shuffled<T: Copy>(items: [T], edit rng: Rng) -> List<T> { rng.sample(items, items.size) }
+
+// A question about `anchor`, or about someone else if they have no relatives. It returns none only
+// if nobody does.
+pub fn fresh(family: Family, anchor: Id?, recent: [Pair], edit rng: Rng) -> Pair? {
+  for other in shuffled(family.ids(), edit rng).sorted_by(id => id != anchor) {
+    pair = about_relative(family, other, recent, edit rng) else continue
+    return if rng.chance(0.25) { pair.reversed() } else { pair }
+  }
+
+  none
+}
+
+// The term is drawn before the person, so a dozen first cousins don't crowd out the one great-aunt.
+fn about_relative(family: Family, other: Id, recent: [Pair], edit rng: Rng) -> Pair? {
+  related = family.ids().filter_map(subject => {
+    tie = try ties.distinct(family.tree, subject, other).first()
+    (tie.term(family.tree), Pair { subject, other })
+  })
+
+  unasked = related.filter(((_, pair)) => not is_recent(pair, recent))
+  pool = if unasked.is_empty() { related } else { unasked }
+  weights = pool.map(((term, _)) => interest(term) / F64(pool.count(each => each.0 == term)))
+  pool[try rng.weighted(weights)].1
+}
+
+// Cousins are what the drill is for, and hardly anyone needs to practice "mother".
+fn interest(term: Term) -> F64 {
+  match (term.role, term.bond) {
+    (:cousin(_, _), :full | :half) => 6.0
+    (:partner | :sibling | :ancestor(1) | :descendant(1), :full) => 0.3
+    (:aunt(_) | :niece(_), :full | :half) => 2.0
+    else => 1.0
+  }
+}
+
+// Whether the family still has something to ask about this. It may have been edited since.
+pub fn can_practice(family: Family, focus: Focus) -> Bool {
+  match focus {
+    :link(hop) => hop.holds(family.tree)
+    :shape(term) => candidates(family, term).any(pair => has_term(family.tree, pair, term))
+  }
+}
+
+// Two people who have this shape, as far from `origin` as the family allows. If it has no others,
+// they're the same two in reverse.
+pub fn of_shape(family: Family, term: Term, origin: Pair, recent: [Pair], edit rng: Rng) -> Pair? {
+  ranked = shuffled(candidates(family, term), edit rng).sorted_by(
+    pair => (
+      is_recent(pair, [origin]),
+      is_recent(pair, recent),
+      origin.has(pair.subject) or origin.has(pair.other),
+    )
+  )
+
+  var found = ranked.first_where(
+    pair => has_only_term(family.tree, pair, term) and not is_recent(pair, [origin])
+  )
+  if found is none {
+    found = ranked.first_where(pair => has_term(family.tree, pair, term))
+  }
+
+  pair = try found
+  if is_recent(pair, [origin]) {
+    return (recent.last_where(each => is_recent(each, [origin])) else origin).reversed()
+  }
+
+  if rng.chance(0.5) { pair.reversed() } else { pair }
+}
+
+fn has_term(tree: Tree, pair: Pair, term: Term) -> Bool {
+  ties.is_true(tree, pair.subject, pair.other, term)
+}
+
+// If two people are related in a second way, an answer about them may not practice the first.
+fn has_only_term(tree: Tree, pair: Pair, term: Term) -> Bool {
+  found = ties.between(tree, pair.subject, pair.other)
+  not found.is_empty() and found.all(tie => tie.term(tree) == term)
+}
+
+// Every pair that could have this term, and some that don't. Walking the shape from each person is
+// much quicker than tracing every pair.
+fn candidates(family: Family, term: Term) -> List<Pair> {
+  (shorter, longer) = term.role.climbs()
+  is_by_marriage = term.bond is :step | :in_law or term.role == :partner
+  var found = Set<Pair>()
+  for subject in family.ids() {
+    var reached: List<Id> = [subject]
+    if is_by_marriage { reached = with_partners(family.tree, reached) }
+    for _ in 0..shorter {
+      reached = unique(reached.flat_map(id => family.tree.parents(id)))
+    }
+
+    if term.bond == :step { reached = with_partners(family.tree, reached) }
+    for _ in 0..longer {
+      reached = unique(reached.flat_map(id => family.tree.children(id)))
+    }
+
+    if is_by_marriage { reached = with_partners(family.tree, reached) }
+    for other in reached {
+      if other != subject { found.add(Pair { subject, other }) }
+    }
+  }
+
+  found.keys()
+}
+
+fn with_partners(tree: Tree, people: [Id]) -> List<Id> {
+  people + people.flat_map(id => tree.partners(id))
+}
+
+fn unique(people: [Id]) -> List<Id> { Set.of(people).keys() }
+
+// Two people whose closest tie runs through this link, and through others too if it can.
+pub fn through(family: Family, hop: Hop, recent: [Pair], edit rng: Rng) -> Pair {
+  starts = [hop.from] + family.tree.children(hop.from)
+  pairs = starts
+    .flat_map(subject => family.ids().map(other => Pair { subject, other }))
+    .flat_map(pair => [pair, pair.reversed()])
+  ranked = shuffled(pairs, edit rng).sorted_by(pair => is_recent(pair, recent))
+  ranked.first_where(pair => runs_through(family.tree, pair, hop))
+    else Pair { subject: hop.to, other: hop.from }
+}
+
+fn runs_through(tree: Tree, pair: Pair, hop: Hop) -> Bool {
+  tie = ties.distinct(tree, pair.subject, pair.other).first() else return false
+  hops = trace.of(tree, tie).hops()
+  hops.size > 1 and (hops.has(hop) or hops.has(hop.reversed()))
+}
+
+// The names to choose from for a hop. Just one is right, and the rest are of the same generation
+// where the family has enough.
+pub fn choices(family: Family, hop: Hop, edit rng: Rng) -> List<Id> {
+  rows = generations.of(family.tree, family.ids())
+      .first_where(part => part.any(row => row.has(hop.to)))
+    else []
+  wrong = family.ids().filter(id => id != hop.from and not hop.is_met_by(family.tree, id))
+  ranked = shuffled(wrong, edit rng).sorted_by(
+    id => (
+      (row_of(rows, id) - row_of(rows, hop.to)).abs(),
+      family.person(id).gender != family.person(hop.to).gender,
+    )
+  )
+
+  shuffled(ranked[..min(decoy_count, ranked.size)] + [hop.to], edit rng)
+}
+
+// Someone from another part of the family counts as being in a row of their own, far below.
+fn row_of(rows: [List<Id>], person: Id) -> Int {
+  rows.find_where(row => row.has(person)) else (2 * rows.size)
+}
