@@ -1,0 +1,146 @@
+// A sitting at the drill: which exercise is up, and which comes next.
+import random { Rng }
+import ../kinship/family { Family }
+import ../kinship/terms { Term }
+import ../kinship/trace { Hop }
+import ../kinship/tree { Id }
+import ./progress { Focus, Outcome, Pair, Spot }
+import ./questions
+import ./round { Round }
+
+const pairs_remembered = 12
+
+// Every third question goes back to a weak spot, if there is one.
+const review_every = 3
+
+// A question about one link by itself. `was_right` is none until it's answered.
+pub data Quiz { hop: Hop, was_right: Bool? = none }
+
+pub type Exercise = nothing | relation(Round) | link(Quiz)
+
+// None stands for "I'm not sure".
+pub type Move = name(Term?) | pick(Id?)
+
+// It has its own copy of the family, so its people are still there if that's edited meanwhile.
+pub type Session {
+  pub readonly family: Family,
+  pub readonly exercise: Exercise = :nothing,
+  // This goes up with each exercise.
+  pub readonly number: Int = 0,
+  // The weak spot that the exercise is for, if any.
+  pub readonly focus: Focus? = none,
+  // The names that are offered for the link that's being asked for.
+  pub readonly choices: List<Id> = [],
+  recent: List<Pair> = [],
+  rng: Rng,
+}
+
+pub fn Session.new(family: Family, seed: Int) -> Session {
+  Session { family, rng: random.new(seed) }
+}
+
+// Moves on to a new question or a review. Half of the new ones are about the family's "me", or all
+// of them with `is_about_me`.
+pub fn Session.next(edit self, spots: [Spot], is_about_me: Bool = false) {
+  if (@number + 1) % review_every == 0 and spots.first() is some(spot) { return @practice(spot) }
+  anchor = if is_about_me or @rng.chance(0.5) { @family.me } else { none }
+  @ask(questions.fresh(@family, anchor, @recent, edit @rng))
+}
+
+// A link is asked for from each end, and then inside a whole question.
+pub fn Session.practice(edit self, spot: Spot) {
+  match spot.focus {
+    :shape(term) => @ask(questions.of_shape(@family, term, spot.origin, @recent, edit @rng))
+    :link(hop) => match spot.streak {
+      0 => @start(:link(Quiz { hop }))
+      1 => @start(:link(Quiz { hop: hop.reversed() }))
+      else => @ask(questions.through(@family, hop, @recent, edit @rng))
+    }
+  }
+
+  @focus = spot.focus
+}
+
+pub fn Session.ask(edit self, pair: Pair?) {
+  if pair is some(asked) and round.about(@family.tree, asked.subject, asked.other) is some(opened) {
+    @recent.push(asked)
+    if @recent.size > pairs_remembered { _ = @recent.remove(0) }
+    @start(:relation(opened))
+  } else {
+    @start(:nothing)
+  }
+}
+
+fn Session.start(edit self, take exercise: Exercise) {
+  @exercise = exercise
+  @number += 1
+  @focus = none
+  @offer_choices()
+}
+
+// The link that's being asked for.
+pub fn Session.hop(self) -> Hop? {
+  match @exercise {
+    :relation(played) => played.hop()
+    :link(quiz) if quiz.was_right is none => quiz.hop
+    else => none
+  }
+}
+
+fn Session.offer_choices(edit self) {
+  @choices = if @hop() is some(hop) { questions.choices(@family, hop, edit @rng) } else { [] }
+}
+
+// Returns the outcome if this is the move that ends the exercise.
+pub fn Session.play(edit self, move: Move) -> Outcome? {
+  // An exercise is scored once, however many more presses come.
+  claim if old @outcome() is not none { result is none }
+
+  if @outcome() is not none { return none }
+  match edit @exercise {
+    :relation(played) => match move {
+      :name(term) if played.stage == :asking => played.answer(@family.tree, term)
+      :name(term) => played.recount(@family.tree, term)
+      :pick(person) => played.climb(@family.tree, person)
+    }
+    :link(quiz) => if move is :pick(person) {
+      quiz.was_right = quiz.hop.is_met_by(@family.tree, person)
+    }
+    :nothing => {}
+  }
+
+  @offer_choices()
+  @outcome()
+}
+
+// This is none until the exercise is over.
+pub fn Session.outcome(self) -> Outcome? {
+  match @exercise {
+    :relation(played) if played.is_over() => Outcome {
+      pair: Pair { subject: played.subject, other: played.other },
+      is_right: played.stage == :right,
+      faults: faults(played, played.tie.term(@family.tree)),
+      practiced: @focus,
+    }
+    :link(Quiz { hop, was_right: some(is_right) }) => Outcome {
+      pair: Pair { subject: hop.to, other: hop.from },
+      is_right,
+      faults: if is_right { [] } else { [progress.on_link(hop)] },
+      practiced: @focus,
+    }
+    else => none
+  }
+}
+
+// A forgotten link calls for practice of that link, and a miscount for practice of the shape.
+fn faults(played: Round, term: Term) -> List<Focus> {
+  claim every hop in played.forgotten { result.has(progress.on_link(hop)) }
+  claim result.has(progress.on_shape(term)) == (played.miscount is not none)
+  claim if played.forgotten.is_empty() {
+    every fault in result { fault is not :link(_) }
+  }
+
+  var found = played.forgotten.map(hop => progress.on_link(hop))
+  if played.miscount is not none { found.push(progress.on_shape(term)) }
+  found
+}

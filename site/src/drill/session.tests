@@ -1,0 +1,77 @@
+import ../kinship/invented { id, lindqvists }
+import ./progress { Progress }
+
+fn Session.score(edit self, move: Move, edit scores: Progress) {
+  if @play(move) is some(outcome) { scores.record(outcome) }
+}
+
+fn Session.answer_well(edit self, edit scores: Progress) {
+  if @hop() is some(hop) { return @score(:pick(hop.to), edit scores) }
+  if @exercise is :relation(played) { @score(:name(played.tie.term(@family.tree)), edit scores) }
+}
+
+// Calls Rosa the first cousin twice removed of Ben, and gets the rest right but for one link, if
+// any.
+fn slip_up(edit scores: Progress, forgets: Str = "") -> Session {
+  var session = Session(lindqvists, 7)
+  session.ask(Pair { subject: id("Rosa"), other: id("Ben") })
+  session.score(:name(Term { role: :cousin(1, 2) }), edit scores)
+  while session.outcome() is none {
+    if session.hop() is some(hop) and lindqvists.name(hop.from) == forgets {
+      session.score(:pick(none), edit scores)
+    } else {
+      session.answer_well(edit scores)
+    }
+  }
+
+  session
+}
+
+test "a forgotten link is practiced from each end, and then in a whole question" {
+  var scores = Progress {}
+  var session = slip_up(edit scores, forgets: "June")
+  hop = Hop { from: id("June"), way: :parent, to: id("Pearl") }
+  expect scores.spots.map(spot => spot.focus) == [:link(hop)]
+  for asked in [hop, hop.reversed()] {
+    session.practice(scores.spots[0])
+    expect session.hop() == asked and session.choices.has(asked.to)
+    session.answer_well(edit scores)
+  }
+
+  session.practice(scores.spots[0])
+  session.answer_well(edit scores)
+  expect session.exercise is :relation(played) and played.hops.has(hop)
+  expect scores == Progress { asked: 4, right: 3, streak: 3, mended: 1 }
+}
+
+test "a mix-up is practiced on three other pairs of the same shape" {
+  var scores = Progress {}
+  var session = slip_up(edit scores)
+  var seen = Set.of([[id("Rosa"), id("Ben")]].map(pair => pair.sorted()))
+  while scores.spots.first() is some(spot) {
+    session.practice(spot)
+    session.answer_well(edit scores)
+    pair = session.outcome()?.pair else panic("it was answered")
+    expect lindqvists.words_for(pair.subject, pair.other) == ["second cousin once removed"]
+    seen.add([pair.subject, pair.other].sorted())
+  }
+
+  expect seen.size == 4
+}
+
+test "a weak spot comes back at every third question" {
+  var scores = Progress {}
+  var session = slip_up(edit scores), reviews = List<Int>()
+  for _ in 0..6 {
+    session.next(scores.spots)
+    if session.focus is not none { reviews.push(session.number) }
+  }
+
+  expect reviews == [3, 6]
+}
+
+test "a family with no links has nothing to ask" {
+  var session = Session(Family(), 1)
+  session.next([])
+  expect session.exercise is :nothing and session.play(:name(none)) is none
+}
