@@ -4,7 +4,7 @@ import ../kinship/terms { Role, Term }
 import ../kinship/ties { Tie }
 import ../kinship/trace { Hop }
 import ../kinship/words
-import ./progress { Focus }
+import ./progress { Pair, Spot }
 import ./round { Miscount, Round }
 
 // The heading for a round that has been traced.
@@ -23,7 +23,7 @@ pub fn on_miscount(family: Family, tie: Tie, miscount: Miscount) -> Text {
   :wrong(given, slip) = miscount else return kinds_rule
   said = words.for_term(given, family.person(tie.subject.person).gender)
   remedy = match slip {
-    :mixed_up => "The degree says how far up the shared ancestors are. “Removed” says how many generations apart the two people are."
+    :mixed_up => "That mixes up two counts. The degree says how far up the shared ancestors are. “Removed” says how many generations apart the two people are."
     :degree => on_degree(tie, given.role)
     :removed => "The degree is right. “Removed” is just the difference between the two climbs."
     :both_counts => "The degree is the shorter climb less one, and “removed” is the difference between the climbs."
@@ -63,10 +63,13 @@ fn on_bond(truth: Term) -> Text {
 // Such as "Rosa's parent". It doesn't say "mother", which would rule out some of the choices.
 pub fn sought(family: Family, hop: Hop) -> Text { "{family.name(hop.from)}’s {hop.way.name}" }
 
-// A short name for a weak spot, which doesn't give away a link.
-pub fn label(family: Family, focus: Focus) -> Text {
-  match focus {
+// A short name for a weak spot. It's on screen during practice, so it mustn't give the answer away.
+pub fn label(family: Family, spot: Spot) -> Text {
+  Pair { subject, other } = spot.origin
+  match spot.focus {
     :link(hop) => sought(family, hop)
-    :shape(term) => words.for_term(term, :neutral)
+    :shape(_) if family.has(subject) and family.has(other) =>
+      "Pairs like {family.name(subject)} and {family.name(other)}"
+    :shape(_) => "A shape from before"
   }
 }

@@ -4,6 +4,7 @@ with test_tabs
 
 test "a lookup gives the term, the ladder and the reverse" {
   tab = open_tab("/")
+  tab.click("Look up")
   tab.type("Who", "Theo")
   tab.type("To whom", "Maya")
   expect tab.texts(css("h2")) == ["Theo is Maya’s uncle."]
@@ -17,6 +18,7 @@ test "a lookup gives the term, the ladder and the reverse" {
 
 test "each tag says what its person is, and can be picked" {
   tab = open_tab("/")
+  tab.click("Look up")
   tab.type("To whom", "Maya")
   expect tab.texts(css(`[aria-label="Pick Tess"] .caption`)) == ["third cousin"]
   expect tab.texts(css(`[aria-label="Pick Zoe"] .caption`)) == ["first cousin", "+1"]

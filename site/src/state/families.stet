@@ -1,0 +1,4 @@
+// The family that the page is about.
+import ../kinship/invented
+
+pub live current = invented.lindqvists

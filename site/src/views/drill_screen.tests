@@ -1,0 +1,112 @@
+import test_tabs { BrowserTab, css, open_tab, role }
+import ../helpers { heading, press_all }
+
+with test_tabs
+
+const whole_climb: List<Str> = ["Carmen", "Hugo", "Alma", "Nora", "June", "Pearl", "Otto"]
+const right_answer: List<Str> = ["cousin", "second", "once", "Check"]
+const swapped_answer: List<Str> = ["cousin", "twice", "Check"]
+
+fn score(tab: BrowserTab) -> List<Text> { tab.texts(css(".scoreboard dd")) }
+
+test "a right answer is scored, and shown on the ladder" {
+  tab = open_tab("/")
+  expect heading(tab) == "What is Rosa to Ben?" and tab.is_disabled("Check")
+  expect tab.count(css(".tree .lit")) == 0
+  press_all(tab, right_answer[..3])
+  expect tab.texts(css(".draft")) == ["Rosa is Ben’s second cousin once removed"]
+  tab.click("Check")
+  expect heading(tab) == "That’s right!" and score(tab) == ["1 of 1", "1", "0"]
+  expect tab.texts(css(".ladder .note"))
+    == ["siblings", "first cousins", "second cousins", "once removed"]
+  expect tab.is_focused("Next question")
+  tab.click("Next question")
+  expect heading(tab).starts_with("What is ") and heading(tab) != "What is Rosa to Ben?"
+  expect tab.is_disabled("Check")
+}
+
+test "someone who knows every link is told of the mix-up, and practices the shape elsewhere" {
+  tab = open_tab("/")
+  press_all(tab, swapped_answer + whole_climb)
+  expect tab.texts(css(".ladder .step")) == ["1", "2", "3", "1", "2", "3", "4"]
+  expect tab.count(css(".ladder .note")) == 0
+  press_all(tab, right_answer)
+  expect heading(tab) == "Degree and “removed” got mixed up"
+  expect tab.texts(css(".spot")) == ["Pairs like Rosa and Ben"]
+  for button in ["Practice this shape", "Keep practicing", "Keep practicing"] {
+    tab.click(button)
+    expect not heading(tab).contains("Rosa") and not heading(tab).contains("Ben")
+    expect not tab.screen().contains("once removed")
+    press_all(tab, right_answer)
+  }
+
+  expect tab.is_visible("That’s three in a row, so this shape is mended.")
+  expect score(tab) == ["3 of 4", "3", "1"] and tab.count(css(".spot")) == 0
+}
+
+test "someone who forgot a parent practices that one link" {
+  tab = open_tab("/")
+  press_all(tab, swapped_answer + ["Carmen", "Walt"])
+  expect tab.is_visible("Here’s one to learn. Hugo is Carmen’s father.")
+  expect tab.count(css(".tree .lit")) == 2
+  press_all(tab, whole_climb[2..] + right_answer)
+  expect heading(tab) == "One link slipped your mind"
+    and tab.texts(css(".spot")) == ["Carmen’s parent"]
+
+  tab.click("Practice that link")
+  expect heading(tab) == "Which of these is Carmen’s parent?" and tab.count(css(".tree")) == 0
+  press_all(tab, ["Hugo", "Keep practicing"])
+  expect heading(tab) == "Which of these is Hugo’s child?" and tab.count(css(".pips .won")) == 1
+  press_all(tab, ["I don’t remember"])
+  expect tab.is_visible("Carmen is Hugo’s daughter.") and tab.count(css(".pips .won")) == 0
+}
+
+test "with the tree hidden, the ladder shows only what has been climbed" {
+  tab = open_tab("/")
+  expect tab.count(css(".tree")) == 1
+  tab.click("Hide the tree")
+  expect tab.count(css(".tree")) == 0
+  press_all(tab, ["I’m not sure", "Carmen"])
+  expect tab.texts(css(".ladder .name")) == ["Rosa", "Carmen", "?", "Ben"]
+  expect not tab.is_visible("Whole tree")
+  press_all(tab, whole_climb[1..] + ["Show me"])
+  expect heading(tab) == "You know the links. Now for the counting" and tab.is_visible("Whole tree")
+}
+
+test "a double click doesn't answer the next link as well" {
+  tab = open_tab("/")
+  tab.click("I’m not sure")
+  tab.double_click(role(:button, "I don’t remember"))
+  expect heading(tab) == "Which of these is Carmen’s parent?"
+}
+
+test "a question outlasts a look at another screen, and the score outlasts a reload" {
+  tab = open_tab("/")
+  press_all(tab, swapped_answer + ["Carmen"])
+  tab.click("Look up")
+  tab.click("Drill")
+  press_all(tab, whole_climb[1..] + swapped_answer)
+  tab.reload()
+  expect score(tab) == ["0 of 1", "0", "0"]
+  tab.click("Practice: Pairs like Rosa and Ben")
+  press_all(tab, right_answer)
+  expect heading(tab) == "That’s right!"
+}
+
+test "new questions can all be about one person" {
+  tab = open_tab("/")
+  tab.click("Make new questions about Maya")
+  press_all(tab, right_answer + ["Next question"])
+  for _ in 0..6 {
+    expect heading(tab).contains("Maya")
+    tab.reload()
+  }
+}
+
+test "two tabs add to the same score" {
+  (one, other) = (open_tab("/"), open_tab("/"))
+  press_all(one, right_answer[..3])
+  press_all(other, right_answer)
+  one.click("Check")
+  expect score(one) == ["2 of 2", "2", "0"] and score(other) == score(one)
+}
