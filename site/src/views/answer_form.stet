@@ -36,8 +36,6 @@ pub view AnswerForm(family: Family, subject: Id, other: Id, give_up: Str, on.ans
   </p>
   <div class="row">
     <button class="primary" disabled={@draft is none} on.click={on.answer(@draft)}>"Check"</button>
-    <button on.click={if event.click_count <= 1 { on.answer(none) }}>
-      {give_up}
-    </button>
+    <button on.click={on.answer(none)}>{give_up}</button>
   </div>
 }

@@ -73,20 +73,15 @@ view LastHop(family: Family, played: Round) {
   </Finding>
 }
 
-// The second click of a double click would land on the next question, so it's ignored.
 view LinkQuestion(family: Family, hop: Hop) {
   <h2 tabindex="-1" autofocus>"Which of these is {advice.sought(family, hop)}?"</h2>
   <div class="names">
     for person in sitting.current.choices {
-      <button on.click={if event.click_count <= 1 { sitting.play(:pick(person)) }}>
-        {family.name(person)}
-      </button>
+      <button on.click={sitting.play(:pick(person))}>{family.name(person)}</button>
     }
   </div>
   <div class="row">
-    <button on.click={if event.click_count <= 1 { sitting.play(:pick(none)) }}>
-      "I don’t remember"
-    </button>
+    <button on.click={sitting.play(:pick(none))}>"I don’t remember"</button>
   </div>
 }
 

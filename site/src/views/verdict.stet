@@ -68,19 +68,11 @@ pub view NextButtons() {
   }
   <div class="row">
     if open and wanted is some(focus) {
-      <button
-        class="primary"
-        autofocus
-        on.click={if event.click_count <= 1 { sitting.practice(focus) }}
-      >
+      <button class="primary" autofocus on.click={sitting.practice(focus)}>
         if outcome.practiced == focus { "Keep practicing" } else { {invitation(focus)} }
       </button>
     }
-    <button
-      class.primary={not open}
-      autofocus={not open}
-      on.click={if event.click_count <= 1 { sitting.next() }}
-    >
+    <button class.primary={not open} autofocus={not open} on.click={sitting.next()}>
       "Next question"
     </button>
   </div>
