@@ -7,6 +7,8 @@
   --font-size: 16px;
   --font-heading: "Iowan Old Style", "Palatino Linotype", Palatino, Georgia, "Liberation Serif", serif;
 
+  --gutter: 1.5rem;
+
   --lawn: light-dark(#f7f1e3, #1b1a17);
   --paper: light-dark(#fffdf8, #282622);
   --band: light-dark(#f4eedd, #302d28);
@@ -28,7 +30,7 @@ html, body { background: var(--lawn) }
   flex-wrap: wrap;
   align-items: center;
   gap: .5rem 2rem;
-  padding: 2rem 1.5rem .75rem;
+  padding: 2rem var(--gutter) .75rem;
   background: url(/bunting.svg) repeat-x top left;
 }
 
@@ -41,7 +43,7 @@ html, body { background: var(--lawn) }
   grid-template-columns: 25rem minmax(0, 1fr);
   align-items: start;
   gap: 1rem;
-  padding: 0 1.5rem 1.5rem;
+  padding: 0 var(--gutter) 1.5rem;
 }
 
 .panel, .stage {
@@ -91,7 +93,7 @@ h2 { font: 700 1.45rem / 1.2 var(--font-heading) }
 .branch.lit.others { stroke: var(--other) }
 
 @media screen and (max-width: 56rem) {
-  .masthead { padding-inline: .75rem }
-  .screen { grid-template-columns: minmax(0, 1fr); padding: 0 .75rem 1rem }
+  :root { --gutter: .75rem }
+  .screen { grid-template-columns: minmax(0, 1fr) }
   .stage { position: static; height: 24rem }
 }

@@ -1,17 +1,18 @@
 // A kinship drill for a family reunion.
 import widgets/tabs
-import ./kinship/invented
 import ./state/families
+import ./state/lookup
 import ./views/drill_screen { DrillScreen }
+import ./views/everyone { Everyone }
 import ./views/explore { Explore }
 
 table Screen | title: Str {
   drill      | "Drill"
   explore    | "Look up"
+  everyone   | "Who’s who"
 }
 
 var screen = Screen.drill
-var pair = (invented.id("Rosa"), invented.id("Ben"))
 
 view Page() {
   <header class="masthead">
@@ -27,16 +28,29 @@ view Page() {
     </tabs.Tabs>
   </header>
   <main>
-    <tabs.Panel id="screens">
-      match @screen {
-        :drill => <DrillScreen/>
-        :explore => <Explore
-          family={families.current}
-          subject={@pair.0}
-          other={@pair.1}
-          on.ask={@pair = value}
-        />
-      }
-    </tabs.Panel>
+    <tabs.Panel id="screens"><CurrentScreen/></tabs.Panel>
   </main>
+}
+
+view CurrentScreen() {
+  (subject, other) = lookup.pair else return
+
+  match @screen {
+    :drill => <DrillScreen/>
+    :explore => <Explore
+      family={families.current}
+      subject={subject}
+      other={other}
+      on.ask={lookup.ask(value.0, value.1)}
+    />
+    :everyone => <Everyone
+      family={families.current}
+      me={other}
+      on.choose={lookup.ask(subject, value)}
+      on.look_up={
+        lookup.ask(value, other)
+        @screen = :explore
+      }
+    />
+  }
 }

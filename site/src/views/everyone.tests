@@ -1,0 +1,29 @@
+import test_tabs { BrowserTab, css, open_tab }
+import ../helpers { heading }
+
+with test_tabs
+
+fn row(tab: BrowserTab, name: Str) -> List<Text> {
+  tab.texts(css("tr:has([aria-label='Look up {name}']) td"))
+}
+
+test "everyone is listed with their term, its reverse and the shared ancestors" {
+  tab = open_tab("/")
+  tab.click("Who’s who")
+  expect tab.texts(css("td .link"))[..5] == ["Nora", "Dev", "Ben", "Sam", "June"]
+  expect tab.count(css("td .link")) == 31
+  expect row(tab, "Theo") == ["Theo", "uncle", "niece", "Sam and June"]
+  expect row(tab, "Kim") == ["Kim", "aunt by marriage", "niece by marriage", ""]
+  expect row(tab, "Zoe")[1..]
+    == ["first cousin; second cousin", "first cousin; second cousin", "Asha; Walt and Pearl"]
+  expect row(tab, "Gail") == ["Gail", "no word for it", "", ""]
+}
+
+test "the list can be for anyone, and leads to a lookup" {
+  tab = open_tab("/")
+  tab.click("Who’s who")
+  tab.type("Whose list", "Finn")
+  expect row(tab, "Lucy") == ["Lucy", "half-sister", "half-brother", "Theo"]
+  tab.click("Look up Omar")
+  expect heading(tab) == "Omar is Finn’s stepbrother."
+}
