@@ -1,0 +1,44 @@
+// Adds a relative with the links that start out ticked.
+fn add(edit made: Family, kind: Kind, to: Str, name: Str) {
+  person = made.named(to) else panic("they were added")
+  likely = suggested(made.tree, kind, person).filter(each => each.1).map(each => each.0)
+  made =
+    added(made, Addition { name, gender: :female, attachments: required(kind, person) + likely })
+}
+
+fn said(made: Family, subject: Str, other: Str) -> List<Text> {
+  made.words_for(made.named(subject) else -1, made.named(other) else -1)
+}
+
+fn with_a_mother() -> Family {
+  var made = Family()
+  _ = made.add_person("Me", :female)
+  add(edit made, :parent, "Me", "Mom")
+  made
+}
+
+test "a second parent joins the first, and takes on the siblings" {
+  var made = with_a_mother()
+  add(edit made, :sibling, "Me", "Sis")
+  add(edit made, :parent, "Me", "Mama")
+  expect said(made, "Mama", "Mom") == ["partner"] and said(made, "Mama", "Sis") == ["mother"]
+  add(edit made, :child, "Mom", "Baby")
+  expect said(made, "Mama", "Baby") == ["mother"]
+}
+
+test "a second partner isn't taken for anyone's parent" {
+  var made = with_a_mother()
+  add(edit made, :partner, "Mom", "Ann")
+  add(edit made, :partner, "Mom", "Bea")
+  expect said(made, "Ann", "Me") == ["mother"] and said(made, "Bea", "Me") == ["stepmother"]
+}
+
+test "a name that's already there links that person, if it can" {
+  var made = with_a_mother()
+  add(edit made, :parent, "Mom", "Gran")
+  add(edit made, :child, "Gran", " me ")
+  expect made.people.size == 3 and said(made, "Gran", "Me") == ["mother", "grandmother"]
+  expect add(edit made, :parent, "Gran", "Me") fails Refusal.own_ancestor
+  expect add(edit made, :child, "Gran", "Mom") fails Refusal.already_linked
+  expect add(edit made, :partner, "Me", "Me") fails Refusal.same_person
+}
