@@ -37,6 +37,8 @@ html, body { background: var(--lawn) }
 .masthead h1 { margin: 0; font-size: 1.6rem; letter-spacing: -.01em }
 .masthead h1 em { font-weight: 400; color: var(--primary-text) }
 
+.masthead .chooser { margin: 0 0 0 auto; font-size: .9rem }
+
 /* Most screens have a panel of words beside a stage for a picture. */
 .screen {
   display: grid;
@@ -75,6 +77,8 @@ h2 { font: 700 1.45rem / 1.2 var(--font-heading) }
 }
 
 .stage > header p { margin: 0; font-size: .875rem; color: var(--muted-foreground) }
+
+.stage > .empty { place-self: center }
 
 .subject { color: var(--subject) }
 .other { color: var(--other) }

@@ -3,6 +3,7 @@ import widgets/tabs
 import ./state/families
 import ./state/lookup
 import ./views/drill_screen { DrillScreen }
+import ./views/editor { Editor }
 import ./views/everyone { Everyone }
 import ./views/explore { Explore }
 
@@ -10,6 +11,7 @@ table Screen | title: Str {
   drill      | "Drill"
   explore    | "Look up"
   everyone   | "Who’s who"
+  editor     | "My family"
 }
 
 var screen = Screen.drill
@@ -26,31 +28,47 @@ view Page() {
     >
       view label(each) { {each.title} }
     </tabs.Tabs>
+    if @screen != :editor { <FamilyChooser/> }
   </header>
   <main>
     <tabs.Panel id="screens"><CurrentScreen/></tabs.Panel>
   </main>
 }
 
-view CurrentScreen() {
-  (subject, other) = lookup.pair else return
+view FamilyChooser() {
+  if families.has_own {
+    <div class="chooser segmented" role="group" aria-label="Family">
+      <button aria-pressed={families.is_own} on.click={families.choose(true)}>"Mine"</button>
+      <button aria-pressed={not families.is_own} on.click={families.choose(false)}>
+        "Invented"
+      </button>
+    </div>
+  } else {
+    <p class="chooser">
+      "This family is invented. "
+      <button class="link" on.click={@screen = :editor}>"Enter your own"</button>
+    </p>
+  }
+}
 
+view CurrentScreen() {
   match @screen {
-    :drill => <DrillScreen/>
+    :drill => <DrillScreen on.edit_family={@screen = :editor}/>
     :explore => <Explore
       family={families.current}
-      subject={subject}
-      other={other}
+      subject={lookup.pair.0}
+      other={lookup.pair.1}
       on.ask={lookup.ask(value.0, value.1)}
     />
     :everyone => <Everyone
       family={families.current}
-      me={other}
-      on.choose={lookup.ask(subject, value)}
+      me={lookup.pair.1}
+      on.choose={lookup.ask(lookup.pair.0, value)}
       on.look_up={
-        lookup.ask(value, other)
+        lookup.ask(value, lookup.pair.1)
         @screen = :explore
       }
     />
+    :editor => <Editor/>
   }
 }

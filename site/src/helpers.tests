@@ -1,5 +1,5 @@
 // Steps that several files of page tests take.
-import test_tabs { BrowserTab, css, role }
+import test_tabs { BrowserTab, css, open_tab, role }
 
 // Presses each of these buttons in turn.
 pub fn press_all(tab: BrowserTab, labels: [Str]) {
@@ -7,3 +7,23 @@ pub fn press_all(tab: BrowserTab, labels: [Str]) {
 }
 
 pub fn heading(tab: BrowserTab) -> Text { tab.texts(css("main h2")).join(" | ") }
+
+// Opens the editor on a new family, which has just Ada.
+pub fn start_family() -> BrowserTab {
+  tab = open_tab("/")
+  tab.click("Enter your own")
+  tab.type("Your name", "Ada")
+  press_all(tab, ["she", "Start my family"])
+  tab
+}
+
+pub fn select(tab: BrowserTab, name: Str) { tab.press_in("Pick {name}", "enter") }
+
+// Adds a relative of whoever is selected. `ticks` are the checkboxes to change.
+pub fn add(tab: BrowserTab, kind: Str, name: Str, pronoun: Str, ticks: [Str] = []) {
+  tab.click("Add a {kind}")
+  tab.click(css("dialog button", text: pronoun))
+  for label in ticks { tab.click(label) }
+  tab.type("Their name", name)
+  tab.press("enter")
+}

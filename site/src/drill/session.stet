@@ -39,6 +39,13 @@ pub fn Session.new(family: Family, seed: Int) -> Session {
   Session { family, rng: random.new(seed) }
 }
 
+// Goes on with another family, or with this one after an edit.
+pub fn Session.change_family(edit self, take family: Family) {
+  @family = family
+  @recent.clear()
+  @start(:nothing)
+}
+
 // Moves on to a new question or a review. Half of the new ones are about the family's "me", or all
 // of them with `is_about_me`.
 pub fn Session.next(edit self, spots: [Spot], is_about_me: Bool = false) {

@@ -73,6 +73,18 @@ pub fn Family.words_for(self, subject: Id, other: Id) -> List<Text> {
   found
 }
 
+// What everyone is to one person, in short: the closest relationship, and a count of the rest.
+pub fn Family.captions(self, other: Id) -> Map<Id, Text> {
+  var captions = Map<Id, Text>()
+  for id in @ids() {
+    found = @words_for(id, other)
+    closest = found.first() else continue
+    captions[id] = if found.size == 1 { closest } else { "{closest} +{found.size - 1}" }
+  }
+
+  captions
+}
+
 // Trims a name, and fails unless `owner`, or else a new person, can have it.
 fn Family.vet_name(self, name: Str, owner: Id?) -> Text {
   trimmed = unicode.trim(name)

@@ -21,15 +21,22 @@ pub fn Hop.is_met_by(self, tree: Tree, picked: Id?) -> Bool {
   picked is some(to) and (Hop { ..self, to }).holds(tree)
 }
 
-// The same link, from its other end.
-pub fn Hop.reversed(self) -> Hop {
-  way: Way = match @way {
+pub fn Way.reversed(self) -> Way {
+  match self {
     :parent => :child
     :child => :parent
     :partner => :partner
   }
+}
 
-  Hop { from: @to, way, to: @from }
+// The same link, from its other end.
+pub fn Hop.reversed(self) -> Hop { Hop { from: @to, way: @way.reversed(), to: @from } }
+
+// All of someone's own links.
+pub fn hops_from(tree: Tree, from: Id) -> List<Hop> {
+  tree.parents(from).map(to => Hop { from, way: :parent, to })
+    + tree.partners(from).map(to => Hop { from, way: :partner, to })
+    + tree.children(from).map(to => Hop { from, way: :child, to })
 }
 
 pub fn Hop.link(self) -> Link? {

@@ -14,14 +14,16 @@ pub fn sentence(family: Family, tie: Tie) -> Text {
 
 // Such as "Carmen is Rosa's mother."
 pub fn fact(family: Family, hop: Hop) -> Text {
+  "{family.name(hop.to)} is {family.name(hop.from)}’s {noun(family, hop)}."
+}
+
+pub fn noun(family: Family, hop: Hop) -> Text {
   gender = family.person(hop.to).gender
-  noun = match hop.way {
+  match hop.way {
     :parent => gender.parent
     :child => gender.child
     :partner => "partner"
   }
-
-  "{family.name(hop.to)} is {family.name(hop.from)}’s {noun}."
 }
 
 pub fn steps(family: Family, tie: Tie) -> List<Step> {

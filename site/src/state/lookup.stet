@@ -6,20 +6,27 @@ import ./families
 
 var asked: (Id, Id)? = none
 
-// The subject and the other. It's none only for a family with nobody in it.
+// The subject and the other.
 pub live pair = if @asked is some((subject, other))
     and families.current.has(subject)
     and families.current.has(other) {
-  some((subject, other))
+  (subject, other)
 } else {
   opening_pair(families.current)
+}
+
+// An id means someone else in another family, and an edit may change who "me" is.
+task follow_family {
+  restart on families.current
+
+  @asked = none
 }
 
 pub fn ask(subject: Id, other: Id) { @asked = (subject, other) }
 
 // The family's "me" and their most distant relative make a good first picture.
-fn opening_pair(family: Family) -> (Id, Id)? {
-  me = try (family.me else family.ids().first())
+fn opening_pair(family: Family) -> (Id, Id) {
+  me = family.me else family.people[0].id
   distances = family.ids().filter_map(id => {
     closest = try ties.distinct(family.tree, id, me).first()
     (id, closest.subject.steps() + closest.other.steps())

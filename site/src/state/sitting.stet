@@ -7,15 +7,15 @@ import ../drill/session { Move, Session }
 import ../kinship/invented
 import ./families
 
-data Scores is Json { invented: Progress = Progress {} }
+data Scores is Json { invented: Progress = Progress {}, own: Progress = Progress {} }
 data Settings is Json { hides_tree: Bool = false, is_about_me: Bool = false }
 
 live scores = storage.slot("scores", Scores {})
 live settings = storage.slot("settings", Settings {})
 
-pub var current = Session(families.current, 0)
+pub var current = Session(families.current, Random.below(1 << 48))
 
-pub live score = @scores.value.invented
+pub live score = if families.is_own { @scores.value.own } else { @scores.value.invented }
 pub live spots = @score.spots.filter(spot => questions.can_practice(@current.family, spot.focus))
 pub live hides_tree = @settings.value.hides_tree
 pub live is_about_me = @settings.value.is_about_me
@@ -23,8 +23,8 @@ pub live is_about_me = @settings.value.is_about_me
 task follow_family {
   restart on families.current
 
-  @current = Session(families.current, Random.below(1 << 48))
-  if @score.asked == 0 {
+  @current.change_family(families.current)
+  if not families.is_own and @score.asked == 0 {
     @current.ask(Pair { subject: invented.id("Rosa"), other: invented.id("Ben") })
   } else {
     next()
@@ -39,7 +39,12 @@ pub fn practice(focus: Focus) {
 
 pub fn play(move: Move) {
   outcome = @current.play(move) else return
-  @scores.change(saved => saved.invented.record(outcome))
+  is_own = families.is_own
+  @scores.change(saved => if is_own {
+    saved.own.record(outcome)
+  } else {
+    saved.invented.record(outcome)
+  })
 }
 
 pub fn set_hides_tree(is_on: Bool) { @settings.change(saved => saved.hides_tree = is_on) }

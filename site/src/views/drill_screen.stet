@@ -5,7 +5,7 @@ import ./drill_stage { QuizStage, RoundStage }
 import ./exercise { QuizPanel, RoundPanel }
 import ./scoreboard { Scoreboard }
 
-pub view DrillScreen() {
+pub view DrillScreen(on.edit_family) {
   live family = sitting.current.family
 
   <div class="screen drill">
@@ -14,7 +14,13 @@ pub view DrillScreen() {
       match sitting.current.exercise {
         :relation(played) => <RoundPanel family={@family} played={played}/>
         :link(quiz) => <QuizPanel family={@family} quiz={quiz}/>
-        :nothing => {}
+        :nothing => {
+          <h2>"There’s nobody to ask about yet"</h2>
+          <p>"The drill starts once two people are linked."</p>
+          <div class="row">
+            <button class="primary" on.click={on.edit_family()}>"Add relatives"</button>
+          </div>
+        }
       }
     </section>
     <section class="stage" key={sitting.current.number}>

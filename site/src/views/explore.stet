@@ -15,7 +15,7 @@ pub view Explore(family: Family, subject: Id, other: Id, on.ask: (Id, Id)) {
   live found = ties.distinct(family.tree, subject, other)
   live tie = copy @found.get(@chosen) else @found.first()
   live lit = @tie.map(each => trace.of(family.tree, each)) else Trace { subject, other }
-  live captions = Map.of(family.ids(), id => (id, caption(family, id, other)))
+  live captions = family.captions(other)
 
   fn ask(new_subject: Id, new_other: Id) {
     @chosen = 0
@@ -89,11 +89,4 @@ pub view Explore(family: Family, subject: Id, other: Id, on.ask: (Id, Id)) {
       />
     </section>
   </div>
-}
-
-// A tag has room for just the closest relationship, and a count of the rest.
-fn caption(family: Family, person: Id, other: Id) -> Text {
-  found = family.words_for(person, other)
-  closest = found.first() else return ""
-  if found.size == 1 { closest } else { "{closest} +{found.size - 1}" }
 }

@@ -1,0 +1,105 @@
+import test_tabs { BrowserTab, css, open_tab, role }
+import ../helpers { add, heading, press_all, select, start_family }
+
+with test_tabs
+
+fn links(tab: BrowserTab) -> List<Text> { tab.texts(css(".relative")) }
+
+fn tags(tab: BrowserTab) -> List<Text> { tab.texts(css(".tree .name")) }
+
+test "a family is entered a relative at a time, and the terms follow" {
+  tab = start_family()
+  expect tab.is_disabled("Add a sibling")
+  add(tab, "parent", "Mom", "she")
+  add(tab, "parent", "Dad", "he")
+  select(tab, "Mom")
+  expect links(tab) == ["Dad partner", "Ada daughter"]
+  add(tab, "parent", "Gran", "she")
+  add(tab, "sibling", "Lou", "he", ticks: ["By adoption"])
+  expect tab.texts(css(".tree .caption")) == ["mother", "father", "grandmother", "uncle"]
+  expect tab.count(css(".tree .adoptive")) == 1
+
+  tab.reload()
+  tab.click("Look up")
+  expect heading(tab) == "Lou is Ada’s uncle."
+  tab.click("Invented")
+  expect heading(tab) == "Eli is Maya’s third cousin."
+}
+
+test "unticking a parent makes a half sibling, once they have another" {
+  tab = start_family()
+  add(tab, "parent", "Mom", "she")
+  add(tab, "parent", "Dad", "he")
+  add(tab, "sibling", "Kit", "he", ticks: ["Dad’s child"])
+  select(tab, "Kit")
+  expect links(tab) == ["Mom mother"]
+  add(tab, "parent", "Max", "he")
+  expect tab.texts(css(`[aria-label="Pick Kit"] .caption`)) == ["half-brother"]
+}
+
+test "mistakes are explained, and add nothing" {
+  tab = start_family()
+  add(tab, "parent", "Mom", "she")
+  press_all(tab, ["Add a child", "Add"])
+  expect tab.texts(role(:alert)) == ["Type a name first."]
+  tab.type("Their name", "mom")
+  tab.press("enter")
+  expect tab.texts(role(:alert)) == ["That would make someone their own ancestor."]
+  press_all(tab, ["Cancel", "Add a sibling"])
+  expect tab.value("Their name") == ""
+  tab.click("Mom’s child")
+  tab.type("Their name", "Kit")
+  tab.click("Add")
+  expect tab.texts(role(:alert)) == ["Siblings share a parent, so tick at least one."]
+  tab.click("Cancel")
+  tab.type("Name", "Mom")
+  tab.press("enter")
+  expect tab.texts(role(:alert))
+    == ["There’s already a Mom. Add a last name or a nickname to tell them apart."]
+  expect tags(tab) == ["Ada", "Mom"]
+}
+
+test "every edit can be undone" {
+  tab = start_family()
+  add(tab, "parent", "Mom", "she")
+  tab.type("Name", "Adaline")
+  tab.click("Unlink Mom")
+  tab.click("Remove Adaline")
+  expect tags(tab) == ["Mom"]
+  press_all(tab, ["Undo", "Undo"])
+  expect tags(tab) == ["Adaline", "Mom"] and links(tab) == ["Mom mother"]
+  press_all(tab, ["Undo", "Undo", "Undo"])
+  expect heading(tab) == "Start with yourself" and tab.is_disabled("Undo")
+  tab.click("Redo")
+  expect tags(tab) == ["Ada"]
+}
+
+test "the drill follows the family, and keeps a score for each" {
+  tab = start_family()
+  tab.click("Drill")
+  expect heading(tab) == "There’s nobody to ask about yet"
+  tab.click("Add relatives")
+  add(tab, "partner", "Bo", "he")
+  tab.click("Drill")
+  press_all(tab, ["I’m not sure", "I don’t remember", "partner", "Check"])
+  expect tab.texts(css(".spot")) == ["Ada’s partner"]
+  tab.click("Invented")
+  expect heading(tab) == "What is Rosa to Ben?" and tab.texts(css(".scoreboard dd"))[0] == "0 of 0"
+
+  tab.click("My family")
+  tab.click("Unlink Bo")
+  tab.click("Drill")
+  expect tab.texts(css(".scoreboard dd"))[0] == "0 of 1" and tab.count(css(".spot")) == 0
+}
+
+test "another tab can remove the people that this one is asking about, or adding to" {
+  tab = start_family()
+  add(tab, "parent", "Mom", "she")
+  tab.click("Add a sibling")
+  (drilling, other) = (open_tab("/"), open_tab("/"))
+  drilling.click("I’m not sure")
+  other.click("My family")
+  other.click("Remove Ada")
+  expect heading(drilling) == "There’s nobody to ask about yet"
+  expect tab.count(role(:dialog)) == 0 and tags(tab) == ["Mom"] and tab.is_disabled("Undo")
+}
