@@ -1,5 +1,7 @@
 // A kinship drill for a family reunion.
+import widgets/dialog
 import widgets/tabs
+import widgets/toasts
 import ./state/families
 import ./state/lookup
 import ./views/drill_screen { DrillScreen }
@@ -33,6 +35,8 @@ view Page() {
   <main>
     <tabs.Panel id="screens"><CurrentScreen/></tabs.Panel>
   </main>
+  <dialog.ConfirmDialog/>
+  <toasts.ToastList/>
 }
 
 view FamilyChooser() {

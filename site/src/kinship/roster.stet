@@ -1,7 +1,8 @@
 // A family written out by name, as it is in a file that's passed round the cousins.
 import json { Json }
-import ./family { Family }
-import ./tree { Id, Link }
+import ./additions
+import ./family { BadName, Family }
+import ./tree { Id, Link, Refusal }
 import ./words { Gender }
 
 pub data Entry is Json {
@@ -16,7 +17,27 @@ pub data Roster is Json { people: List<Entry>, me: Text? = none }
 
 pub data UnknownName { name: Text }
 
-pub fn of(from: Family) -> Roster {
+pub data BadFile { reason: Text }
+
+pub fn write(from: Family) -> Text { json.pretty(json.encode(of(from))) }
+
+pub fn read(text: Str) -> Family {
+  found = json.try_decode<Roster>(text)
+    else fail BadFile { reason: "It isn’t a family that this page saved." }
+  if found.people.is_empty() { fail BadFile { reason: "There’s nobody in it." } }
+  found.family() catch problem {
+    reason = match problem {
+      UnknownName(unknown) => "It links to {unknown.name}, who isn’t in it."
+      BadName(:taken(name)) => "Two of its people are called {name}."
+      BadName(_) => "One of its names is blank or too long."
+      Refusal(refusal) => "One of its links was refused. {additions.explain_refusal(refusal)}"
+    }
+
+    fail BadFile { reason }
+  }
+}
+
+fn of(from: Family) -> Roster {
   Roster { people: from.ids().map(id => entry_for(from, id)), me: from.me.map(me => from.name(me)) }
 }
 

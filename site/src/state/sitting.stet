@@ -50,3 +50,5 @@ pub fn play(move: Move) {
 pub fn set_hides_tree(is_on: Bool) { @settings.change(saved => saved.hides_tree = is_on) }
 
 pub fn set_about_me(is_on: Bool) { @settings.change(saved => saved.is_about_me = is_on) }
+
+pub fn forget_own_score() { @scores.change(saved => saved.own = Progress {}) }

@@ -5,6 +5,7 @@ import ../kinship/trace { Trace }
 import ../kinship/tree { Id }
 import ../kinship/words { Gender }
 import ../state/families
+import ./family_file { FileButtons }
 import ./gender_chips { GenderChips }
 import ./person_panel { PersonPanel }
 import ./tree_chart { TreeChart }
@@ -47,7 +48,8 @@ view Toolbar() {
   <p>
     if families.has_own { "Pick a tag to add that person’s relatives." }
   </p>
-  <div class="row">
+  <div class="row" style.gap="0.25rem">
+    <FileButtons/>
     <button
       class="ghost icon"
       aria-label="Undo"
