@@ -99,5 +99,13 @@ h2 { font: 700 1.45rem / 1.2 var(--font-heading) }
 @media screen and (max-width: 56rem) {
   :root { --gutter: .75rem }
   .screen { grid-template-columns: minmax(0, 1fr) }
-  .stage { position: static; height: 24rem }
+  .stage { position: static; height: auto }
+  .stage .tree { height: 22rem }
+  .stage > .empty { margin-block: 3rem }
+  .masthead .chooser { margin: 0 }
+}
+
+@media print {
+  .masthead { display: none }
+  html, body { background: none }
 }

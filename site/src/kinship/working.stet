@@ -97,15 +97,20 @@ fn naming_steps(family: Family, tie: Tie) -> List<Step> {
 }
 
 fn cousin_steps(shorter: Int, gap: Int) -> List<Step> {
-  degree = "{shorter} − 1 = {shorter - 1}: {words.ordinal(shorter - 1)} cousins."
+  degree = "{subtraction(shorter, 1)}: {words.ordinal(shorter - 1)} cousins."
   removed = if gap == 0 { "not removed" } else { "{words.times(gap)} removed" }
   [
     Step { title: "Degree", text: "Take one from the shorter climb. {degree}" },
     Step {
       title: "Removed",
-      text: "Take the difference. {shorter + gap} − {shorter} = {gap}: {removed}.",
+      text: "Take the difference. {subtraction(shorter + gap, shorter)}: {removed}.",
     },
   ]
+}
+
+// Its spaces don't break, so that it stays on one line.
+fn subtraction(from: Int, taken: Int) -> Text {
+  "{from} − {taken} = {from - taken}".replace(" ", "\u{a0}")
 }
 
 fn half_step(family: Family, tie: Tie) -> Step {

@@ -2,7 +2,7 @@ import ./invented { id, lindqvists }
 
 fn shown(subject: Str, other: Str) -> List<Text> {
   tie = ties.distinct(lindqvists.tree, id(subject), id(other))[0]
-  [sentence(lindqvists, tie)] + steps(lindqvists, tie).map(step => step.text)
+  [sentence(lindqvists, tie)] + steps(lindqvists, tie).map(step => step.text.replace("\u{a0}", " "))
 }
 
 test "cousins get a degree and a removal" {

@@ -1,5 +1,5 @@
 // The dialog for adding a parent, a partner, a child or a sibling.
-import text_search
+import unicode
 import widgets/combobox
 import widgets/dialog
 import ../kinship/additions { Addition, Attachment, Kind }
@@ -23,9 +23,7 @@ pub view AddRelative(family: Family, kind: Kind, person: Id, on.close) {
     additions.required(kind, person) + @offers.filter(each => each.1).map(each => each.0)
   live existing = family.named(@name)
   live matches = family.people
-    .filter(
-      each => each.id != person and not @name.is_blank() and text_search.contains(each.name, @name)
-    )
+    .filter(each => each.id != person and begins_with(each.name, @name))
     .map(each => each.name)
 
   fn flip(offer: Attachment) {
@@ -104,4 +102,9 @@ pub view AddRelative(family: Family, kind: Kind, person: Id, on.close) {
       </footer>
     </form>
   </dialog.Dialog>
+}
+
+// The list of names covers the rest of the form, so it opens only for a likely match.
+fn begins_with(name: Str, typed: Str) -> Bool {
+  not typed.is_blank() and unicode.name_key(name).starts_with(unicode.name_key(typed))
 }

@@ -6,7 +6,7 @@ const stripe_height = 9.0
 const caption_line = 13.0
 
 pub view Card(name: Str, at: Point, part: Part = :plain, caption: Str = "", ...g) {
-  names = drawing.wrapped(name, 12, 2)
+  names = drawing.wrapped(name, 11, 2)
   captions = if caption.is_empty() {
     List<Text>()
   } else {

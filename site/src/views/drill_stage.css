@@ -31,8 +31,8 @@
 }
 
 @media (max-width: 70rem) {
-  .lines { flex-direction: column; gap: .75rem }
-  .lines :global(.ladder) { min-height: 0; max-height: 26rem }
+  .lines { flex-direction: column; justify-content: safe center; gap: .75rem; overflow: auto }
+  .lines :global(.ladder) { flex: none; max-height: 26rem }
   .lines :global(.working) { flex: none }
 }
 

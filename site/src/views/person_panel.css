@@ -1,4 +1,4 @@
-.name { height: auto; font: 700 1.6rem var(--font-heading) }
+.name { height: auto; padding: .35rem .75rem; font: 700 1.6rem var(--font-heading) }
 
 .adders { display: grid; grid-template-columns: 1fr 1fr; gap: .5rem }
 .adders button { min-height: 2.6rem; text-transform: capitalize }
