@@ -54,7 +54,8 @@ html, body { background: var(--lawn) }
   background: var(--paper);
 }
 
-.panel { display: grid; gap: 1rem; padding: 1.25rem }
+.panel { display: grid; grid-template-columns: minmax(0, 1fr); gap: 1rem; padding: 1.25rem }
+.panel, .stage { overflow-wrap: anywhere }
 .panel :is(h2, h3, p) { margin: 0 }
 h2 { font: 700 1.45rem / 1.2 var(--font-heading) }
 
@@ -100,7 +101,10 @@ h2 { font: 700 1.45rem / 1.2 var(--font-heading) }
   :root { --gutter: .75rem }
   .screen { grid-template-columns: minmax(0, 1fr) }
   .stage { position: static; height: auto }
-  .stage .tree { height: 22rem }
+  .stage .tree { height: 30rem }
+  .drill .stage .tree { height: 21rem }
+  .stage > header { padding-inline: .75rem }
+  .stage > header .ghost { padding-inline: .4rem }
   .stage > .empty { margin-block: 3rem }
   .masthead .chooser { margin: 0 }
 }

@@ -27,3 +27,8 @@ pub fn add(tab: BrowserTab, kind: Str, name: Str, pronoun: Str, ticks: [Str] = [
   tab.type("Their name", name)
   tab.press("enter")
 }
+
+pub fn open_file(tab: BrowserTab, text: Str) {
+  tab.add_file("family.json", "application/json", text.bytes)
+  tab.type(css("input[type=file]"), "family.json")
+}

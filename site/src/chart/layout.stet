@@ -1,12 +1,17 @@
 // Decides where each person stands in the chart. Distances across are in columns, and each person
 // takes up one.
+import random
 import ../kinship/tree { Id, Tree }
 import ./generations { Rows }
 
 const gap_between_households = 0.12
 const gap_between_parts = 0.5
-const sorting_rounds = 4
+const sorting_rounds = 3
 const settling_rounds = 6
+
+// A large family gets fewer shuffles, since each takes longer. The budget is in people.
+const most_shuffles = 10
+const shuffle_budget = 400
 
 pub data Place { column: F64, row: Int }
 pub data Layout { places: Map<Id, Place> = Map(), columns: F64 = 0.0, rows: Int = 0 }
@@ -43,26 +48,43 @@ pub fn of(tree: Tree, people: [Id]) -> Layout {
 // The households of each row, in order, and where their people stand.
 data Seating { rows: List<List<Household>>, columns: Columns = Map() }
 
-// Sweeps down and up the rows, pulling each household toward its parents and then its children. At
-// first they can pass each other. The order with the fewest crossed lines is then kept, and
-// settles.
+// Keeps the order with the fewest crossed lines, and lets it settle. The order in which people were
+// entered wins a tie, so the chart seldom jumps about as it grows.
 fn arrange(tree: Tree, people: Rows) -> Columns {
-  var seating = Seating { rows: people.map(row => households(tree, row)) }
-  for row in seating.rows { pack(row, row.map(_ => 0.0), edit seating.columns) }
-  var tried: List<Seating> = [seating]
+  entered = people.map(row => households(tree, row))
+  var tried = orders_from(tree, entered)
+
+  // Sorting can get stuck, as when a great-aunt has to cross to the outside, and a shuffle frees
+  // it.
+  var rng = random.new(1)
+  for _ in 0..min(most_shuffles, shuffle_budget / people.sum(row => row.size)) {
+    tried.append(orders_from(tree, entered.map(row => rng.sample(row, row.size))))
+  }
+
+  crossings = tried.map(each => each.crossings(tree))
+  var best =
+    tried.swap_remove(crossings.find(crossings.min() else 0) else panic("one has the fewest"))
+  for _ in 0..settling_rounds {
+    for pull in Pull.all { best.sweep(tree, pull) }
+  }
+
+  best.columns
+}
+
+// Sweeps down and up the rows, sorting the households by their parents and then by their children,
+// and returns each order on the way.
+fn orders_from(tree: Tree, rows: [List<Household>]) -> List<Seating> {
+  var seating = Seating { rows }
+  for row in rows { pack(row, row.map(_ => 0.0), edit seating.columns) }
+  var orders: List<Seating> = [copy seating]
   for _ in 0..sorting_rounds {
     for pull in Pull.all {
       seating.sweep(tree, pull, is_sorting: true)
-      tried.push(copy seating)
+      orders.push(copy seating)
     }
   }
 
-  seating = copy tried.min_by(each => each.crossings(tree)) else panic("the list began with one")
-  for _ in 0..settling_rounds {
-    for pull in Pull.all { seating.sweep(tree, pull) }
-  }
-
-  seating.columns
+  orders
 }
 
 fn Seating.sweep(edit self, tree: Tree, pull: Pull, is_sorting: Bool = false) {

@@ -16,6 +16,29 @@ test "the invented family stands in five rows, with couples together" {
   expect row_of(layout, 4) == "Finn Lucy Omar Maya Ben Zoe Eli Tess"
 }
 
+test "a great-aunt's family goes to the outside, and not between the two sides" {
+  var made = Tree()
+  (me, mom, dad, moms_mom, dads_mom) = (1, 2, 3, 4, 5)
+  (elder, great_aunt, her_son, dads_elder) = (6, 7, 8, 9)
+  for (child, parent) in [
+    (me, mom),
+    (me, dad),
+    (mom, moms_mom),
+    (dad, dads_mom),
+    (moms_mom, elder),
+    (great_aunt, elder),
+    (her_son, great_aunt),
+    (dads_mom, dads_elder),
+  ] {
+    made.add_link(Link { child, parent })
+  }
+
+  layout = of(made, [1, 2, 3, 4, 5, 6, 7, 8, 9])
+  is_left_of_mom =
+    [her_son, dad].map(person => layout.place(person).column < layout.place(mom).column)
+  expect is_left_of_mom[0] != is_left_of_mom[1]
+}
+
 expect of(Tree(), []) == Layout {}
 
 type Few = Int where 0 <= it < 9

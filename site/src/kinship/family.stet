@@ -156,3 +156,15 @@ pub fn Family.add_couple(edit self, one: Id, other: Id) {
 }
 
 pub fn Family.remove_couple(edit self, one: Id, other: Id) { @tree.remove_couple(one, other) }
+
+// The part of the family that bears on these people: their ancestors, and the partners of them all.
+pub fn Family.around(self, people: [Id]) -> Family {
+  ancestors = people.flat_map(person => @tree.lines_from(person)).map(line => line[line.size - 1])
+  kept = Set.of(ancestors + ancestors.flat_map(person => @tree.partners(person)))
+  var part = copy self
+  for id in @ids() {
+    if not kept.has(id) { part.remove_person(id) }
+  }
+
+  part
+}

@@ -1,5 +1,5 @@
 import test_tabs { BrowserTab, css, open_tab, role }
-import ../helpers { heading, press_all }
+import ../helpers { heading, open_file, press_all }
 
 with test_tabs
 
@@ -68,9 +68,9 @@ test "with the tree hidden, the ladder shows only what has been climbed" {
   expect tab.count(css(".tree")) == 0
   press_all(tab, ["I’m not sure", "Carmen"])
   expect tab.texts(css(".ladder .name")) == ["Rosa", "Carmen", "?", "Ben"]
-  expect not tab.is_visible("Whole tree")
+  expect not tab.is_visible("The tree")
   press_all(tab, whole_climb[1..] + ["Show me"])
-  expect heading(tab) == "You know the links. Now for the counting" and tab.is_visible("Whole tree")
+  expect heading(tab) == "You know the links. Now for the counting" and tab.is_visible("The tree")
 }
 
 test "a double click doesn't answer the next link as well" {
@@ -109,4 +109,15 @@ test "two tabs add to the same score" {
   press_all(other, right_answer)
   one.click("Check")
   expect score(one) == ["2 of 2", "2", "0"] and score(other) == score(one)
+}
+
+test "in a large family, the drill draws just the part that bears on the question" {
+  children = List.filled_by(45, n => `{"name": "Kid N", "parents": ["Ma"]}`.replace("N", "{n}"))
+  tab = open_tab("/")
+  tab.click("My family")
+  open_file(tab, `{"people": [KIDS, {"name": "Ma"}]}`.replace("KIDS", children.join(",")))
+  expect tab.count(css(".tree .tag")) == 46
+  tab.click("Drill")
+  expect 2 <= tab.count(css(".tree .tag")) <= 3 and tab.texts(css(".tree .name")).has("Ma")
+  expect tab.count(css(`.tree [data-part="subject"], .tree [data-part="other"]`)) == 2
 }

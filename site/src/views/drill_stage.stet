@@ -2,11 +2,15 @@
 import ../drill/round { Round }
 import ../drill/session { Quiz }
 import ../kinship/family { Family }
-import ../kinship/trace { Trace }
+import ../kinship/ties
+import ../kinship/trace { Hop, Trace }
 import ../state/sitting
 import ./ladder_chart { LadderChart }
 import ./tree_chart { TreeChart }
 import ./working_list { WorkingList }
+
+// A family any larger than this can't be read when it's all in view.
+const most_people_drawn = 40
 
 type Picture = tree | ladder
 
@@ -15,12 +19,18 @@ pub view RoundStage(family: Family, played: Round) {
   live can_show_tree = played.is_over() or not sitting.hides_tree
   live usual: Picture = if played.stage is :asking | :climbing { :tree } else { :ladder }
   live picture: Picture = if @can_show_tree { @chosen else @usual } else { :ladder }
+  live drawn = part_to_draw(
+    family,
+    ties.distinct(family.tree, played.subject, played.other)
+      .flat_map(tie => trace.of(family.tree, tie).hops()),
+  )
   live known: Size = if played.is_over() { played.hops.size } else { played.climbed }
 
   <header>
     if played.stage == :asking or not @can_show_tree {
       <p>
         if @can_show_tree {
+          if @drawn.people.size < family.people.size { "This is just their part of the tree. " }
           "A short bar joins a couple, and a dotted line is an adoption."
         } else {
           "From memory"
@@ -31,7 +41,7 @@ pub view RoundStage(family: Family, played: Round) {
         <button aria-pressed={@picture == :ladder} on.click={@chosen = :ladder}>
           "Their lines"
         </button>
-        <button aria-pressed={@picture == :tree} on.click={@chosen = :tree}>"Whole tree"</button>
+        <button aria-pressed={@picture == :tree} on.click={@chosen = :tree}>"The tree"</button>
       </div>
     }
     <label>
@@ -45,7 +55,7 @@ pub view RoundStage(family: Family, played: Round) {
     </label>
   </header>
   if @picture == :tree {
-    <TreeChart family={family} lit={trace.of(family.tree, played.tie).up_to(@known)}/>
+    <TreeChart family={@drawn} lit={trace.of(family.tree, played.tie).up_to(@known)}/>
   } else if played.stage == :asking {
     <NameTags subject={family.name(played.subject)} other={family.name(played.other)}/>
   } else {
@@ -66,10 +76,15 @@ pub view QuizStage(family: Family, quiz: Quiz) {
   } else {
     <header><p>"Here it is in the tree."</p></header>
     <TreeChart
-      family={family}
+      family={part_to_draw(family, [hop])}
       lit={Trace { subject: hop.from, other: hop.to, subject_hops: [hop] }}
     />
   }
+}
+
+fn part_to_draw(family: Family, hops: [Hop]) -> Family {
+  if family.people.size <= most_people_drawn { return family }
+  family.around(hops.flat_map(hop => [hop.from, hop.to]))
 }
 
 view NameTags(subject: Str, other: Str) {

@@ -54,9 +54,17 @@ test "mistakes are explained, and add nothing" {
   tab.click("Cancel")
   tab.type("Name", "Mom")
   tab.press("enter")
-  expect tab.texts(role(:alert))
-    == ["There’s already a Mom. Add a last name or a nickname to tell them apart."]
+  expect tab.is_visible("There’s already a Mom. Add a last name or a nickname to tell them apart.")
+  expect tab.value("Name") == "Ada"
   expect tags(tab) == ["Ada", "Mom"]
+}
+
+test "leaving a bad name for a button still presses the button" {
+  tab = start_family()
+  add(tab, "parent", "Mom", "she")
+  tab.type("Name", "")
+  tab.click("Unlink Mom")
+  expect links(tab) == [] and tab.value("Name") == "Ada"
 }
 
 test "every edit can be undone" {

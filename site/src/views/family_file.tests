@@ -1,5 +1,5 @@
 import test_tabs { BrowserTab, css, open_tab }
-import ../helpers { add, heading, press_all, start_family }
+import ../helpers { add, heading, open_file, press_all, start_family }
 
 with test_tabs
 
@@ -10,11 +10,6 @@ const siblings = `
     {"name": "Cy"}
   ]}
   `
-
-fn open_file(tab: BrowserTab, text: Str) {
-  tab.add_file("family.json", "application/json", text.bytes)
-  tab.type(css("input[type=file]"), "family.json")
-}
 
 fn captions(tab: BrowserTab) -> List<Text> { tab.texts(css(".tree .caption")) }
 

@@ -1,5 +1,6 @@
 // Edits one person, and their links.
 import icons { Icon }
+import widgets/toasts
 import ../kinship/additions { Kind }
 import ../kinship/family { Family, Person }
 import ../kinship/trace { Hop }
@@ -12,12 +13,13 @@ import ./gender_chips { GenderChips }
 
 pub view PersonPanel(family: Family, person: Person, on.select: Id) {
   var adding: Kind? = none
-  var problem: Text? = none
+  var refusals = 0
 
+  // A message under the field would move the button that was clicked to leave it, so it's a toast.
   fn change(name: Str, gender: Gender) {
-    @problem = none
     families.change(own => own.change_person(person.id, name, gender)) catch bad {
-      @problem = additions.explain_name(bad)
+      toasts.show(additions.explain_name(bad), kind: :error)
+      @refusals += 1
     }
   }
 
@@ -26,10 +28,10 @@ pub view PersonPanel(family: Family, person: Person, on.select: Id) {
   <input
     class="name"
     aria-label="Name"
+    key={@refusals}
     value={person.name}
     on.change={change(value, person.gender)}
   />
-  if @problem is some(message) { <p class="alert danger" role="alert">{message}</p> }
   <div class="row">
     <GenderChips chosen={person.gender} on.choose={change(person.name, value)}/>
     if family.me == person.id {

@@ -1,5 +1,6 @@
 // The whole family, drawn a generation to a row.
 import extra/zoomable { Zoomable }
+import extra/zoomable/zoom as zoom_rules
 import ../chart/drawing { Drawing, row_height }
 import ../kinship/family { Family }
 import ../kinship/trace { Hop, Trace }
@@ -14,8 +15,34 @@ pub view TreeChart(
   on.pick: Id,
 ) {
   live picture = drawing.of(family)
+  var zoom = zoom_rules.Zoom.new()
 
-  <Zoomable label="Family tree" fills={true} class="tree">
+  // A tree to pick from opens close enough to read, and then keeps its subject in view.
+  task open_close_up {
+    if is_pickable { look_at(lit.subject, @picture.width() / readable_width()) }
+  }
+
+  task follow_subject {
+    restart on lit.subject
+
+    across = @picture.point(lit.subject).x / @picture.width()
+    if (across - @zoom.x).abs() * @zoom.scale > 0.5 { look_at(lit.subject, @zoom.scale) }
+  }
+
+  // The view stops at the drawing's edge, so someone near it is off center.
+  fn look_at(person: Id, wanted_scale: F64) {
+    scale = max(wanted_scale, 1.0)
+    across = @picture.point(person).x / @picture.width()
+    @zoom = zoom_rules.Zoom.new(scale, across.clamp(0.5 / scale, 1.0 - 0.5 / scale))
+  }
+
+  <Zoomable
+    label="Family tree"
+    fills={true}
+    zoom={edit @zoom}
+    most={@picture.width() / 200.0}
+    class="tree"
+  >
     <svg viewBox="0 0 {@picture.width()} {@picture.height()}">
       <Branches family={family} picture={@picture}/>
       for hop in lit.subject_hops key hop.from {
@@ -42,9 +69,18 @@ pub view TreeChart(
   </Zoomable>
 }
 
+// How much of the drawing can be in view with its captions still legible.
+fn readable_width() -> F64 { (F64(Window.size().0) * 1.3).clamp(500.0, 1250.0) }
+
 view Branches(family: Family, picture: Drawing) {
   for row in 0..picture.rows() if row % 2 == 1 {
-    <rect class="band" y={F64(row) * row_height + 20.0} width="100%" height={row_height - 40.0}/>
+    <rect
+      class="band"
+      y={F64(row) * row_height + 20.0}
+      x="-200%"
+      width="500%"
+      height={row_height - 40.0}
+    />
   }
   for link in family.tree.links key (link.child, link.parent) {
     <path class="branch" class.adoptive={family.is_adoptive(link)} d={picture.link_path(link)}/>

@@ -1,0 +1,1 @@
+svg { width: 100% }
