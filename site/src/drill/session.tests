@@ -1,4 +1,8 @@
 import ../kinship/invented { id, lindqvists }
+import ../chart/ladder
+import ../kinship/tree { Link }
+import ../kinship/working
+import ./advice
 import ./progress { Progress }
 
 fn Session.score(edit self, move: Move, edit scores: Progress) {
@@ -74,4 +78,63 @@ test "a family with no links has nothing to ask" {
   var session = Session(Family(), 1)
   session.next([])
   expect session.exercise is :nothing and session.play(:name(none)) is none
+}
+
+type Few = Int where 1 <= it <= 7
+type Small = Int where 0 <= it <= 3
+type Deed = answer_well | give_up | guess(Small, Small) | pick(Few) | next | practice
+
+fn tangled(links: [(Few, Few)], couples: [(Few, Few)]) -> Family {
+  var made = Family()
+  for name in ["A", "B", "C", "D", "E", "F", "G"] { _ = made.add_person(name, :neutral) }
+  for (child, parent) in links {
+    _ = made.add_parent(Link { child, parent }) catch _ {}
+  }
+
+  for (one, other) in couples {
+    _ = made.add_couple(one, other) catch _ {}
+  }
+
+  made
+}
+
+// Whatever is on screen can be worded and drawn, and the choices have just one right answer.
+fn Session.check_screen(self) {
+  if @hop() is some(hop) {
+    expect @choices.filter(id => hop.is_met_by(@family.tree, id)) == [hop.to]
+  }
+
+  :relation(played) = @exercise else return
+  expect not working.steps(@family, played.tie).is_empty()
+  expect ladder.of(@family, played.tie, played.climbed, true).stops.size >= 2
+  if played.miscount is some(miscount) {
+    expect advice.on_miscount(@family, played.tie, miscount) != ""
+  }
+}
+
+test "any family can be drilled in any way" (
+  links: List<(Few, Few)>,
+  couples: List<(Few, Few)>,
+  deeds: List<Deed>,
+) {
+  var session = Session(tangled(links, couples), deeds.size), scores = Progress {}
+  session.next([])
+  for deed in deeds {
+    match deed {
+      :answer_well => session.answer_well(edit scores)
+      :give_up =>
+        session.score(if session.hop() is none { :name(none) } else { :pick(none) }, edit scores)
+      :guess(one, other) =>
+        session.score(:name(Term { role: terms.role_for(one, other) }), edit scores)
+      :pick(person) => session.score(:pick(person), edit scores)
+      :next => session.next(scores.spots)
+      :practice => if scores.spots.last() is some(spot) { session.practice(spot) }
+    }
+
+    has_links =
+      not session.family.tree.links.is_empty() or not session.family.tree.couples.is_empty()
+    expect (session.exercise is not :nothing) == has_links
+    expect scores.asked <= session.number
+    session.check_screen()
+  }
 }
