@@ -20,7 +20,7 @@ pub fn headline(played: Round) -> Text {
 }
 
 pub fn on_miscount(family: Family, tie: Tie, miscount: Miscount) -> Text {
-  :wrong(given, slip) = miscount else return kinds_rule
+  :wrong(given, slip) = miscount else return on_kind(family, tie)
   said = words.for_term(given, family.person(tie.subject.person).gender)
   remedy = match slip {
     :mixed_up => "That mixes up two counts. The degree says how far up the shared ancestors are. “Removed” says how many generations apart the two people are."
@@ -29,14 +29,20 @@ pub fn on_miscount(family: Family, tie: Tie, miscount: Miscount) -> Text {
     :both_counts => "The degree is the shorter climb less one, and “removed” is the difference between the climbs."
     :direction => "That’s the word for {family.name(tie.other.person)}’s end of it, and the question was about {family.name(tie.subject.person)}."
     :generations => "It’s the right kind of word, but they’re {tie.term(family.tree).role.gap().with_noun("generation", "generations")} apart."
-    :kind => kinds_rule
+    :kind => on_kind(family, tie)
     :bond => on_bond(tie.term(family.tree))
   }
 
   "You said “{said}”. {remedy}"
 }
 
-const kinds_rule: Text = "Go by the shorter climb: no steps makes a direct line, one makes a sibling, aunt, uncle, niece or nephew, and two or more make cousins."
+fn on_kind(family: Family, tie: Tie) -> Text {
+  if tie.term(family.tree).role == :partner {
+    return "There’s nothing to climb here, since they’re a couple."
+  }
+
+  "Go by the shorter climb: no steps makes a direct line, one makes a sibling, aunt, uncle, niece or nephew, and two or more make cousins."
+}
 
 fn on_degree(tie: Tie, given: Role) -> Text {
   (counted, _) = given.climbs()

@@ -17,5 +17,6 @@ test "the advice quotes the answer" {
   expect advice_for("Theo", "Ben", :niece(1))
     == "You said “nephew”. That’s the word for Ben’s end of it, and the question was about Theo."
   expect advice_for("Hugo", "Ben", :aunt(2)).ends_with("they’re 3 generations apart.")
+  expect advice_for("Jo", "Rosa", :sibling).ends_with("since they’re a couple.")
   expect advice_for("Finn", "Lucy", :sibling).ends_with("which makes it “half”.")
 }

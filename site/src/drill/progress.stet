@@ -4,7 +4,7 @@ import ../kinship/terms { Term }
 import ../kinship/trace { Hop }
 import ../kinship/tree { Id }
 
-// A weak spot is mended by this many right answers in a row.
+// A weak spot is mended by this many right answers, with no slip of its own between them.
 pub const streak_to_mend = 3
 
 // What there is to practice: one link, or one shape wherever it turns up in the tree.

@@ -40,7 +40,7 @@ test "someone who knows every link is told of the mix-up, and practices the shap
     press_all(tab, right_answer)
   }
 
-  expect tab.is_visible("That’s three in a row, so this shape is mended.")
+  expect tab.is_visible("That makes three, so this shape is mended.")
   expect score(tab) == ["3 of 4", "3", "1"] and tab.count(css(".spot")) == 0
 }
 

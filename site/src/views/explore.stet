@@ -1,7 +1,7 @@
 // The screen for looking up any two people.
 import icons { Icon }
 import ../kinship/family { Family }
-import ../kinship/ties
+import ../kinship/ties { Tie }
 import ../kinship/trace { Trace }
 import ../kinship/tree { Id }
 import ../kinship/working
@@ -54,7 +54,7 @@ pub view Explore(family: Family, subject: Id, other: Id, on.ask: (Id, Id)) {
         <div class="chips" role="group" aria-label="Ways they’re related">
           for i, each in @found key i {
             <button aria-pressed={each == @tie} on.click={@chosen = i}>
-              {family.word_for(each)}
+              {way_label(family, each, @found)}
             </button>
           }
         </div>
@@ -89,4 +89,11 @@ pub view Explore(family: Family, subject: Id, other: Id, on.ask: (Id, Id)) {
       />
     </section>
   </div>
+}
+
+// Double cousins have the same word twice, so those are told apart by where their lines meet.
+fn way_label(family: Family, tie: Tie, all: [Tie]) -> Text {
+  word = family.word_for(tie)
+  if all.count(other => family.word_for(other) == word) == 1 { return word }
+  "{word}, through {family.name(tie.subject.top())}"
 }

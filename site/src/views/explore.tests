@@ -1,4 +1,5 @@
 import test_tabs { css, open_tab }
+import ../helpers { open_file }
 
 with test_tabs
 
@@ -31,4 +32,23 @@ test "each tag says what its person is, and can be picked" {
   expect tab.texts(css("h2")) == ["There’s no word for what Gail is to Maya."]
   tab.click("Pick Maya")
   expect tab.is_visible("Pick someone else in the tree, to see what they are to Maya.")
+}
+
+const double_cousins = `
+  {"people": [
+    {"name": "Al", "parents": ["Cy", "Di"]}, {"name": "Bo", "parents": ["Ed", "Flo"]},
+    {"name": "Cy", "parents": ["Gus"]}, {"name": "Ed", "parents": ["Gus"]}, {"name": "Gus"},
+    {"name": "Di", "parents": ["Hal"]}, {"name": "Flo", "parents": ["Hal"]}, {"name": "Hal"}
+  ]}
+  `
+
+test "double cousins can be traced up either side" {
+  tab = open_tab("/")
+  tab.click("My family")
+  open_file(tab, double_cousins)
+  tab.click("Look up")
+  expect tab.texts(css(".chips button"))
+    == ["first cousin, through Gus", "first cousin, through Hal"]
+  tab.click("first cousin, through Hal")
+  expect tab.texts(css(".ladder .name")) == ["Bo", "Flo", "Al", "Di", "Hal"]
 }

@@ -63,7 +63,7 @@ pub view NextButtons() {
 
   if outcome.is_right and outcome.practiced is some(focus) and not open {
     <Finding is_good={true}>
-      "That’s three in a row, so this {if focus is :link(_) { "link" } else { "shape" }} is mended."
+      "That makes three, so this {if focus is :link(_) { "link" } else { "shape" }} is mended."
     </Finding>
   }
   <div class="row">
