@@ -31,8 +31,6 @@ pub fn of(family: Family) -> Drawing {
 
 pub fn Drawing.rows(self) -> Int { @layout.rows }
 
-pub fn Drawing.row_of(self, person: Id) -> Int { @layout.place(person).row }
-
 pub fn Drawing.width(self) -> F64 {
   max(@layout.columns * column_width + 2.0 * margin, least_width)
 }

@@ -42,10 +42,6 @@ pub fn Pair.reversed(self) -> Pair { Pair { subject: @other, other: @subject } }
 
 pub fn Pair.has(self, person: Id) -> Bool { person == @subject or person == @other }
 
-pub fn Progress.spot(self, focus: Focus) -> Spot? {
-  @spots.first_where(spot => spot.focus == focus)
-}
-
 pub fn Progress.record(edit self, outcome: Outcome) {
   // Whatever went wrong has to be practiced from the start.
   claim every fault in outcome.faults { @spots.has(Spot { focus: fault, origin: outcome.pair }) }

@@ -8,6 +8,8 @@ fn after(outcomes: [Outcome]) -> Progress {
   progress
 }
 
+fn Progress.spot(self, focus: Focus) -> Spot? { @spots.first_where(spot => spot.focus == focus) }
+
 fn wrong(fault: Focus) -> Outcome { Outcome { pair, is_right: false, faults: [fault] } }
 
 fn right(practiced: Focus?) -> Outcome { Outcome { pair, is_right: true, practiced } }

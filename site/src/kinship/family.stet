@@ -119,10 +119,9 @@ pub fn Family.remove_person(edit self, id: Id) {
   if @me == id { @me = none }
 }
 
+// This does nothing for someone who has gone, as they may have in another tab.
 pub fn Family.set_me(edit self, id: Id) {
-  proved require @has(id)
-
-  @me = id
+  if @has(id) { @me = id }
 }
 
 pub fn Family.add_parent(edit self, link: Link, is_adoptive: Bool = false) {

@@ -67,6 +67,14 @@ test "leaving a bad name for a button still presses the button" {
   expect links(tab) == [] and tab.value("Name") == "Ada"
 }
 
+test "the terms are for whoever says that it's them" {
+  tab = start_family()
+  add(tab, "parent", "Mom", "she")
+  select(tab, "Mom")
+  tab.click("This is me")
+  expect tab.texts(css(".tree .caption")) == ["daughter"] and tab.is_visible("This is you")
+}
+
 test "every edit can be undone" {
   tab = start_family()
   add(tab, "parent", "Mom", "she")
