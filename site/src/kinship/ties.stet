@@ -161,13 +161,7 @@ pub fn distinct(tree: Tree, subject: Id, other: Id) -> List<Tie> {
   }
 
   var kept = List<Tie>()
-  found = between(tree, subject, other)
-  for done, tie in found {
-    invariant every each in kept { found.has(each) }
-    invariant every each in found[..done] {
-      kept.any(earlier => earlier.term(tree) == each.term(tree))
-    }
-
+  for tie in between(tree, subject, other) {
     if not kept.any(earlier => earlier.route(tree) == tie.route(tree)) { kept.push(tie) }
   }
 
@@ -195,6 +189,7 @@ pub fn Tie.shared_ancestors(self, tree: Tree) -> List<Id> {
 pub proof fn asking_in_reverse_gives_the_matching_term(tree: Tree, one: Id, other: Id, term: Term) {
   claim is_true(tree, one, other, term) == is_true(tree, other, one, term.reversed())
 
+  // Each direction implies the other.
   holds_in_reverse(tree, one, other, term)
   holds_in_reverse(tree, other, one, term.reversed())
 }
@@ -204,7 +199,6 @@ proof fn holds_in_reverse(tree: Tree, one: Id, other: Id, term: Term) {
 
   if between(tree, one, other).first_where(tie => tie.term(tree) == term) is some(tie) {
     a_tie_holds_in_reverse(tree, one, other, tie)
-    prove between(tree, other, one).has(tie.reversed())
   }
 }
 

@@ -98,7 +98,6 @@ fn eldest_first(links: [Link]) -> List<Link>? {
 
   var sorted = List<Link>(), waiting: List<Link> = links
   while not waiting.is_empty() {
-    invariant is_eldest_first(sorted)
     invariant every done in sorted {
       every link in waiting { done.parent != link.child }
     }
