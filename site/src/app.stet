@@ -2,6 +2,7 @@
 import widgets/dialog
 import widgets/tabs
 import widgets/toasts
+import widgets/tooltips
 import ./state/families
 import ./state/lookup
 import ./views/drill_screen { DrillScreen }
@@ -37,6 +38,7 @@ view Page() {
   </main>
   <dialog.ConfirmDialog/>
   <toasts.ToastList/>
+  <tooltips.Tooltips/>
 }
 
 view FamilyChooser() {

@@ -53,7 +53,7 @@ view Toolbar() {
     <button
       class="ghost icon"
       aria-label="Undo"
-      title="Undo"
+      data-tip="Undo"
       disabled={not families.can_undo}
       on.click={families.step_back()}
     >
@@ -62,7 +62,7 @@ view Toolbar() {
     <button
       class="ghost icon"
       aria-label="Redo"
-      title="Redo"
+      data-tip="Redo"
       disabled={not families.can_redo}
       on.click={families.step_forward()}
     >

@@ -44,7 +44,7 @@ pub view Explore(family: Family, subject: Id, other: Id, on.ask: (Id, Id)) {
         <button
           class="ghost icon"
           aria-label="Ask in reverse"
-          title="Ask in reverse"
+          data-tip="Ask in reverse"
           on.click={ask(other, subject)}
         >
           <Icon name={icons.arrow_left_right}/>

@@ -101,7 +101,12 @@ view LinkRow(family: Family, hop: Hop, on.select) {
         "adoptive"
       </label>
     }
-    <button class="ghost icon small" aria-label="Unlink {name}" title="Unlink" on.click={unlink()}>
+    <button
+      class="ghost icon small"
+      aria-label="Unlink {name}"
+      data-tip="Unlink"
+      on.click={unlink()}
+    >
       <Icon name={icons.x}/>
     </button>
   </li>
