@@ -32,6 +32,8 @@ test "someone who knows every link is told of the mix-up, and practices the shap
   expect tab.count(css(".ladder .note")) == 0
   press_all(tab, right_answer)
   expect heading(tab) == "Degree and “removed” got mixed up"
+  expect tab.texts(css(".finding.good")) == ["The links. You knew every one."]
+  expect tab.has_text(css(".finding:not(.good)"), "You said “first cousin twice removed”.")
   expect tab.texts(css(".spot")) == ["Pairs like Rosa and Ben"]
   for button in ["Practice this shape", "Keep practicing", "Keep practicing"] {
     tab.click(button)
@@ -120,4 +122,32 @@ test "in a large family, the drill draws just the part that bears on the questio
   tab.click("Drill")
   expect 2 <= tab.count(css(".tree .tag")) <= 3 and tab.texts(css(".tree .name")).has("Ma")
   expect tab.count(css(`.tree [data-part="subject"], .tree [data-part="other"]`)) == 2
+}
+
+// Cy's grandmother has adopted her, so Cy is related to each of the others in two ways.
+const raised_by_gran = `
+  {"me": "Cy", "people": [
+    {"name": "Gran", "gender": "female"},
+    {"name": "Bea", "gender": "female", "parents": ["Gran"]},
+    {"name": "Cy", "gender": "female", "parents": ["Bea"], "adoptive_parents": ["Gran"]}
+  ]}
+  `
+
+test "the less obvious of two relationships is accepted, and the other is mentioned" {
+  tab = open_tab("/")
+  tab.click("Make new questions about Maya")
+  tab.click("My family")
+  open_file(tab, raised_by_gran)
+  tab.click("Drill")
+  (buttons, also): (List<Str>, Str) = match heading(tab) {
+    "What is Gran to Cy?" => (["mother", "grandmother"], "mother")
+    "What is Cy to Gran?" => (["daughter", "granddaughter"], "daughter")
+    "What is Bea to Cy?" => (["sister"], "mother")
+    else => (["sister"], "daughter")
+  }
+
+  press_all(tab, buttons + ["Check"])
+  expect heading(tab) == "That’s right!"
+  expect tab.texts(css(".also"))
+    == ["They’re related in more than one way, so “{also}” would be right too."]
 }

@@ -75,6 +75,16 @@ test "the terms are for whoever says that it's them" {
   expect tab.texts(css(".tree .caption")) == ["daughter"] and tab.is_visible("This is you")
 }
 
+test "a pronoun changes the word, and marking an adoption doesn't" {
+  tab = start_family()
+  add(tab, "parent", "Sam", "she")
+  select(tab, "Sam")
+  tab.click("he")
+  expect tab.texts(css(".tree .caption")) == ["father"] and tab.count(css(".tree .adoptive")) == 0
+  tab.click("Adoptive link with Ada")
+  expect tab.texts(css(".tree .caption")) == ["father"] and tab.count(css(".tree .adoptive")) == 1
+}
+
 test "every edit can be undone" {
   tab = start_family()
   add(tab, "parent", "Mom", "she")

@@ -1,4 +1,4 @@
-import test_tabs { css, open_tab }
+import test_tabs { css, open_tab, wait }
 import ../helpers { open_file }
 
 with test_tabs
@@ -51,4 +51,25 @@ test "double cousins can be traced up either side" {
     == ["first cousin, through Gus", "first cousin, through Hal"]
   tab.click("first cousin, through Hal")
   expect tab.texts(css(".ladder .name")) == ["Bo", "Flo", "Al", "Di", "Hal"]
+}
+
+test "an adoptive link is dotted on the ladder, and counts in full" {
+  tab = open_tab("/")
+  tab.click("Look up")
+  tab.type("To whom", "Nora")
+  tab.type("Who", "Iris")
+  expect tab.texts(css("h2")) == ["Iris is Nora’s first cousin."]
+  expect tab.count(css(".ladder .branch")) == 4 and tab.count(css(".ladder .adoptive")) == 1
+}
+
+test "on a phone, the tree opens close up and follows whoever is looked up" {
+  tab = open_tab("/")
+  tab.resize(390, 800)
+  tab.click("Look up")
+  for name in ["Tess", "Finn"] {
+    tab.type("Who", name)
+    wait(1s)
+    tag = tab.bounding_box("Pick {name}")
+    expect tag.width > 55.0 and 0.0 < tag.x < 390.0 - tag.width
+  }
 }
