@@ -43,6 +43,7 @@ pub fn Round.answer(edit self, tree: Tree, given: Term?) {
     @stage == (if is_true { :right } else { :climbing })
   }
 
+  claim if old @stage == :asking { @first_answer == given and @forgotten.is_empty() }
   claim if old @stage != :asking { identical(self, old self) }
 
   if @stage != :asking { return }
