@@ -2,7 +2,7 @@
 import json { Json }
 import unicode
 import ./ties { Tie }
-import ./tree { Id, Link, Tree }
+import ./tree { Id, Link, Tree, are_these_two }
 import ./words { Gender }
 
 pub const max_name_length = 40
@@ -96,6 +96,13 @@ fn Family.vet_name(self, name: Str, owner: Id?) -> Text {
 
 // The first person to be added is taken to be the one who's using the page.
 pub fn Family.add_person(edit self, name: Str, gender: Gender) -> Id {
+  claim if fails { identical(self, old self) }
+  claim if succeeds {
+    @ids() == old @ids() + [result] and not (old self).has(result)
+  }
+
+  claim identical(@tree, old @tree) and @adoptions == old @adoptions
+
   person = Person { id: @next_id, name: @vet_name(name, none), gender }
   if @people.is_empty() { @me = person.id }
   @people.push(person)
@@ -104,6 +111,9 @@ pub fn Family.add_person(edit self, name: Str, gender: Gender) -> Id {
 }
 
 pub fn Family.change_person(edit self, id: Id, name: Str, gender: Gender) {
+  claim identical(self, Family { ..old self, people: @people }) and @ids() == old @ids()
+  claim every at, person in old @people { person.id == id or @people[at] == person }
+
   vetted = @vet_name(name, id)
   @people = @people.map(person => if person.id == id {
     Person { id, name: vetted, gender }
@@ -113,6 +123,18 @@ pub fn Family.change_person(edit self, id: Id, name: Str, gender: Gender) {
 }
 
 pub fn Family.remove_person(edit self, id: Id) {
+  claim every person: Person {
+    @people.has(person) == (person.id != id and old @people.has(person))
+  }
+
+  claim every a: Id, b: Id {
+    @tree.is_parent(a, b) == (a != id and b != id and (old @tree).is_parent(a, b))
+  }
+
+  claim every a: Id, b: Id {
+    @tree.are_couple(a, b) == (a != id and b != id and (old @tree).are_couple(a, b))
+  }
+
   @tree.remove_person(id)
   @adoptions.retain(link => link.child != id and link.parent != id)
   @people.retain(person => person.id != id)
@@ -121,6 +143,8 @@ pub fn Family.remove_person(edit self, id: Id) {
 
 // This does nothing for someone who has gone, as they may have in another tab.
 pub fn Family.set_me(edit self, id: Id) {
+  claim identical(self, Family { ..old self, me: @me })
+
   if @has(id) { @me = id }
 }
 
@@ -129,6 +153,12 @@ pub fn Family.add_parent(edit self, link: Link, is_adoptive: Bool = false) {
 
   // An adoptive link goes into the tree just as any other does.
   claim if succeeds { @tree.is_parent(link.parent, link.child) }
+  claim every other: Link {
+    other == link or @tree.links.has(other) == old @tree.links.has(other)
+  }
+
+  claim @tree.couples == old @tree.couples and @people == old @people
+  claim if fails { identical(self, old self) } else { @is_adoptive(link) == is_adoptive }
 
   @tree.add_link(link)
   @set_adoptive(link, is_adoptive)
@@ -138,12 +168,21 @@ pub fn Family.set_adoptive(edit self, link: Link, is_adoptive: Bool) {
   // No relationship changes, since they're all derived from the tree.
   claim identical(@tree, old @tree)
   claim @is_adoptive(link) == is_adoptive
+  claim every other: Link {
+    other == link or @is_adoptive(other) == (old self).is_adoptive(other)
+  }
 
   @adoptions.retain(other => other != link)
   if is_adoptive { @adoptions.push(link) }
 }
 
 pub fn Family.remove_parent(edit self, link: Link) {
+  claim every other: Link {
+    @tree.links.has(other) == (other != link and old @tree.links.has(other))
+  }
+
+  claim @tree.couples == old @tree.couples and @people == old @people
+
   @tree.remove_link(link)
   @set_adoptive(link, false)
 }
@@ -151,10 +190,26 @@ pub fn Family.remove_parent(edit self, link: Link) {
 pub fn Family.add_couple(edit self, one: Id, other: Id) {
   proved require @has(one) and @has(other)
 
+  claim fails == (one == other or old @tree.are_couple(one, other))
+  claim every a: Id, b: Id {
+    @tree.are_couple(a, b)
+      == ((succeeds and are_these_two(a, b, one, other)) or (old @tree).are_couple(a, b))
+  }
+
+  claim @tree.links == old @tree.links and @people == old @people
+
   @tree.add_couple(one, other)
 }
 
-pub fn Family.remove_couple(edit self, one: Id, other: Id) { @tree.remove_couple(one, other) }
+pub fn Family.remove_couple(edit self, one: Id, other: Id) {
+  claim every a: Id, b: Id {
+    @tree.are_couple(a, b) == (not are_these_two(a, b, one, other) and (old @tree).are_couple(a, b))
+  }
+
+  claim @tree.links == old @tree.links and @people == old @people
+
+  @tree.remove_couple(one, other)
+}
 
 // The part of the family that bears on these people: their ancestors, and the partners of them all.
 pub fn Family.around(self, people: [Id]) -> Family {

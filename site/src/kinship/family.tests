@@ -34,3 +34,75 @@ test "someone who's removed leaves nothing behind" {
   expect family.ids() == [ray] and family.me is none
   expect family.tree.links.is_empty() and not family.is_adoptive(link)
 }
+
+type Few = Int where 1 <= it <= 4
+type Edit = link(Few, Few, Bool) | unlink(Few, Few) | join(Few, Few) | part(Few, Few) | remove(Few)
+
+// All that has been entered, as (child, parent) pairs, and each couple both ways round.
+data Entered {
+  people: List<Id> = [1, 2, 3, 4],
+  links: List<(Id, Id)> = [],
+  adoptions: List<(Id, Id)> = [],
+  couples: List<(Id, Id)> = [],
+}
+
+fn Entered.descends(self, person: Id, elder: Id) -> Bool {
+  person == elder or @links.any(((child, parent)) => child == person and @descends(parent, elder))
+}
+
+fn Entered.apply(edit self, change: Edit) {
+  match change {
+    :link(child, parent, is_adoptive) => {
+      if not @people.has(child) or not @people.has(parent) { return }
+      if @links.has((child, parent)) or @descends(parent, child) { return }
+      @links.push((child, parent))
+      if is_adoptive { @adoptions.push((child, parent)) }
+    }
+    :unlink(child, parent) => @forget(pair => pair == (child, parent))
+    :join(a, b) => if a != b and @people.has(a) and @people.has(b) {
+      @couples.extend([(a, b), (b, a)])
+    }
+    :part(a, b) => @couples.retain(pair => pair != (a, b) and pair != (b, a))
+    :remove(gone) => {
+      @people.retain(id => id != gone)
+      @forget(pair => pair.0 == gone or pair.1 == gone)
+      @couples.retain(pair => pair.0 != gone and pair.1 != gone)
+    }
+  }
+}
+
+fn Entered.forget(edit self, is_gone: fn((Id, Id)) -> Bool) {
+  @links.retain(pair => not is_gone(pair))
+  @adoptions.retain(pair => not is_gone(pair))
+}
+
+fn Family.apply(edit self, change: Edit) {
+  match change {
+    :link(child, parent, is_adoptive) => if @has(child) and @has(parent) {
+      @add_parent(Link { child, parent }, is_adoptive: is_adoptive)
+    }
+    :unlink(child, parent) => @remove_parent(Link { child, parent })
+    :join(a, b) => if @has(a) and @has(b) { @add_couple(a, b) }
+    :part(a, b) => @remove_couple(a, b)
+    :remove(gone) => @remove_person(gone)
+  }
+}
+
+test "after any edits, a family holds just what a plain list of them does" (changes: List<Edit>) {
+  var family = Family(), entered = Entered {}
+  for name in ["A", "B", "C", "D"] { _ = family.add_person(name, :neutral) }
+  for change in changes {
+    _ = family.apply(change) catch _ {}
+    entered.apply(change)
+    expect family.ids() == entered.people
+    for a in 1..=4 {
+      for b in 1..=4 {
+        expect family.tree.is_parent(b, a) == entered.links.has((a, b))
+        expect family.is_adoptive(Link { child: a, parent: b }) == entered.adoptions.has((a, b))
+        expect family.tree.are_couple(a, b) == entered.couples.has((a, b))
+      }
+    }
+
+    expect json.try_decode<Family>(json.encode(family)) == family
+  }
+}

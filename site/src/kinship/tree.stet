@@ -111,19 +111,56 @@ fn eldest_first(links: [Link]) -> List<Link>? {
   sorted
 }
 
-pub fn Tree.remove_link(edit self, link: Link) { @links.retain(other => other != link) }
+pub fn Tree.remove_link(edit self, link: Link) {
+  claim every other: Link {
+    @links.has(other) == (other != link and old @links.has(other))
+  }
+
+  claim @couples == old @couples
+
+  @links.retain(other => other != link)
+}
+
+// Whether `a` and `b` are these two, in either order.
+pub spec fn are_these_two(a: Id, b: Id, one: Id, other: Id) -> Bool {
+  (a == one and b == other) or (a == other and b == one)
+}
 
 pub fn Tree.add_couple(edit self, one: Id, other: Id) {
+  claim fails == (one == other or old @are_couple(one, other))
+  claim if fails { identical(self, old self) }
+  claim if succeeds {
+    every a: Id, b: Id {
+      @are_couple(a, b) == (are_these_two(a, b, one, other) or (old self).are_couple(a, b))
+    }
+  }
+
+  claim @links == old @links
+
   if one == other { fail Refusal.same_person }
   if @are_couple(one, other) { fail Refusal.already_linked }
   @couples.push(Couple { first: min(one, other), second: max(one, other) })
 }
 
 pub fn Tree.remove_couple(edit self, one: Id, other: Id) {
+  claim every a: Id, b: Id {
+    @are_couple(a, b) == (not are_these_two(a, b, one, other) and (old self).are_couple(a, b))
+  }
+
+  claim @links == old @links
+
   @couples.retain(couple => (couple.first, couple.second) != (min(one, other), max(one, other)))
 }
 
 pub fn Tree.remove_person(edit self, person: Id) {
+  claim every a: Id, b: Id {
+    @is_parent(a, b) == (a != person and b != person and (old self).is_parent(a, b))
+  }
+
+  claim every a: Id, b: Id {
+    @are_couple(a, b) == (a != person and b != person and (old self).are_couple(a, b))
+  }
+
   @links.retain(link => link.child != person and link.parent != person)
   @couples.retain(couple => couple.first != person and couple.second != person)
 }

@@ -67,6 +67,20 @@ test "leaving a bad name for a button still presses the button" {
   expect links(tab) == [] and tab.value("Name") == "Ada"
 }
 
+test "unlinking one parent, partner or child leaves the others" {
+  tab = start_family()
+  for (kind, name) in [("parent", "Mom"), ("parent", "Dad"), ("partner", "Bo"), ("partner", "Cy")] {
+    add(tab, kind, name, "they")
+  }
+
+  add(tab, "child", "Di", "they")
+  add(tab, "child", "Ed", "they")
+  press_all(tab, ["Unlink Mom", "Unlink Cy", "Unlink Di"])
+  expect links(tab) == ["Dad parent", "Bo partner", "Ed child"]
+  select(tab, "Mom")
+  expect links(tab) == ["Dad partner"]
+}
+
 test "the terms are for whoever says that it's them" {
   tab = start_family()
   add(tab, "parent", "Mom", "she")
