@@ -70,10 +70,28 @@ pub fn Tree.add_link(edit self, link: Link) {
 
   claim @couples == old @couples
 
+  // A link is refused only for a reason that's true.
+  claim if fails :same_person { link.child == link.parent }
+  claim if fails :already_linked { old @links.has(link) }
+  claim if fails :too_many_parents { old @links.count(other => other.child == link.child) >= 4 }
+  claim if succeeds { old @links.count(other => other.child == link.child) < 4 }
+  claim if fails :own_ancestor { (old self).descends(link.parent, link.child) }
+
   if link.child == link.parent { fail Refusal.same_person }
   if @links.has(link) { fail Refusal.already_linked }
   if @parents(link.child).size >= max_parents { fail Refusal.too_many_parents }
-  links = eldest_first(copy @links + [link]) else fail Refusal.own_ancestor
+  wanted = copy @links + [link]
+  links = eldest_first(wanted) else {
+    prove every knot: List<Link> {
+      if is_knot_in(wanted, knot) { @descends(link.parent, link.child) }
+    } by {
+      a_knot_leads_to_the_new_link(self, link, knot, knot[0])
+      a_knot_leads_to_the_new_link(self, link, knot, link)
+    }
+
+    fail Refusal.own_ancestor
+  }
+
   if has_too_many_lines(links) { fail Refusal.too_tangled }
   @links = links
 }
@@ -96,6 +114,10 @@ fn eldest_first(links: [Link]) -> List<Link>? {
     is_eldest_first(sorted) and every link: Link { sorted.has(link) == links.has(link) }
   }
 
+  claim if result is none {
+    any knot: List<Link> { is_knot_in(links, knot) }
+  }
+
   var sorted = List<Link>(), waiting: List<Link> = links
   while not waiting.is_empty() {
     invariant every done in sorted {
@@ -104,11 +126,40 @@ fn eldest_first(links: [Link]) -> List<Link>? {
 
     invariant every link: Link { links.has(link) == (sorted.has(link) or waiting.has(link)) }
 
-    ready = try waiting.find_where(link => waiting.all(other => other.child != link.parent))
+    ready = waiting.find_where(link => waiting.all(other => other.child != link.parent)) else {
+      prove is_knot_in(links, waiting)
+      return none
+    }
+
     sorted.push(waiting.remove(ready))
   }
 
   sorted
+}
+
+// Some of the links, of which none is the eldest, since another leads on up from each.
+spec fn is_knot_in(links: [Link], knot: [Link]) -> Bool {
+  not knot.is_empty() and every link in knot {
+    links.has(link) and knot.any(next => next.child == link.parent)
+  }
+}
+
+// A tree has no knot of its own, so climbing one has to come to the link that's being added.
+proof fn a_knot_leads_to_the_new_link(tree: Tree, added: Link, knot: [Link], from: Link) {
+  require is_knot_in(tree.links + [added], knot) and knot.has(from)
+  claim knot.has(added) and tree.descends(from.parent, added.child)
+  decreases seniority(tree, from.parent)
+
+  if knot.first_where(next => next.child == from.parent) is some(next) and next != added {
+    a_knot_leads_to_the_new_link(tree, added, knot, next)
+  }
+}
+
+// Whether someone is `elder`, or is any number of generations below them.
+pub spec fn Tree.descends(self, person: Id, elder: Id) -> Bool {
+  decreases seniority(self, person)
+
+  person == elder or any link in @links { link.child == person and @descends(link.parent, elder) }
 }
 
 pub fn Tree.remove_link(edit self, link: Link) {

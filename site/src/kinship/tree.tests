@@ -67,3 +67,17 @@ test "a family with too many lines to trace is refused" {
   expect ladder(8).lines_from(15).size == 255
   expect ladder(9) fails Refusal.too_tangled
 }
+
+test "someone can have 500 lines, and no more" {
+  // In the ladder, 15 has 255 lines, 13 has 127, 11 has 63, 9 has 31, 7 has 15 and 5 has 7.
+  var tree = ladder(8)
+  for (child, parent) in [(20, 9), (20, 7), (20, 5), (21, 15), (21, 13), (21, 11), (21, 20)] {
+    tree.add_link(Link { child, parent })
+  }
+
+  expect tree.lines_from(21).size == 500
+
+  // The line that's one too many may be added below, or far above.
+  expect tree.add_link(Link { child: 22, parent: 21 }) fails Refusal.too_tangled
+  expect tree.add_link(Link { child: 20, parent: 23 }) fails Refusal.too_tangled
+}
