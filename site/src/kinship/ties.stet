@@ -1,4 +1,5 @@
 // Finds every way in which two people are related, by tracing both up the tree.
+import ./glossary
 import ./terms { Bond, Term }
 import ./tree { Id, Tree }
 
@@ -52,6 +53,10 @@ fn is_step_ancestor(side: Side) -> Bool { side.is_by_marriage() and side.steps()
 // A parent who simply wasn't entered doesn't make anyone a half sibling, so each of the two needs a
 // parent of their own.
 fn are_half_siblings(tree: Tree, one: Id, other: Id, shared: Id) -> Bool {
+  claim if tree.is_parent(shared, one) and tree.is_parent(shared, other) {
+    result == glossary.are_half(tree, one, other)
+  }
+
   tree.parents(one).all(parent => parent == shared or not tree.is_parent(parent, other))
     and tree.parents(one).any(parent => parent != shared)
     and tree.parents(other).any(parent => parent != shared)

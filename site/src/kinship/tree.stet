@@ -248,6 +248,15 @@ fn starting_at(person: Id, lines: [List<Id>]) -> List<List<Id>> {
   lines.map(line => [person] + line)
 }
 
+pub proof fn each_step_of_a_line_is_a_link(tree: Tree, person: Id, line: [Id], at: Int) {
+  require tree.is_line_from(person, line) and 1 <= at < line.size
+  claim tree.is_parent(line[at], line[at - 1])
+
+  if at > 1 {
+    each_step_of_a_line_is_a_link(tree, line[1], line[1..], at - 1)
+  }
+}
+
 pub proof fn nobody_is_their_own_ancestor(tree: Tree, person: Id, line: [Id], steps: Int) {
   require tree.is_line_from(person, line) and 1 <= steps < line.size
   claim line[steps] != person
