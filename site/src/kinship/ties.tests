@@ -1,3 +1,5 @@
+import ./samples
+import ./terms { Role }
 import ./tree { Link }
 import ./words
 
@@ -44,6 +46,20 @@ test "half needs a different parent on each side" {
   expect said("ab>c ax>d c>e d>f", 'e', 'f') == ["half first cousin"]
   expect said("ab>c a>d", 'c', 'd') == ["sister"]
   expect said("abx>c aby>d", 'c', 'd') == ["sister"]
+}
+
+test "half stays half, however far down the lines go" {
+  family = "ab>c ax>d c>e d>f e>g f>h h>i"
+  expect said(family, 'c', 'h') == ["half-great-aunt"]
+  expect said(family, 'g', 'h') == ["half second cousin"]
+  expect said(family, 'i', 'g') == ["half second cousin once removed"]
+}
+
+test "an ancestor's partner is a step-relative, however far up they are" {
+  family = "a+x a>b b>c c>d d+y"
+  expect said(family, 'x', 'c') == ["step-grandmother"]
+  expect said(family, 'd', 'x') == ["step-great-granddaughter"]
+  expect said(family, 'b', 'y') == ["grandmother-in-law"] and said(family, 'x', 'y') == []
 }
 
 test "a couple ties each partner to the other's relatives" {
@@ -113,4 +129,136 @@ test "blood ties agree with plain climbing" (links: List<(Few, Few)>, couples: L
     counts = found.map(tie => (Int(tie.subject.steps()), Int(tie.other.steps())))
     expect counts.sorted() == counts_by_climbing(made.links, [], 0, other).sorted()
   }
+}
+
+// The rest of this file is a plain model of every term. It works down from each ancestor, where the
+// code works up from each person, and it reads nothing but the raw links and couples.
+fn raw_parents(made: Tree, child: Id) -> List<Id> {
+  made.links.filter(link => link.child == child).map(link => link.parent)
+}
+
+fn raw_partners(made: Tree, person: Id) -> List<Id> {
+  made.couples.filter(couple => couple.first == person).map(couple => couple.second)
+    + made.couples.filter(couple => couple.second == person).map(couple => couple.first)
+}
+
+// Every way down from one person, with the eldest first.
+fn descents(made: Tree, top: Id) -> List<List<Id>> {
+  var found: List<List<Id>> = [[top]]
+  for link in made.links {
+    if link.parent == top {
+      found.append(descents(made, link.child).map(rest => [top] + rest))
+    }
+  }
+
+  found
+}
+
+fn plain_role(down: Int, other_down: Int) -> Role {
+  if down == 0 { return :ancestor(other_down) }
+  if other_down == 0 { return :descendant(down) }
+  if down == 1 {
+    return if other_down == 1 { :sibling } else { :aunt(other_down - 1) }
+  }
+
+  if other_down == 1 { return :niece(down - 1) }
+  if down < other_down {
+    :cousin(down - 1, other_down - down)
+  } else {
+    :cousin(other_down - 1, down - other_down)
+  }
+}
+
+type Facts = Set<(Id, Id, Term)>
+
+// Adds what the people at the feet of two ways down are to each other, and what the first one's
+// partners are to the second.
+fn add_fork(edit facts: Facts, made: Tree, left: [Id], right: [Id]) {
+  (one, other) = (left[left.size - 1], right[right.size - 1])
+  (role, back) =
+    (plain_role(left.size - 1, right.size - 1), plain_role(right.size - 1, left.size - 1))
+  var is_half = false
+  if left.size > 1 and right.size > 1 {
+    (mine, theirs) = (raw_parents(made, left[1]), raw_parents(made, right[1]))
+    is_half = mine.count(parent => theirs.has(parent)) == 1 and mine.size > 1 and theirs.size > 1
+  }
+
+  facts.add((one, other, Term { role, bond: if is_half { :half } else { :full } }))
+  for partner in raw_partners(made, one) {
+    if right.has(partner) or (left.size == 1 and raw_parents(made, right[1]).has(partner)) {
+      continue
+    }
+
+    bond: Bond = if left.size == 1 { :step } else { :in_law }
+    facts.add((partner, other, Term { role, bond }))
+    facts.add((other, partner, Term { role: back, bond }))
+  }
+}
+
+fn plain_facts(made: Tree, people: [Id]) -> Facts {
+  var facts = Facts()
+  for top in people {
+    ways = descents(made, top)
+    for left in ways {
+      for right in ways {
+        if left != right and left[1..].all(person => not right.has(person)) {
+          add_fork(edit facts, made, left, right)
+        }
+      }
+    }
+
+    for partner in raw_partners(made, top) {
+      facts.add((top, partner, Term { role: :partner }))
+      for child in people.filter(person => raw_parents(made, person).has(top)) {
+        for other in people.filter(person => raw_parents(made, person).has(partner)) {
+          if raw_parents(made, child).all(parent => not raw_parents(made, other).has(parent)) {
+            facts.add((child, other, Term { role: :sibling, bond: :step }))
+          }
+        }
+      }
+    }
+  }
+
+  facts
+}
+
+test "everyone's terms agree with a plain model, and the closest comes first" (seed: Int) {
+  family = samples.grown(seed)
+  var facts = Facts()
+  for one in family.ids() {
+    for other in family.ids() {
+      found = distinct(family.tree, one, other)
+      for tie in found { facts.add((one, other, tie.term(family.tree))) }
+      ranks = found.map(
+        tie => (
+          tie.term(family.tree).bond is :step | :in_law or tie.term(family.tree).role == :partner,
+          tie.subject.line.size + tie.other.line.size,
+        )
+      )
+      expect ranks == ranks.sorted()
+    }
+  }
+
+  expected = plain_facts(family.tree, family.ids())
+  expect facts.keys().filter(fact => not expected.has(fact)) == []
+  expect expected.keys().filter(fact => not facts.has(fact)) == []
+}
+
+test "the sample families have the distant and awkward terms" {
+  var terms = Set<Text>()
+  for seed in 0..20 {
+    family = samples.grown(seed)
+    for (_, _, term) in plain_facts(family.tree, family.ids()) {
+      terms.add(words.for_term(term, :female))
+    }
+  }
+
+  wanted = [
+    "half second cousin",
+    "third cousin",
+    "step-grandmother",
+    "stepsister",
+    "great-aunt by marriage",
+  ]
+  expect wanted.filter(term => not terms.has(term)).is_empty()
 }

@@ -1,0 +1,38 @@
+// Families for tests to run on. Links drawn evenly among a few people seldom reach past first
+// cousins, so these are grown a generation at a time.
+import random
+import ./family { Family }
+import ./tree { Id, Link }
+
+// Five generations of three. Most parents are from the generation above and most couples share one,
+// but not all, so there are also children raised by a grandparent, and cousins who marry.
+pub fn grown(seed: Int) -> Family {
+  var rng = random.new(seed), made = Family()
+
+  // The ids are in no order of age, since nothing may depend on that.
+  var people = List<Id>()
+  for number in 0..15 { people.push(made.add_person("Person {number}", :neutral)) }
+  rng.shuffle(edit people)
+
+  for at in 3..15 {
+    row = at / 3
+    for _ in 0..[0, 1, 1, 1, 2, 2, 2, 3][rng.below(8)] {
+      above = if rng.chance(0.9) { (row - 1) * 3 + rng.below(3) } else { rng.below(at) }
+      link = Link { child: people[at], parent: people[above] }
+      if made.has(link.child) and made.has(link.parent) and not made.tree.links.has(link) {
+        made.add_parent(link, is_adoptive: rng.chance(0.2))
+      }
+    }
+  }
+
+  for _ in 0..rng.below(6) {
+    at = rng.below(15)
+    beside = if rng.chance(0.8) { at / 3 * 3 + rng.below(3) } else { rng.below(15) }
+    (one, other) = (people[at], people[beside])
+    if made.has(one) and made.has(other) and one != other and not made.tree.are_couple(one, other) {
+      made.add_couple(one, other)
+    }
+  }
+
+  made
+}
