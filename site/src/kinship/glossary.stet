@@ -114,7 +114,7 @@ pub proof fn a_tie_shows_its_term(tree: Tree, subject: Id, other: Id, tie: Tie) 
   tops_are_parents(tree, tie)
 }
 
-proof fn tops_are_parents(tree: Tree, tie: Tie) {
+pub proof fn tops_are_parents(tree: Tree, tie: Tie) {
   (one, two) = (tie.subject.line, tie.other.line)
 
   require tree.is_line_from(one[0], one) and tree.is_line_from(two[0], two)

@@ -183,6 +183,27 @@ pub fn Tie.is_by_marriage(self) -> Bool {
 
 // Everyone at whom both lines end, which is usually a couple.
 pub fn Tie.shared_ancestors(self, tree: Tree) -> List<Id> {
+  claim if is_tie(tree, @subject.person, @other.person, self) {
+    result.is_empty() == (@subject.top() != @other.top())
+  }
+
+  claim if @subject.top() == @other.top() and @subject.steps() > 0 and @other.steps() > 0 {
+    every id: Id {
+      result.has(id)
+        == (tree.is_parent(id, @subject.line[@subject.steps() - 1])
+          and tree.is_parent(id, @other.line[@other.steps() - 1]))
+    }
+  }
+
+  prove if is_tie(tree, @subject.person, @other.person, self)
+      and @subject.steps() > 0
+      and @other.steps() > 0 {
+    tree.is_parent(@subject.top(), @subject.line[@subject.steps() - 1])
+      and tree.is_parent(@other.top(), @other.line[@other.steps() - 1])
+  } by {
+    glossary.tops_are_parents(tree, self)
+  }
+
   if @subject.top() != @other.top() { return [] }
   if @subject.below_top() is some(one) and @other.below_top() is some(other) {
     return tree.parents(one).filter(parent => tree.is_parent(parent, other))

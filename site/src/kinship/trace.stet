@@ -1,7 +1,7 @@
 // A tie, taken one link at a time.
 import json { Json }
 import ./ties { Side, Tie }
-import ./tree { Id, Link, Tree }
+import ./tree { Id, Link, Tree, each_step_of_a_line_is_a_link }
 
 pub type Way is Json = parent | child | partner
 
@@ -57,6 +57,18 @@ pub data Trace {
 }
 
 pub fn of(tree: Tree, tie: Tie) -> Trace {
+  claim result.subject == tie.subject.person and result.other == tie.other.person
+  claim if ties.is_tie(tree, tie.subject.person, tie.other.person, tie) {
+    is_climb_of(tree, tie, result.subject_hops + result.other_hops)
+  }
+
+  prove if ties.is_tie(tree, tie.subject.person, tie.other.person, tie) {
+    every hop in way_up(tie.subject) + way_up(tie.other) { hop.holds(tree) }
+  } by {
+    the_way_up_was_entered(tree, tie.subject)
+    the_way_up_was_entered(tree, tie.other)
+  }
+
   shared = tie.shared_ancestors(tree)
   var other_hops = hops_up(tie.other)
   if shared.is_empty() {
@@ -71,7 +83,47 @@ pub fn of(tree: Tree, tie: Tie) -> Trace {
   Trace { subject: tie.subject.person, other: tie.other.person, subject_hops, other_hops, shared }
 }
 
+// Whether these are the links to ask for: the subject's way up, then the other's, and last the
+// couple at the top if the lines end at one. The very last may go to another parent of both.
+pub spec fn is_climb_of(tree: Tree, tie: Tie, hops: [Hop]) -> Bool {
+  if hops.is_empty() or not every hop in hops { hop.holds(tree) } { return false }
+  (ways, last) = (way_up(tie.subject) + way_up(tie.other), hops[hops.size - 1])
+  if tie.subject.top() != tie.other.top() {
+    return hops == ways + [Hop { from: tie.other.top(), way: :partner, to: tie.subject.top() }]
+  }
+
+  hops.size == ways.size
+    and hops[..hops.size - 1] == ways[..ways.size - 1]
+    and (last == ways[ways.size - 1]
+      or (tie.subject.steps() > 0
+        and tie.other.steps() > 0
+        and last == Hop { ..ways[ways.size - 1], to: last.to }
+        and tree.is_parent(last.to, tie.subject.line[tie.subject.steps() - 1])))
+}
+
+spec fn way_up(side: Side) -> [Hop] {
+  to_partner: [Hop] = if side.person == side.line[0] {
+    []
+  } else {
+    [Hop { from: side.person, way: :partner, to: side.line[0] }]
+  }
+
+  to_partner + range_list(0, side.line.size - 1)
+    .map(at => Hop { from: side.line[at], way: :parent, to: side.line[at + 1] })
+}
+
+proof fn the_way_up_was_entered(tree: Tree, side: Side) {
+  require ties.is_side_of(tree, side.person, side)
+  claim every hop in way_up(side) { hop.holds(tree) }
+
+  prove every at in 1..side.line.size { tree.is_parent(side.line[at], side.line[at - 1]) } by {
+    each_step_of_a_line_is_a_link(tree, side.line[0], side.line, at)
+  }
+}
+
 fn hops_up(side: Side) -> List<Hop> {
+  claim result == way_up(side)
+
   var hops = List<Hop>()
   if side.is_by_marriage() {
     hops.push(Hop { from: side.person, way: :partner, to: side.line[0] })
