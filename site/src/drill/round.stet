@@ -29,15 +29,47 @@ pub type Round {
   // Nothing is held against a right answer, and nothing is decided before it has been tried.
   claim if @stage is :asking | :right { @forgotten.is_empty() }
   claim if @stage != :traced { @miscount is none }
+  // There's always a link to ask for while climbing, and none is skipped before the recount.
+  claim match @stage {
+    :asking | :right => @climbed == 0
+    :climbing => @climbed < @hops.size
+    :counting | :traced => @climbed == @hops.size
+  }
+  claim every hop in @forgotten { @hops.has(hop) }
+
+// Whether the round is true to this tree: its tie is a real one, and once there has been a first
+// answer, its links are that tie's, and it's being traced only if that answer was false.
+pub spec fn Round.fits(self, tree: Tree) -> Bool {
+  if not ties.is_tie(tree, @subject, @other, @tie) { return false }
+  if @stage == :asking { return true }
+  trace.is_climb_of(tree, @tie, @hops)
+    and if @stage == :right {
+      @first_answer == @tie.term(tree)
+    } else {
+      every tie: Tie {
+        not ties.is_tie(tree, @subject, @other, tie) or @first_answer != tie.term(tree)
+      }
+    }
+}
 
 // Returns none if the two aren't related.
 pub fn about(tree: Tree, subject: Id, other: Id) -> Round? {
+  claim (result is none) == not any tie: Tie { ties.is_tie(tree, subject, other, tie) }
+  claim if result is some(opened) {
+    opened.fits(tree)
+      and opened.stage == :asking
+      and opened.subject == subject
+      and opened.other == other
+  }
+
   Round { subject, other, tie: try ties.distinct(tree, subject, other).first() }
 }
 
 // None stands for "I'm not sure", here and in the other answers. An answer that comes at the wrong
 // stage, as from a button that's pressed twice, changes nothing.
 pub fn Round.answer(edit self, tree: Tree, given: Term?) {
+  proved require @fits(tree)
+
   spec is_true = given is some(term) and ties.is_true(tree, old @subject, old @other, term)
   claim if old @stage == :asking {
     @stage == (if is_true { :right } else { :climbing })
@@ -45,6 +77,11 @@ pub fn Round.answer(edit self, tree: Tree, given: Term?) {
 
   claim if old @stage == :asking { @first_answer == given and @forgotten.is_empty() }
   claim if old @stage != :asking { identical(self, old self) }
+  claim @fits(tree) and @subject == old @subject and @other == old @other
+
+  // An answer is judged by the tie that it came nearest to.
+  claim if given is none { @tie == old @tie }
+  claim if old @stage == :asking and given is some(term) { is_nearest(tree, @tie, term) }
 
   if @stage != :asking { return }
   if given is some(term) { @tie = nearest(tree, @subject, @other, term) }
@@ -58,13 +95,28 @@ fn Round.accepts(self, tree: Tree, given: Term?) -> Bool {
 }
 
 fn nearest(tree: Tree, subject: Id, other: Id, given: Term) -> Tie {
+  claim ties.is_tie(tree, subject, other, result) and is_nearest(tree, result, given)
+  claim if ties.is_true(tree, subject, other, given) { result.term(tree) == given }
+
   ties.distinct(tree, subject, other)
       .min_by(tie => slips.in_answer(given, tie.term(tree))?.distance else -1)
     else panic("a round is about two people who are related")
 }
 
+// Whether no other tie between the same two would make this answer a smaller slip.
+spec fn is_nearest(tree: Tree, chosen: Tie, given: Term) -> Bool {
+  slip = slips.in_answer(given, chosen.term(tree)) else return true
+  every tie: Tie {
+    if ties.is_tie(tree, chosen.subject.person, chosen.other.person, tie) {
+      slips.in_answer(given, tie.term(tree)) is some(other) and slip.distance <= other.distance
+    }
+  }
+}
+
 // The link that's being asked for.
 pub fn Round.hop(self) -> Hop? {
+  claim result == if @stage == :climbing { some(@hops[@climbed]) } else { none }
+
   if @stage == :climbing { @hops.get(@climbed) } else { none }
 }
 
@@ -81,6 +133,18 @@ pub fn Round.climb(edit self, tree: Tree, picked: Id?) {
     identical(self, old self)
   }
 
+  // Each link is asked for once, and then comes the recount.
+  claim if old @stage == :climbing {
+    @climbed == old @climbed + 1 and @stage is :climbing | :counting
+  }
+
+  claim identical(self, Round {
+    ..old self,
+    stage: @stage,
+    climbed: @climbed,
+    forgotten: @forgotten,
+  })
+
   hop = @hop() else return
   if not hop.is_met_by(tree, picked) { @forgotten.push(hop) }
   @climbed += 1
@@ -91,6 +155,11 @@ pub fn Round.recount(edit self, tree: Tree, given: Term?) {
   spec is_due = old @stage == :counting
   spec is_true = given is some(term) and ties.is_true(tree, old @subject, old @other, term)
   claim @forgotten == old @forgotten
+  claim if is_due {
+    identical(self, Round { ..old self, stage: :traced, miscount: @miscount })
+  } else {
+    identical(self, old self)
+  }
 
   // Someone who forgot a link, and counts well once they see it, isn't told that they can't count.
   claim if is_due and is_true and not @forgotten.is_empty() { @miscount is none }
@@ -100,6 +169,28 @@ pub fn Round.recount(edit self, tree: Tree, given: Term?) {
 
   // So is a wrong first answer from someone who knew every link.
   claim if is_due and @forgotten.is_empty() and @first_answer is not none { @miscount is not none }
+
+  // The verdict quotes a wrong recount. Failing that, it quotes the first answer, unless a
+  // forgotten link could explain it. With neither, someone who gave up is stuck, and anyone else is
+  // cleared.
+  claim if is_due {
+    if given is some(term) and not is_true {
+      @quotes(term)
+    } else if @forgotten.is_empty() and @first_answer is some(first) {
+      @quotes(first)
+    } else {
+      @miscount == if given is none { some(Miscount.stuck) } else { none }
+    }
+  }
+
+  // It names the slip that's in the answer that it quotes, and never quotes a true one.
+  claim if is_due and @miscount is some(:wrong(term, slip)) {
+    slips.in_answer(term, @tie.term(tree)) == slip
+  }
+
+  claim if is_due and (old self).fits(tree) and @miscount is some(:wrong(term, _)) {
+    not ties.is_true(tree, @subject, @other, term)
+  }
 
   if @stage != :counting { return }
   is_right = @accepts(tree, given)
@@ -113,6 +204,10 @@ pub fn Round.recount(edit self, tree: Tree, given: Term?) {
   } else if not is_right {
     @miscount = :stuck
   }
+}
+
+spec fn Round.quotes(self, answer: Term) -> Bool {
+  @miscount is some(:wrong(term, _)) and term == answer
 }
 
 pub fn Round.is_over(self) -> Bool { @stage is :right | :traced }

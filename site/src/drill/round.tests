@@ -68,3 +68,13 @@ test "the parent who isn't on the way up is a right answer too" {
   round.climb(links, id("Luis"))
   expect round.forgotten.is_empty() and round.hop()?.from == id("Carmen")
 }
+
+test "a recount that's wrong in a new way is the one that's judged, even if every link was known" {
+  var round = answered("Rosa", "Ben", cousin(1, 2))
+  round.climb_all()
+  var gave_up = copy round
+  round.recount(links, cousin(2, 0))
+  expect round.miscount == :wrong(cousin(2, 0), :removed)
+  gave_up.recount(links, none)
+  expect gave_up.miscount == :wrong(cousin(1, 2), :mixed_up)
+}

@@ -34,6 +34,8 @@ pub type Session {
   recent: List<Pair> = [],
   rng: Rng,
 }
+  // A question is always about the family that's on screen.
+  claim if @exercise is :relation(played) { played.fits(@family.tree) }
 
 pub fn Session.new(family: Family, seed: Int) -> Session {
   Session { family, rng: random.new(seed) }
@@ -41,9 +43,9 @@ pub fn Session.new(family: Family, seed: Int) -> Session {
 
 // Goes on with another family, or with this one after an edit.
 pub fn Session.change_family(edit self, take family: Family) {
+  @start(:nothing)
   @family = family
   @recent.clear()
-  @start(:nothing)
 }
 
 // Moves on to a new question or a review. Half of the new ones are about the family's "me", or all
@@ -79,6 +81,8 @@ pub fn Session.ask(edit self, pair: Pair?) {
 }
 
 fn Session.start(edit self, take exercise: Exercise) {
+  proved require if exercise is :relation(played) { played.fits(@family.tree) }
+
   @exercise = exercise
   @number += 1
   @focus = none
