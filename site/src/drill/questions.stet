@@ -3,7 +3,7 @@ import random { Rng }
 import ../chart/generations
 import ../kinship/family { Family }
 import ../kinship/terms { Term }
-import ../kinship/ties
+import ../kinship/ties { Tie }
 import ../kinship/trace { Hop }
 import ../kinship/tree { Id, Tree }
 import ./progress { Focus, Pair }
@@ -53,6 +53,18 @@ pub fn can_practice(family: Family, focus: Focus) -> Bool {
   match focus {
     :link(hop) => hop.holds(family.tree)
     :shape(term) => candidates(family, term).any(pair => has_term(family.tree, pair, term))
+  }
+}
+
+// The closest of a pair's ties that practices this. They may have a closer one that doesn't.
+pub fn tie_for(tree: Tree, pair: Pair, focus: Focus) -> Tie? {
+  ties.distinct(tree, pair.subject, pair.other).first_where(tie => practices(tree, tie, focus))
+}
+
+fn practices(tree: Tree, tie: Tie, focus: Focus) -> Bool {
+  match focus {
+    :shape(term) => tie.term(tree) == term or tie.term(tree) == term.reversed()
+    :link(hop) => trace.of(tree, tie).hops().any(asked => asked == hop or asked == hop.reversed())
   }
 }
 

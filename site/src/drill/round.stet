@@ -65,6 +65,9 @@ pub fn about(tree: Tree, subject: Id, other: Id) -> Round? {
   Round { subject, other, tie: try ties.distinct(tree, subject, other).first() }
 }
 
+// A round that's traced along this tie, unless the answer comes nearer to another.
+pub fn along(tie: Tie) -> Round { Round { subject: tie.subject.person, other: tie.other.person, tie } }
+
 // None stands for "I'm not sure", here and in the other answers. An answer that comes at the wrong
 // stage, as from a button that's pressed twice, changes nothing.
 pub fn Round.answer(edit self, tree: Tree, given: Term?) {
@@ -80,11 +83,12 @@ pub fn Round.answer(edit self, tree: Tree, given: Term?) {
   claim @fits(tree) and @subject == old @subject and @other == old @other
 
   // An answer is judged by the tie that it came nearest to.
-  claim if given is none { @tie == old @tie }
+  claim @tie == old @tie or (given is some(term) and not is_nearest(tree, old @tie, term))
   claim if old @stage == :asking and given is some(term) { is_nearest(tree, @tie, term) }
+  claim if old @stage == :asking { @hops == trace.of(tree, @tie).hops() }
 
   if @stage != :asking { return }
-  if given is some(term) { @tie = nearest(tree, @subject, @other, term) }
+  if given is some(term) { @tie = nearest(tree, @tie, term) }
   @first_answer = given
   @hops = trace.of(tree, @tie).hops()
   @stage = if @accepts(tree, given) { :right } else { :climbing }
@@ -94,11 +98,16 @@ fn Round.accepts(self, tree: Tree, given: Term?) -> Bool {
   given is some(term) and ties.is_true(tree, @subject, @other, term)
 }
 
-fn nearest(tree: Tree, subject: Id, other: Id, given: Term) -> Tie {
+// Of several that are as near, it keeps to the one that was opened, which may be the one to practice.
+fn nearest(tree: Tree, opened: Tie, given: Term) -> Tie {
+  spec subject = opened.subject.person
+  spec other = opened.other.person
+  proved require ties.is_tie(tree, subject, other, opened)
   claim ties.is_tie(tree, subject, other, result) and is_nearest(tree, result, given)
   claim if ties.is_true(tree, subject, other, given) { result.term(tree) == given }
+  claim if is_nearest(tree, opened, given) { result == opened }
 
-  ties.distinct(tree, subject, other)
+  ([copy opened] + ties.distinct(tree, opened.subject.person, opened.other.person))
       .min_by(tie => slips.in_answer(given, tie.term(tree))?.distance else -1)
     else panic("a round is about two people who are related")
 }

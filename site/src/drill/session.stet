@@ -59,11 +59,12 @@ pub fn Session.next(edit self, spots: [Spot], is_about_me: Bool = false) {
 // A link is asked for from each end, and then inside a whole question.
 pub fn Session.practice(edit self, spot: Spot) {
   match spot.focus {
-    :shape(term) => @ask(questions.of_shape(@family, term, spot.origin, @recent, edit @rng))
+    :shape(term) =>
+      @ask_for(spot.focus, questions.of_shape(@family, term, spot.origin, @recent, edit @rng))
     :link(hop) => match spot.streak {
       0 => @start(:link(Quiz { hop }))
       1 => @start(:link(Quiz { hop: hop.reversed() }))
-      else => @ask(questions.through(@family, hop, @recent, edit @rng))
+      else => @ask_for(spot.focus, questions.through(@family, hop, @recent, edit @rng))
     }
   }
 
@@ -71,13 +72,23 @@ pub fn Session.practice(edit self, spot: Spot) {
 }
 
 pub fn Session.ask(edit self, pair: Pair?) {
-  if pair is some(asked) and round.about(@family.tree, asked.subject, asked.other) is some(opened) {
-    @recent.push(asked)
-    if @recent.size > pairs_remembered { _ = @recent.remove(0) }
-    @start(:relation(opened))
-  } else {
-    @start(:nothing)
-  }
+  asked = pair else return @start(:nothing)
+  opened = round.about(@family.tree, asked.subject, asked.other) else return @start(:nothing)
+  @open(opened)
+}
+
+fn Session.ask_for(edit self, focus: Focus, pair: Pair?) {
+  asked = pair else return @start(:nothing)
+  tie = questions.tie_for(@family.tree, asked, focus) else return @start(:nothing)
+  @open(round.along(tie))
+}
+
+fn Session.open(edit self, take opened: Round) {
+  proved require opened.fits(@family.tree)
+
+  @recent.push(Pair { subject: opened.subject, other: opened.other })
+  if @recent.size > pairs_remembered { _ = @recent.remove(0) }
+  @start(:relation(opened))
 }
 
 fn Session.start(edit self, take exercise: Exercise) {

@@ -1,5 +1,6 @@
 import ../kinship/invented { id, lindqvists }
 import ../chart/ladder
+import ../kinship/roster { Entry, Roster }
 import ../kinship/tree { Link }
 import ../kinship/working
 import ./advice
@@ -61,6 +62,43 @@ test "a mix-up is practiced on three other pairs of the same shape" {
   }
 
   expect seen.size == 4
+}
+
+// Opens the practice of a spot, gives this answer, and returns the round.
+fn practiced(people: [Entry], spot: Spot, given: Term?) -> Round {
+  var session = Session(Roster { people }.family(), 1)
+  session.practice(spot)
+  _ = session.play(:name(given))
+  :relation(played) = session.exercise else panic("there's a pair to ask about")
+  played
+}
+
+test "a shape is practiced on that shape, even if its only pair has a closer tie" {
+  people = [
+    Entry { name: "Gran" },
+    Entry { name: "Bea", parents: ["Gran"] },
+    Entry { name: "Cy", parents: ["Bea"], adoptive_parents: ["Gran"] },
+  ]
+
+  spot = Spot { focus: :shape(Term { role: :ancestor(2) }), origin: Pair { subject: 3, other: 1 } }
+  up = [Hop { from: 3, way: :parent, to: 2 }, Hop { from: 2, way: :parent, to: 1 }]
+  expect practiced(people, spot, none).hops == up
+  expect practiced(people, spot, Term { role: :ancestor(3) }).hops == up
+  expect practiced(people, spot, Term { role: :ancestor(1) }).stage == :right
+}
+
+test "a couple's link is practiced on that link, even if the two are cousins" {
+  people = [
+    Entry { name: "Al", parents: ["Cy"], partners: ["Bo"] },
+    Entry { name: "Bo", parents: ["Di"] },
+    Entry { name: "Cy", parents: ["Gran"] },
+    Entry { name: "Di", parents: ["Gran"] },
+    Entry { name: "Gran" },
+  ]
+
+  hop = Hop { from: 1, way: :partner, to: 2 }
+  spot = Spot { focus: :link(hop), origin: Pair { subject: 1, other: 2 }, streak: 2 }
+  expect practiced(people, spot, none).hops.any(asked => asked == hop or asked == hop.reversed())
 }
 
 test "a weak spot comes back at every third question" {
