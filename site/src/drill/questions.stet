@@ -3,8 +3,8 @@ import random { Rng }
 import ../chart/generations
 import ../kinship/family { Family }
 import ../kinship/terms { Term }
-import ../kinship/ties { Tie }
-import ../kinship/trace { Hop }
+import ../kinship/ties { Side, Tie }
+import ../kinship/trace { Hop, Way }
 import ../kinship/tree { Id, Tree }
 import ./progress { Focus, Pair }
 
@@ -12,7 +12,13 @@ const decoy_count = 5
 
 fn is_recent(pair: Pair, recent: [Pair]) -> Bool { recent.has(pair) or recent.has(pair.reversed()) }
 
-fn shuffled<T: Copy>(items: [T], edit rng: Rng) -> List<T> { rng.sample(items, items.size) }
+fn shuffled<T: Copy>(items: [T], edit rng: Rng) -> List<T> {
+  claim is_permutation(result, items)
+
+  var mixed: List<T> = items
+  rng.shuffle(edit mixed)
+  mixed
+}
 
 // A question about `anchor`, or about someone else if they have no relatives. It returns none only
 // if nobody does.
@@ -58,10 +64,39 @@ pub fn can_practice(family: Family, focus: Focus) -> Bool {
 
 // The closest of a pair's ties that practices this. They may have a closer one that doesn't.
 pub fn tie_for(tree: Tree, pair: Pair, focus: Focus) -> Tie? {
-  ties.distinct(tree, pair.subject, pair.other).first_where(tie => practices(tree, tie, focus))
+  claim if result is some(tie) {
+    ties.is_tie(tree, pair.subject, pair.other, tie) and practices(tree, tie, focus)
+  }
+
+  claim if focus is :shape(term) and has_shape(tree, pair, term) { result is not none }
+  claim if focus is :link(hop) and are_its_ends(tree, pair, hop) { result is not none }
+
+  if focus is :link(hop) {
+    proof a_link_is_a_tie(tree, pair, hop)
+  }
+
+  found = ties.distinct(tree, pair.subject, pair.other)
+  found[try found.map(tie => practices(tree, tie, focus)).find(true)]
+}
+
+// Whether one of the two is this to the other.
+pub spec fn has_shape(tree: Tree, pair: Pair, term: Term) -> Bool {
+  is_so(tree, pair, term) or is_so(tree, pair, term.reversed())
+}
+
+pub spec fn is_so(tree: Tree, pair: Pair, term: Term) -> Bool {
+  any tie: Tie {
+    ties.is_tie(tree, pair.subject, pair.other, tie) and tie.term(tree) == term
+  }
 }
 
 fn practices(tree: Tree, tie: Tie, focus: Focus) -> Bool {
+  claim if focus is :link(hop)
+      and ties.is_tie(tree, hop.to, hop.from, tie)
+      and tie.term(tree) == term_for(hop.way) {
+    result
+  }
+
   match focus {
     :shape(term) => tie.term(tree) == term or tie.term(tree) == term.reversed()
     :link(hop) => trace.of(tree, tie).hops().any(asked => asked == hop or asked == hop.reversed())
@@ -71,6 +106,9 @@ fn practices(tree: Tree, tie: Tie, focus: Focus) -> Bool {
 // Two people who have this shape, as far from `origin` as the family allows. If it has no others,
 // they're the same two in reverse.
 pub fn of_shape(family: Family, term: Term, origin: Pair, recent: [Pair], edit rng: Rng) -> Pair? {
+  claim if result is some(pair) { has_shape(family.tree, pair, term) }
+  claim (result is not none) == can_practice(family, :shape(term))
+
   ranked = shuffled(candidates(family, term), edit rng).sorted_by(
     pair => (
       is_recent(pair, [origin]),
@@ -87,6 +125,7 @@ pub fn of_shape(family: Family, term: Term, origin: Pair, recent: [Pair], edit r
   }
 
   pair = try found
+  proof a_shape_is_the_same_in_reverse(family.tree, pair, term)
   if is_recent(pair, [origin]) {
     return (recent.last_where(each => is_recent(each, [origin])) else origin).reversed()
   }
@@ -94,12 +133,38 @@ pub fn of_shape(family: Family, term: Term, origin: Pair, recent: [Pair], edit r
   if rng.chance(0.5) { pair.reversed() } else { pair }
 }
 
+proof fn a_shape_is_the_same_in_reverse(tree: Tree, pair: Pair, term: Term) {
+  claim has_shape(tree, pair, term) == has_shape(tree, pair.reversed(), term)
+
+  prove every tie: Tie {
+    if ties.is_tie(tree, pair.subject, pair.other, tie) {
+      ties.is_tie(tree, pair.other, pair.subject, tie.reversed())
+        and tie.reversed().term(tree) == tie.term(tree).reversed()
+    }
+  } by {
+    ties.a_tie_holds_in_reverse(tree, pair.subject, pair.other, tie)
+  }
+
+  prove every tie: Tie {
+    if ties.is_tie(tree, pair.other, pair.subject, tie) {
+      ties.is_tie(tree, pair.subject, pair.other, tie.reversed())
+        and tie.reversed().term(tree) == tie.term(tree).reversed()
+    }
+  } by {
+    ties.a_tie_holds_in_reverse(tree, pair.other, pair.subject, tie)
+  }
+}
+
 fn has_term(tree: Tree, pair: Pair, term: Term) -> Bool {
+  claim result == is_so(tree, pair, term)
+
   ties.is_true(tree, pair.subject, pair.other, term)
 }
 
 // If two people are related in a second way, an answer about them may not practice the first.
 fn has_only_term(tree: Tree, pair: Pair, term: Term) -> Bool {
+  claim if result { is_so(tree, pair, term) }
+
   found = ties.between(tree, pair.subject, pair.other)
   not found.is_empty() and found.all(tie => tie.term(tree) == term)
 }
@@ -139,6 +204,8 @@ fn unique(people: [Id]) -> List<Id> { Set.of(people).keys() }
 
 // Two people whose closest tie runs through this link, and through others too if it can.
 pub fn through(family: Family, hop: Hop, recent: [Pair], edit rng: Rng) -> Pair {
+  claim if hop.holds(family.tree) { tie_for(family.tree, result, :link(hop)) is not none }
+
   starts = [hop.from] + family.tree.children(hop.from)
   pairs = starts
     .flat_map(subject => family.ids().map(other => Pair { subject, other }))
@@ -154,9 +221,43 @@ fn runs_through(tree: Tree, pair: Pair, hop: Hop) -> Bool {
   hops.size > 1 and (hops.has(hop) or hops.has(hop.reversed()))
 }
 
+spec fn are_its_ends(tree: Tree, pair: Pair, hop: Hop) -> Bool {
+  hop.holds(tree) and pair.subject == hop.to and pair.other == hop.from
+}
+
+spec fn term_for(way: Way) -> Term {
+  match way {
+    :parent => Term { role: :ancestor(1) }
+    :child => Term { role: :descendant(1) }
+    :partner => Term { role: :partner }
+  }
+}
+
+// The two ends of a link are related by it, so there's always a question to fall back on.
+proof fn a_link_is_a_tie(tree: Tree, pair: Pair, hop: Hop) {
+  claim if are_its_ends(tree, pair, hop) { is_so(tree, pair, term_for(hop.way)) }
+
+  subject = Side {
+    person: hop.to,
+    line: if hop.way == :child { [hop.to, hop.from] } else { [hop.to] },
+  }
+
+  other = Side {
+    person: hop.from,
+    line: if hop.way == :parent { [hop.from, hop.to] } else { [hop.from] },
+  }
+
+  prove if hop.holds(tree) { ties.is_tie(tree, hop.to, hop.from, Tie { subject, other }) }
+}
+
 // The names to choose from for a hop. Just one is right, and the rest are of the same generation
 // where the family has enough.
 pub fn choices(family: Family, hop: Hop, edit rng: Rng) -> List<Id> {
+  claim result.has(hop.to)
+  claim every id in result {
+    id == hop.to or not (Hop { ..hop, to: id }).holds(family.tree)
+  }
+
   rows = generations.of(family.tree, family.ids())
       .first_where(part => part.any(row => row.has(hop.to)))
     else []

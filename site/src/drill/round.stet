@@ -66,7 +66,9 @@ pub fn about(tree: Tree, subject: Id, other: Id) -> Round? {
 }
 
 // A round that's traced along this tie, unless the answer comes nearer to another.
-pub fn along(tie: Tie) -> Round { Round { subject: tie.subject.person, other: tie.other.person, tie } }
+pub fn along(tie: Tie) -> Round {
+  Round { subject: tie.subject.person, other: tie.other.person, tie }
+}
 
 // None stands for "I'm not sure", here and in the other answers. An answer that comes at the wrong
 // stage, as from a button that's pressed twice, changes nothing.
@@ -98,7 +100,8 @@ fn Round.accepts(self, tree: Tree, given: Term?) -> Bool {
   given is some(term) and ties.is_true(tree, @subject, @other, term)
 }
 
-// Of several that are as near, it keeps to the one that was opened, which may be the one to practice.
+// Of several that are as near, it keeps to the one that was opened, which may be the one to
+// practice.
 fn nearest(tree: Tree, opened: Tie, given: Term) -> Tie {
   spec subject = opened.subject.person
   spec other = opened.other.person
@@ -107,9 +110,9 @@ fn nearest(tree: Tree, opened: Tie, given: Term) -> Tie {
   claim if ties.is_true(tree, subject, other, given) { result.term(tree) == given }
   claim if is_nearest(tree, opened, given) { result == opened }
 
-  ([copy opened] + ties.distinct(tree, opened.subject.person, opened.other.person))
-      .min_by(tie => slips.in_answer(given, tie.term(tree))?.distance else -1)
-    else panic("a round is about two people who are related")
+  ([copy opened] + ties.distinct(tree, opened.subject.person, opened.other.person)).min_by(
+    tie => slips.in_answer(given, tie.term(tree))?.distance else -1
+  ) else panic("a round is about two people who are related")
 }
 
 // Whether no other tie between the same two would make this answer a smaller slip.

@@ -58,6 +58,29 @@ pub fn Session.next(edit self, spots: [Spot], is_about_me: Bool = false) {
 
 // A link is asked for from each end, and then inside a whole question.
 pub fn Session.practice(edit self, spot: Spot) {
+  spec tree = old @family.tree
+  claim @focus == spot.focus and identical(@family, old @family)
+
+  // A shape's question has that shape, and there is one if the shape is listed for practice.
+  claim if spot.focus is :shape(term) {
+    if @exercise is :relation(played) {
+      played.stage == :asking
+        and (played.tie.term(tree) == term or played.tie.term(tree) == term.reversed())
+    } else {
+      not questions.can_practice(@family, spot.focus)
+    }
+  }
+
+  // A link's question asks for that link, or runs through it.
+  claim if spot.focus is :link(hop) and hop.holds(tree) {
+    match @exercise {
+      :link(quiz) => quiz == Quiz { hop } or quiz == Quiz { hop: hop.reversed() }
+      :relation(played) => played.stage == :asking
+        and trace.of(tree, played.tie).hops().any(asked => asked == hop or asked == hop.reversed())
+      :nothing => false
+    }
+  }
+
   match spot.focus {
     :shape(term) =>
       @ask_for(spot.focus, questions.of_shape(@family, term, spot.origin, @recent, edit @rng))

@@ -1,6 +1,8 @@
 import ../kinship/invented { id, lindqvists }
 import ../chart/ladder
 import ../kinship/roster { Entry, Roster }
+import ../kinship/samples
+import ../kinship/ties
 import ../kinship/tree { Link }
 import ../kinship/working
 import ./advice
@@ -69,8 +71,7 @@ fn practiced(people: [Entry], spot: Spot, given: Term?) -> Round {
   var session = Session(Roster { people }.family(), 1)
   session.practice(spot)
   _ = session.play(:name(given))
-  :relation(played) = session.exercise else panic("there's a pair to ask about")
-  played
+  session.opened()
 }
 
 test "a shape is practiced on that shape, even if its only pair has a closer tie" {
@@ -99,6 +100,46 @@ test "a couple's link is practiced on that link, even if the two are cousins" {
   hop = Hop { from: 1, way: :partner, to: 2 }
   spot = Spot { focus: :link(hop), origin: Pair { subject: 1, other: 2 }, streak: 2 }
   expect practiced(people, spot, none).hops.any(asked => asked == hop or asked == hop.reversed())
+}
+
+fn Session.opened(self) -> Round {
+  :relation(played) = @exercise else panic("a whole question was asked")
+  played
+}
+
+test "in any family, a shape is practiced on that shape, and elsewhere if it can be" (seed: Int) {
+  family = samples.grown(seed)
+  var pairs_by_shape = Map<Focus, Set<(Id, Id)>>()
+  for one in family.ids() {
+    for other in family.ids() {
+      for tie in ties.between(family.tree, one, other) {
+        shape = progress.on_shape(tie.term(family.tree))
+        pairs_by_shape.get_or_insert(shape, Set()).add((min(one, other), max(one, other)))
+      }
+    }
+  }
+
+  var session = Session(family, seed)
+  for focus, pairs in pairs_by_shape {
+    (subject, other) = pairs.keys()[0]
+    expect questions.can_practice(family, focus)
+    session.practice(Spot { focus, origin: Pair { subject, other } })
+    played = session.opened()
+    expect progress.on_shape(played.tie.term(family.tree)) == focus
+    is_same_pair = [played.subject, played.other].sorted() == [subject, other]
+    expect is_same_pair == (pairs.size == 1)
+  }
+}
+
+test "in any family, a link's whole question asks for that link" (seed: Int) {
+  family = samples.grown(seed)
+  var session = Session(family, seed)
+  for hop in trace.hops_from(family.tree, 1) + trace.hops_from(family.tree, 2) {
+    focus = progress.on_link(hop)
+    session.practice(Spot { focus, origin: Pair { subject: hop.from, other: hop.to }, streak: 2 })
+    _ = session.play(:name(none))
+    expect session.opened().hops.map(progress.on_link).has(focus)
+  }
 }
 
 test "a weak spot comes back at every third question" {

@@ -228,7 +228,7 @@ proof fn holds_in_reverse(tree: Tree, one: Id, other: Id, term: Term) {
   }
 }
 
-proof fn a_tie_holds_in_reverse(tree: Tree, one: Id, other: Id, tie: Tie) {
+pub proof fn a_tie_holds_in_reverse(tree: Tree, one: Id, other: Id, tie: Tie) {
   claim is_tie(tree, one, other, tie) == is_tie(tree, other, one, tie.reversed())
   claim if is_tie(tree, one, other, tie) { tie.reversed().term(tree) == tie.term(tree).reversed() }
 }

@@ -73,10 +73,9 @@ pub fn of(tree: Tree, tie: Tie) -> Trace {
   var other_hops = hops_up(tie.other)
   if shared.is_empty() {
     other_hops.push(Hop { from: tie.other.top(), way: :partner, to: tie.subject.top() })
-  } else if shared.size > 1 {
+  } else if shared.last_where(id => id != tie.subject.top()) is some(second) {
     // The lines end at different ancestors, so that climbing one doesn't give away the other.
-    other_hops[other_hops.size - 1].to =
-      shared.last_where(id => id != tie.subject.top()) else panic("there are two")
+    other_hops[other_hops.size - 1].to = second
   }
 
   subject_hops = hops_up(tie.subject)
