@@ -7,6 +7,7 @@ import ../kinship/ties { Side, Tie }
 import ../kinship/trace { Hop, Way }
 import ../kinship/tree { Id, Tree }
 import ./progress { Focus, Pair }
+import ./shapes { candidates, has_shape, is_so }
 
 const decoy_count = 5
 
@@ -56,6 +57,13 @@ fn interest(term: Term) -> F64 {
 
 // Whether the family still has something to ask about this. It may have been edited since.
 pub fn can_practice(family: Family, focus: Focus) -> Bool {
+  claim if focus is :link(hop) { result == hop.holds(family.tree) }
+
+  // No shape that's in the family goes unpracticed.
+  claim if focus is :shape(term) and focus == progress.on_shape(term) {
+    result == any pair: Pair { has_shape(family.tree, pair, term) }
+  }
+
   match focus {
     :link(hop) => hop.holds(family.tree)
     :shape(term) => candidates(family, term).any(pair => has_term(family.tree, pair, term))
@@ -79,17 +87,6 @@ pub fn tie_for(tree: Tree, pair: Pair, focus: Focus) -> Tie? {
   found[try found.map(tie => practices(tree, tie, focus)).find(true)]
 }
 
-// Whether one of the two is this to the other.
-pub spec fn has_shape(tree: Tree, pair: Pair, term: Term) -> Bool {
-  is_so(tree, pair, term) or is_so(tree, pair, term.reversed())
-}
-
-pub spec fn is_so(tree: Tree, pair: Pair, term: Term) -> Bool {
-  any tie: Tie {
-    ties.is_tie(tree, pair.subject, pair.other, tie) and tie.term(tree) == term
-  }
-}
-
 fn practices(tree: Tree, tie: Tie, focus: Focus) -> Bool {
   claim if focus is :link(hop)
       and ties.is_tie(tree, hop.to, hop.from, tie)
@@ -109,13 +106,29 @@ pub fn of_shape(family: Family, term: Term, origin: Pair, recent: [Pair], edit r
   claim if result is some(pair) { has_shape(family.tree, pair, term) }
   claim (result is not none) == can_practice(family, :shape(term))
 
-  ranked = shuffled(candidates(family, term), edit rng).sorted_by(
+  // It goes back to the same two only if nobody else has the shape.
+  claim if result is some(pair)
+      and (pair == origin or pair == origin.reversed())
+      and progress.on_shape(term) == :shape(term) {
+    every other: Pair {
+      other == origin or other == origin.reversed() or not has_shape(family.tree, other, term)
+    }
+  }
+
+  pairs = candidates(family, term)
+  ranked = shuffled(pairs, edit rng).sorted_by(
     pair => (
       is_recent(pair, [origin]),
       is_recent(pair, recent),
       origin.has(pair.subject) or origin.has(pair.other),
     )
   )
+
+  prove every later in 0..ranked.size {
+    every earlier in 0..later {
+      not is_recent(ranked[earlier], [origin]) or is_recent(ranked[later], [origin])
+    }
+  }
 
   var found = ranked.first_where(
     pair => has_only_term(family.tree, pair, term) and not is_recent(pair, [origin])
@@ -125,34 +138,21 @@ pub fn of_shape(family: Family, term: Term, origin: Pair, recent: [Pair], edit r
   }
 
   pair = try found
-  proof a_shape_is_the_same_in_reverse(family.tree, pair, term)
+  proof shapes.a_shape_is_the_same_in_reverse(family.tree, pair, term)
   if is_recent(pair, [origin]) {
+    prove every other in ranked {
+      is_recent(other, [origin]) or not is_so(family.tree, other, term)
+    }
+
+    prove every other in pairs { ranked.has(other) }
+    prove every other in pairs {
+      other == origin or other == origin.reversed() or not is_so(family.tree, other, term)
+    }
+
     return (recent.last_where(each => is_recent(each, [origin])) else origin).reversed()
   }
 
   if rng.chance(0.5) { pair.reversed() } else { pair }
-}
-
-proof fn a_shape_is_the_same_in_reverse(tree: Tree, pair: Pair, term: Term) {
-  claim has_shape(tree, pair, term) == has_shape(tree, pair.reversed(), term)
-
-  prove every tie: Tie {
-    if ties.is_tie(tree, pair.subject, pair.other, tie) {
-      ties.is_tie(tree, pair.other, pair.subject, tie.reversed())
-        and tie.reversed().term(tree) == tie.term(tree).reversed()
-    }
-  } by {
-    ties.a_tie_holds_in_reverse(tree, pair.subject, pair.other, tie)
-  }
-
-  prove every tie: Tie {
-    if ties.is_tie(tree, pair.other, pair.subject, tie) {
-      ties.is_tie(tree, pair.subject, pair.other, tie.reversed())
-        and tie.reversed().term(tree) == tie.term(tree).reversed()
-    }
-  } by {
-    ties.a_tie_holds_in_reverse(tree, pair.other, pair.subject, tie)
-  }
 }
 
 fn has_term(tree: Tree, pair: Pair, term: Term) -> Bool {
@@ -168,39 +168,6 @@ fn has_only_term(tree: Tree, pair: Pair, term: Term) -> Bool {
   found = ties.between(tree, pair.subject, pair.other)
   not found.is_empty() and found.all(tie => tie.term(tree) == term)
 }
-
-// Every pair that could have this term, and some that don't. Walking the shape from each person is
-// much quicker than tracing every pair.
-fn candidates(family: Family, term: Term) -> List<Pair> {
-  (shorter, longer) = term.role.climbs()
-  is_by_marriage = term.bond is :step | :in_law or term.role == :partner
-  var found = Set<Pair>()
-  for subject in family.ids() {
-    var reached: List<Id> = [subject]
-    if is_by_marriage { reached = with_partners(family.tree, reached) }
-    for _ in 0..shorter {
-      reached = unique(reached.flat_map(id => family.tree.parents(id)))
-    }
-
-    if term.bond == :step { reached = with_partners(family.tree, reached) }
-    for _ in 0..longer {
-      reached = unique(reached.flat_map(id => family.tree.children(id)))
-    }
-
-    if is_by_marriage { reached = with_partners(family.tree, reached) }
-    for other in reached {
-      if other != subject { found.add(Pair { subject, other }) }
-    }
-  }
-
-  found.keys()
-}
-
-fn with_partners(tree: Tree, people: [Id]) -> List<Id> {
-  people + people.flat_map(id => tree.partners(id))
-}
-
-fn unique(people: [Id]) -> List<Id> { Set.of(people).keys() }
 
 // Two people whose closest tie runs through this link, and through others too if it can.
 pub fn through(family: Family, hop: Hop, recent: [Pair], edit rng: Rng) -> Pair {
