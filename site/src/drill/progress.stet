@@ -38,6 +38,20 @@ pub fn on_shape(term: Term) -> Focus {
   :shape(if term.role is :descendant(_) | :niece(_) { term.reversed() } else { term })
 }
 
+// Practice of one link or shape never counts toward another.
+pub proof fn each_link_and_shape_has_its_own_spot(
+  hop: Hop,
+  other_hop: Hop,
+  term: Term,
+  other_term: Term,
+) {
+  claim (on_link(hop) == on_link(other_hop)) == (other_hop == hop or other_hop == hop.reversed())
+  claim (on_shape(term) == on_shape(other_term))
+    == (other_term == term or other_term == term.reversed())
+  claim on_link(hop) == :link(hop) or on_link(hop) == :link(hop.reversed())
+  claim on_shape(term) == :shape(term) or on_shape(term) == :shape(term.reversed())
+}
+
 pub fn Pair.reversed(self) -> Pair { Pair { subject: @other, other: @subject } }
 
 pub fn Pair.has(self, person: Id) -> Bool { person == @subject or person == @other }
@@ -53,6 +67,38 @@ pub fn Progress.record(edit self, outcome: Outcome) {
         and outcome.practiced == spot.focus
         and spot.streak == streak_to_mend - 1)
   }
+
+  // Nothing is listed or moved on unless this question earned it, and a slip starts its count over.
+  spec credited = if outcome.is_right { outcome.practiced } else { none }
+  claim every spot in @spots {
+    if outcome.faults.has(spot.focus) {
+      spot.streak == 0
+    } else {
+      old @spots.has(spot)
+        or (credited == spot.focus and any earlier in old @spots {
+          earlier.focus == spot.focus and earlier.streak + 1 == spot.streak
+        })
+    }
+  }
+
+  claim every spot in old @spots {
+    @spots.has(spot) or credited == spot.focus or outcome.faults.has(spot.focus)
+  }
+
+  // A right answer to its practice moves a spot on by one, and the third mends it.
+  spec due = (old @spots).first_where(spot => credited == spot.focus)
+  claim @mended == old @mended + if due?.streak == 2 { 1 } else { 0 }
+  claim if due is some(spot) and outcome.faults.is_empty() {
+    if spot.streak == 2 {
+      is_permutation(@spots + [spot], old @spots)
+    } else {
+      @spots.last() == Spot { ..spot, streak: spot.streak + 1 } and @spots.size == old @spots.size
+    }
+  }
+
+  claim @asked == old @asked + 1
+  claim (@right, @streak)
+    == if outcome.is_right { (old @right + 1, old @streak + 1) } else { (old @right, 0) }
 
   @asked += 1
   @right += if outcome.is_right { 1 } else { 0 }

@@ -2,6 +2,7 @@
 import random { Rng }
 import ../kinship/family { Family }
 import ../kinship/terms { Term }
+import ../kinship/ties
 import ../kinship/trace { Hop }
 import ../kinship/tree { Id }
 import ./progress { Focus, Outcome, Pair, Spot }
@@ -36,6 +37,12 @@ pub type Session {
 }
   // A question is always about the family that's on screen.
   claim if @exercise is :relation(played) { played.fits(@family.tree) }
+  // The link that's asked for is among the names on offer, and no other name would be right.
+  claim if @exercise.hop() is some(hop) {
+    @choices.has(hop.to) and every id in @choices {
+      id == hop.to or not (Hop { ..hop, to: id }).holds(@family.tree)
+    }
+  }
 
 pub fn Session.new(family: Family, seed: Int) -> Session {
   Session { family, rng: random.new(seed) }
@@ -51,6 +58,9 @@ pub fn Session.change_family(edit self, take family: Family) {
 // Moves on to a new question or a review. Half of the new ones are about the family's "me", or all
 // of them with `is_about_me`.
 pub fn Session.next(edit self, spots: [Spot], is_about_me: Bool = false) {
+  claim @number == old @number + 1
+  claim @focus == if @number % 3 == 0 { spots.first()?.focus } else { none }
+
   if (@number + 1) % review_every == 0 and spots.first() is some(spot) { return @practice(spot) }
   anchor = if is_about_me or @rng.chance(0.5) { @family.me } else { none }
   @ask(questions.fresh(@family, anchor, @recent, edit @rng))
@@ -120,26 +130,40 @@ fn Session.start(edit self, take exercise: Exercise) {
   @exercise = exercise
   @number += 1
   @focus = none
-  @offer_choices()
+  @choices = choices_for(@family, @exercise, edit @rng)
 }
 
 // The link that's being asked for.
-pub fn Session.hop(self) -> Hop? {
-  match @exercise {
+pub fn Session.hop(self) -> Hop? { @exercise.hop() }
+
+fn Exercise.hop(self) -> Hop? {
+  match self {
     :relation(played) => played.hop()
     :link(quiz) if quiz.was_right is none => quiz.hop
     else => none
   }
 }
 
-fn Session.offer_choices(edit self) {
-  @choices = if @hop() is some(hop) { questions.choices(@family, hop, edit @rng) } else { [] }
+fn choices_for(family: Family, exercise: Exercise, edit rng: Rng) -> List<Id> {
+  if exercise.hop() is some(hop) { questions.choices(family, hop, edit rng) } else { [] }
 }
 
 // Returns the outcome if this is the move that ends the exercise.
 pub fn Session.play(edit self, move: Move) -> Outcome? {
   // An exercise is scored once, however many more presses come.
   claim if old @outcome() is not none { result is none }
+  claim if old @outcome() is none { result == @outcome() }
+  claim @focus == old @focus and @number == old @number and identical(@family, old @family)
+
+  // A first answer is scored as right just when it's true, and so is a link that's asked by itself.
+  claim if old @exercise is :relation(played) and played.stage == :asking and move is :name(given) {
+    (result?.is_right == true)
+      == (given is some(term) and ties.is_true(@family.tree, played.subject, played.other, term))
+  }
+
+  claim if old @exercise is :link(Quiz { hop, was_right: none }) and move is :pick(picked) {
+    result?.is_right == (picked is some(to) and (Hop { ..hop, to }).holds(@family.tree))
+  }
 
   if @outcome() is not none { return none }
   match edit @exercise {
@@ -154,12 +178,36 @@ pub fn Session.play(edit self, move: Move) -> Outcome? {
     :nothing => {}
   }
 
-  @offer_choices()
+  @choices = choices_for(@family, @exercise, edit @rng)
   @outcome()
 }
 
 // This is none until the exercise is over.
 pub fn Session.outcome(self) -> Outcome? {
+  claim if result is some(outcome) {
+    outcome.practiced == @focus and (not outcome.is_right or outcome.faults.is_empty())
+  }
+
+  // What goes on to be practiced is each link that was missed, and the shape if it was miscounted.
+  claim if @exercise is :relation(played) {
+    if result is some(outcome) {
+      outcome.is_right == (played.stage == :right)
+        and outcome.pair == Pair { subject: played.subject, other: played.other }
+        and every focus: Focus {
+          outcome.faults.has(focus)
+            == (played.forgotten.any(hop => progress.on_link(hop) == focus)
+              or (played.miscount is not none
+                and focus == progress.on_shape(played.tie.term(@family.tree))))
+        }
+    } else {
+      played.stage is :asking | :climbing | :counting
+    }
+  }
+
+  claim if @exercise is :link(Quiz { hop, was_right: some(false) }) {
+    result?.faults == [progress.on_link(hop)]
+  }
+
   match @exercise {
     :relation(played) if played.is_over() => Outcome {
       pair: Pair { subject: played.subject, other: played.other },

@@ -2,7 +2,6 @@ import ../kinship/invented { id, lindqvists }
 import ../chart/ladder
 import ../kinship/roster { Entry, Roster }
 import ../kinship/samples
-import ../kinship/ties
 import ../kinship/tree { Link }
 import ../kinship/working
 import ./advice
@@ -140,6 +139,32 @@ test "in any family, a link's whole question asks for that link" (seed: Int) {
     _ = session.play(:name(none))
     expect session.opened().hops.map(progress.on_link).has(focus)
   }
+}
+
+test "in any family, just the links that were missed are listed, and the shape if it was miscounted" (
+  seed: Int,
+  misses: List<Bool>,
+  counts_well: Bool,
+) {
+  var session = Session(samples.grown(seed), seed), scores = Progress {}, expected = Set<Focus>()
+  session.next([])
+
+  // No sample family is deep enough for this to be true.
+  wrong = Term { role: :cousin(20, 0) }
+  session.score(:name(wrong), edit scores)
+  for at, hop in copy session.opened().hops {
+    is_missed = misses.get(at) == true
+    if is_missed { expected.add(progress.on_link(hop)) }
+    picked = session.choices.first_where(id => (id == hop.to) != is_missed)
+    expect scores.asked == 0
+    session.score(:pick(picked), edit scores)
+  }
+
+  truth = session.opened().tie.term(session.family.tree)
+  if expected.is_empty() or not counts_well { expected.add(progress.on_shape(truth)) }
+  session.score(:name(if counts_well { truth } else { wrong }), edit scores)
+  expect scores.asked == 1 and scores.right == 0
+  expect Set.of(scores.spots.map(spot => spot.focus)) == expected
 }
 
 test "a weak spot comes back at every third question" {

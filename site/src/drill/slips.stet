@@ -57,6 +57,33 @@ pub proof fn confusing_degree_with_removed_is_noticed(degree: u16, removed: u16)
   }
 }
 
+// The advice for these slips says that the answer was the other's word, or the right kind of word.
+pub proof fn other_slips_are_named_truly(given: Term, truth: Term) {
+  slip = in_answer(given, truth)
+  claim (slip == :direction) == match (given.role, truth.role) {
+    (:ancestor(a), :descendant(b))
+      | (:descendant(a), :ancestor(b))
+      | (:aunt(a), :niece(b))
+      | (:niece(a), :aunt(b)) => a == b
+    else => false
+  }
+
+  claim (slip == :generations) == match (given.role, truth.role) {
+    (:ancestor(a), :ancestor(b))
+      | (:descendant(a), :descendant(b))
+      | (:aunt(a), :aunt(b))
+      | (:niece(a), :niece(b)) => a != b
+    else => false
+  }
+
+  // Only two cousin terms have numbers to blame, and they're mixed up only if they add up the same.
+  claim match (given.role, truth.role) {
+    (:cousin(degree, removed), :cousin(true_degree, true_removed)) => (slip == :mixed_up)
+      == (degree != true_degree and degree + removed == true_degree + true_removed)
+    else => slip is not some(:mixed_up | :degree | :removed | :both_counts)
+  }
+}
+
 // Nobody is told that they got a number wrong when they got it right.
 pub proof fn a_right_number_is_never_blamed(given: Term, truth: Term) {
   slip = in_answer(given, truth)
