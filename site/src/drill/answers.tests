@@ -18,7 +18,9 @@ test "every role in a family of this many generations can be answered" {
   offered = reachable(generations)
   for one in 0..generations {
     for other in 0..generations {
-      expect offered.has(Term { role: terms.role_for(one, other) })
+      role = terms.role_for(one, other)
+      expect offered.has(Term { role })
+      expect bonds_for(role).all(bond => offered.has(Term { role, bond }))
     }
   }
 }

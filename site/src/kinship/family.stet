@@ -164,6 +164,18 @@ pub fn Family.add_parent(edit self, link: Link, is_adoptive: Bool = false) {
   @set_adoptive(link, is_adoptive)
 }
 
+// An adoptive link is accepted just when any other would be, and makes the very same tree. This is
+// here to be proved, and the page doesn't call it.
+pub fn an_adoptive_link_counts_fully(family: Family, link: Link) -> Bool {
+  claim result
+
+  if not family.has(link.child) or not family.has(link.parent) { return true }
+  var by_birth = copy family, by_adoption = copy family
+  _ = by_birth.add_parent(link) catch _ {}
+  _ = by_adoption.add_parent(link, is_adoptive: true) catch _ {}
+  by_birth.tree == by_adoption.tree
+}
+
 pub fn Family.set_adoptive(edit self, link: Link, is_adoptive: Bool) {
   // No relationship changes, since they're all derived from the tree.
   claim identical(@tree, old @tree)

@@ -1,3 +1,6 @@
+import ./samples
+import ./trace
+
 test "names are trimmed, and have to tell people apart" {
   var family = Family()
   rosa = family.add_person("  Rosa ", :female)
@@ -33,6 +36,18 @@ test "someone who's removed leaves nothing behind" {
   family.remove_person(iris)
   expect family.ids() == [ray] and family.me is none
   expect family.tree.links.is_empty() and not family.is_adoptive(link)
+}
+
+test "the part of a family that's drawn for a question has all of that pair's ties" (seed: Int) {
+  family = samples.grown(seed)
+  for other in 2..=15 {
+    found = ties.distinct(family.tree, 1, other)
+    if found.is_empty() { continue }
+    hops = found.flat_map(tie => trace.of(family.tree, tie).hops())
+    part = family.around(hops.flat_map(hop => [hop.from, hop.to]))
+    expect hops.all(hop => hop.holds(part.tree))
+    expect part.words_for(1, other) == family.words_for(1, other)
+  }
 }
 
 type Few = Int where 1 <= it <= 4

@@ -151,3 +151,24 @@ test "the less obvious of two relationships is accepted, and the other is mentio
   expect tab.texts(css(".also"))
     == ["They’re related in more than one way, so “{also}” would be right too."]
 }
+
+// One line of eight generations, which is more than the form allows for at the least.
+fn deep_family() -> Text {
+  var people: List<Text> = [`{"name": "A0"}`]
+  for n in 1..=7 {
+    people.push("\{\"name\": \"A{n}\", \"parents\": [\"A{n - 1}\"]}")
+  }
+
+  "\{\"people\": [{people.join(",")}]}"
+}
+
+test "the form reaches as far as the family's longest line" {
+  tab = open_tab("/")
+  tab.click("My family")
+  open_file(tab, deep_family())
+  tab.click("Drill")
+  press_all(tab, ["parent", "5× great-grandparent"])
+  expect tab.texts(css(".draft strong")) == ["5× great-grandparent"]
+  press_all(tab, ["cousin", "sixth", "5 times"])
+  expect tab.texts(css(".draft strong")) == ["sixth cousin 5 times removed"]
+}
