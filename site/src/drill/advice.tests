@@ -1,4 +1,5 @@
 import ../kinship/invented { id, lindqvists }
+import ./round
 import ./slips
 
 fn advice_for(subject: Str, other: Str, role: Role) -> Text {
@@ -19,4 +20,39 @@ test "the advice quotes the answer" {
   expect advice_for("Hugo", "Ben", :aunt(2)).ends_with("they’re 3 generations apart.")
   expect advice_for("Jo", "Rosa", :sibling).ends_with("since they’re a couple.")
   expect advice_for("Finn", "Lucy", :sibling).ends_with("which makes it “half”.")
+}
+
+test "the advice on a cousin's numbers is about the one that went wrong" {
+  expect advice_for("Rosa", "Ben", :cousin(2, 0)).contains("The degree is right.")
+  expect advice_for("Rosa", "Ben", :cousin(3, 0)).contains("That mixes up two counts.")
+  expect advice_for("Rosa", "Ben", :cousin(1, 0))
+    .contains("less one, and “removed” is the difference")
+  expect advice_for("Rosa", "Ben", :aunt(1)).contains("Go by the shorter climb")
+}
+
+test "the advice on a bond names the true one" {
+  expect advice_for("Omar", "Finn", :sibling).ends_with("which makes it “step”.")
+  expect advice_for("Kim", "Nora", :sibling).ends_with("an in-law, or “by marriage”.")
+}
+
+// Isn't sure what Rosa is to Ben, misses this many links, and then calls them cousins once removed
+// of this degree. They're second cousins.
+fn headline_after(misses: Int, degree: Int?) -> Text {
+  links = lindqvists.tree
+  var played = round.about(links, id("Rosa"), id("Ben")) else panic("they're related")
+  played.answer(links, none)
+  while played.hop() is some(hop) {
+    played.climb(links, if played.climbed < misses { none } else { hop.to })
+  }
+
+  played.recount(links, degree.map(n => Term { role: :cousin(n, 1) }))
+  headline(played)
+}
+
+test headline_after {
+  0, 2    => "You had every step"
+  0, none => "You know the links. Now for the counting"
+  0, 3    => "The degree went wrong"
+  2, 2    => "2 links slipped your mind"
+  1, 3    => "One link slipped, and so did the counting"
 }

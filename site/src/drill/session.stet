@@ -165,6 +165,24 @@ pub fn Session.play(edit self, move: Move) -> Outcome? {
     result?.is_right == (picked is some(to) and (Hop { ..hop, to }).holds(@family.tree))
   }
 
+  // The later answers reach the round as they were given.
+  claim if old @exercise is :relation(before) {
+    @exercise is :relation(after) and match move {
+      :pick(picked) => if before.hop() is some(hop) {
+        (after.forgotten == before.forgotten)
+          == (picked is some(to) and (Hop { ..hop, to }).holds(@family.tree))
+      }
+      :name(given) => if before.stage == :counting and not before.forgotten.is_empty() {
+        match after.miscount {
+          none =>
+            given is some(term) and ties.is_true(@family.tree, before.subject, before.other, term)
+          some(:stuck) => given is none
+          some(:wrong(term, _)) => given == term
+        }
+      }
+    }
+  }
+
   if @outcome() is not none { return none }
   match edit @exercise {
     :relation(played) => match move {

@@ -28,6 +28,15 @@ test "an adopted child is a full sibling" {
   expect family.words_for(iris, ben) == ["sister"] and family.words_for(ben, iris) == ["brother"]
 }
 
+test "every way in which two people are related is worded, and each word once" (seed: Int) {
+  family = samples.grown(seed)
+  for other in family.ids() {
+    all = ties.between(family.tree, 1, other)
+      .map(tie => words.for_term(tie.term(family.tree), :neutral))
+    expect family.words_for(1, other).sorted() == Set.of(all).keys().sorted()
+  }
+}
+
 test "someone who's removed leaves nothing behind" {
   var family = Family()
   (iris, ray) = (family.add_person("Iris", :female), family.add_person("Ray", :male))

@@ -165,12 +165,22 @@ pub fn distinct(tree: Tree, subject: Id, other: Id) -> List<Tie> {
     result.any(kept => kept.term(tree) == tie.term(tree))
   }
 
+  // Double cousins keep both of their ties, though the term is the same.
+  claim every tie in between(tree, subject, other) {
+    result.any(kept => differ_only_at_the_top(kept, tie))
+  }
+
   var kept = List<Tie>()
   for tie in between(tree, subject, other) {
     if not kept.any(earlier => earlier.route(tree) == tie.route(tree)) { kept.push(tie) }
   }
 
   kept.sorted_by(tie => (tie.is_by_marriage(), tie.subject.steps() + tie.other.steps()))
+}
+
+spec fn differ_only_at_the_top(one: Tie, other: Tie) -> Bool {
+  one.subject.line[..one.subject.steps()] == other.subject.line[..other.subject.steps()]
+    and one.other.line[..one.other.steps()] == other.other.line[..other.other.steps()]
 }
 
 fn Tie.route(self, tree: Tree) -> (Term, List<Id>, List<Id>) {

@@ -25,6 +25,24 @@ test "cousins have a degree, and may be removed" {
   expect ordinal(21) == "21st"
 }
 
+// What the subject is to the other, and then the other to the subject, for each gender.
+fn both_ways(steps: Size, other_steps: Size, bond: Bond) -> Text {
+  Gender.all
+    .map(
+      gender => "{said(steps, other_steps, gender, bond: bond)}, {said(other_steps, steps, gender, bond: bond)}"
+    )
+    .join("; ")
+}
+
+test both_ways {
+  0, 0, :full => "partner, partner; partner, partner; partner, partner"
+  0, 1, :full => "mother, daughter; father, son; parent, child"
+  0, 1, :step => "stepmother, stepdaughter; stepfather, stepson; stepparent, stepchild"
+  1, 1, :full => "sister, sister; brother, brother; sibling, sibling"
+  1, 2, :full => "aunt, niece; uncle, nephew; aunt/uncle, niece/nephew"
+  1, 2, :half => "half-aunt, half-niece; half-uncle, half-nephew; half-aunt/uncle, half-niece/nephew"
+}
+
 test "each bond has its own wording" {
   expect said(1, 1, :female, bond: :half) == "half-sister"
   expect said(2, 2, :female, bond: :half) == "half first cousin"

@@ -63,6 +63,22 @@ test "someone who forgot a parent practices that one link" {
   expect tab.is_visible("Carmen is Hugo’s daughter.") and tab.count(css(".pips .won")) == 0
 }
 
+test "each weak spot's button practices that spot, and one comes back unasked" {
+  tab = open_tab("/")
+  press_all(
+    tab,
+    swapped_answer + ["Carmen", "I don’t remember"] + whole_climb[2..] + swapped_answer,
+  )
+  expect heading(tab) == "One link slipped, and so did the counting"
+  expect tab.texts(css(".spot")) == ["Carmen’s parent", "Pairs like Rosa and Ben"]
+  tab.click("Next question")
+  expect heading(tab) == "Which of these is Carmen’s parent?"
+  tab.click("Practice: Pairs like Rosa and Ben")
+  expect tab.texts(css(".purpose")) == ["Practice: a shape that tripped you up"]
+  press_all(tab, right_answer)
+  expect tab.texts(css("li:has(.won) .spot")) == ["Pairs like Rosa and Ben"]
+}
+
 test "with the tree hidden, the ladder shows only what has been climbed" {
   tab = open_tab("/")
   expect tab.count(css(".tree")) == 1

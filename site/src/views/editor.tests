@@ -132,6 +132,21 @@ test "the drill follows the family, and keeps a score for each" {
   expect tab.texts(css(".scoreboard dd"))[0] == "0 of 1" and tab.count(css(".spot")) == 0
 }
 
+test "a link that has been taken out of the family doesn't come back for review" {
+  tab = start_family()
+  add(tab, "partner", "Bo", "he")
+  tab.click("Drill")
+  press_all(tab, ["I’m not sure", "I don’t remember", "partner", "Check"])
+  tab.click("My family")
+  tab.click("Unlink Bo")
+  add(tab, "partner", "Cy", "he")
+  tab.click("Drill")
+  for _ in 0..3 {
+    expect tab.count(css(".purpose")) == 0 and not heading(tab).contains("Bo")
+    press_all(tab, ["partner", "Check", "Next question"])
+  }
+}
+
 test "another tab can remove the people that this one is asking about, or adding to" {
   tab = start_family()
   add(tab, "parent", "Mom", "she")
