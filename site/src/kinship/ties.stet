@@ -126,6 +126,7 @@ fn sides_of(tree: Tree, person: Id) -> List<Side> {
 // Every tie between two people. Lines that end at a couple give one for each of its members.
 pub fn between(tree: Tree, subject: Id, other: Id) -> List<Tie> {
   claim every tie: Tie { result.has(tie) == is_tie(tree, subject, other, tie) }
+  claim terminates
 
   var found = List<Tie>()
   (subject_sides, other_sides) = (sides_of(tree, subject), sides_of(tree, other))

@@ -225,6 +225,7 @@ pub spec fn Tree.is_line_from(self, person: Id, line: [Id]) -> Bool {
 
 pub fn Tree.lines_from(self, person: Id) -> List<List<Id>> {
   claim every line: List<Id> { result.has(line) == @is_line_from(person, line) }
+  decreases seniority(self, person)
 
   var lines: List<List<Id>> = [[person]]
   parents = @parents(person)
@@ -234,6 +235,8 @@ pub fn Tree.lines_from(self, person: Id) -> List<List<Id>> {
         == (@is_line_from(person, line) and (line.size == 1 or parents[..done].has(line[1])))
     }
 
+    prove @is_parent(parent, person)
+    proof nobody_is_their_own_ancestor(self, person, [person, parent], 1)
     lines.append(starting_at(person, @lines_from(parent)))
   }
 
