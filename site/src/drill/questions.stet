@@ -83,6 +83,7 @@ pub fn tie_for(tree: Tree, pair: Pair, focus: Focus) -> Tie? {
     proof a_link_is_a_tie(tree, pair, hop)
   }
 
+  // With `first_where`, the proof wouldn't know that each call returns.
   found = ties.distinct(tree, pair.subject, pair.other)
   found[try found.map(tie => practices(tree, tie, focus)).find(true)]
 }
@@ -124,12 +125,6 @@ pub fn of_shape(family: Family, term: Term, origin: Pair, recent: [Pair], edit r
     )
   )
 
-  prove every later in 0..ranked.size {
-    every earlier in 0..later {
-      not is_recent(ranked[earlier], [origin]) or is_recent(ranked[later], [origin])
-    }
-  }
-
   var found = ranked.first_where(
     pair => has_only_term(family.tree, pair, term) and not is_recent(pair, [origin])
   )
@@ -140,6 +135,7 @@ pub fn of_shape(family: Family, term: Term, origin: Pair, recent: [Pair], edit r
   pair = try found
   proof shapes.a_shape_is_the_same_in_reverse(family.tree, pair, term)
   if is_recent(pair, [origin]) {
+    // The origin is ranked last, so no other pair has the term.
     prove every other in ranked {
       is_recent(other, [origin]) or not is_so(family.tree, other, term)
     }
@@ -192,6 +188,7 @@ spec fn are_its_ends(tree: Tree, pair: Pair, hop: Hop) -> Bool {
   hop.holds(tree) and pair.subject == hop.to and pair.other == hop.from
 }
 
+// What the far end of a hop is to the near one.
 spec fn term_for(way: Way) -> Term {
   match way {
     :parent => Term { role: :ancestor(1) }

@@ -25,8 +25,6 @@ pub proof fn a_shape_is_the_same_in_reverse(tree: Tree, pair: Pair, term: Term) 
       ties.is_tie(tree, pair.other, pair.subject, tie.reversed())
         and tie.reversed().term(tree) == tie.term(tree).reversed()
     }
-  } by {
-    ties.a_tie_holds_in_reverse(tree, pair.subject, pair.other, tie)
   }
 
   prove every tie: Tie {
@@ -34,8 +32,6 @@ pub proof fn a_shape_is_the_same_in_reverse(tree: Tree, pair: Pair, term: Term) 
       ties.is_tie(tree, pair.subject, pair.other, tie.reversed())
         and tie.reversed().term(tree) == tie.term(tree).reversed()
     }
-  } by {
-    ties.a_tie_holds_in_reverse(tree, pair.other, pair.subject, tie)
   }
 }
 
@@ -115,8 +111,6 @@ proof fn a_shape_can_be_seen_from_above(tree: Tree, pair: Pair, term: Term) {
       is_from_above(tree, pair, term, tie)
         or is_from_above(tree, pair.reversed(), term, tie.reversed())
     }
-  } by {
-    ties.a_tie_holds_in_reverse(tree, pair.subject, pair.other, tie)
   }
 }
 
@@ -143,6 +137,7 @@ fn walk(tree: Tree, subject: Id, term: Term) -> List<Id> {
   if is_by_marriage { with_partners(tree, reached) } else { reached }
 }
 
+// Everyone who is this many steps above one of the people.
 fn above(tree: Tree, people: [Id], steps: Int) -> List<Id> {
   claim every line: List<Id> {
     if line.size == steps + 1
@@ -165,8 +160,6 @@ fn above(tree: Tree, people: [Id], steps: Int) -> List<Id> {
       if line.size > done + 1 and tree.is_line_from(line[0], line) {
         tree.is_parent(line[done + 1], line[done])
       }
-    } by {
-      each_step_of_a_line_is_a_link(tree, line[0], line, done + 1)
     }
 
     reached = parents_of(tree, reached)
@@ -175,6 +168,7 @@ fn above(tree: Tree, people: [Id], steps: Int) -> List<Id> {
   reached
 }
 
+// Everyone who is this many steps below one of the people.
 fn below(tree: Tree, people: [Id], steps: Int) -> List<Id> {
   claim every line: List<Id> {
     if line.size == steps + 1
@@ -187,6 +181,7 @@ fn below(tree: Tree, people: [Id], steps: Int) -> List<Id> {
 
   var reached: List<Id> = people
   for done in 0..steps {
+    // Each line that ends at one of the people has been followed this far down.
     invariant every line: List<Id> {
       if line.size == steps + 1
           and steps >= 0

@@ -1,8 +1,6 @@
 // What any family would expect to be told, or never to be told. These are worded without the
-// glossary, so they'd catch a mistake that it shared with the code. Their proofs go through it.
-import ./glossary {
-  a_term_is_found_just_when_it_is_true, a_tie_shows_its_term, what_is_shown_is_found,
-}
+// glossary, so they'd catch a mistake that it shared with the code.
+import ./glossary { a_term_is_found_just_when_it_is_true, what_is_shown_is_found }
 import ./terms { Bond, Role, Term }
 import ./ties { Tie, is_true }
 import ./tree { Id, Tree, nobody_is_their_own_ancestor }
@@ -12,7 +10,6 @@ pub proof fn only_a_couple_are_partners(tree: Tree, one: Id, other: Id, bond: Bo
     == (bond == :full and tree.are_couple(one, other))
 
   term = Term { role: :partner, bond }
-  a_term_is_found_just_when_it_is_true(tree, one, other, term)
   if bond == :full and tree.are_couple(one, other) {
     what_is_shown_is_found(tree, one, other, term, [one], [other])
   }
@@ -22,7 +19,6 @@ pub proof fn only_a_parent_is_called_one(tree: Tree, one: Id, other: Id) {
   claim is_true(tree, one, other, Term { role: :ancestor(1) }) == tree.is_parent(one, other)
 
   term = Term { role: :ancestor(1) }
-  a_term_is_found_just_when_it_is_true(tree, one, other, term)
   if tree.is_parent(one, other) {
     what_is_shown_is_found(tree, one, other, term, [one], [other, one])
   }
@@ -34,7 +30,6 @@ pub proof fn a_grandparent_is_a_parents_parent(tree: Tree, one: Id, other: Id) {
   }
 
   term = Term { role: :ancestor(2) }
-  a_term_is_found_just_when_it_is_true(tree, one, other, term)
   prove every parent: Id {
     if tree.is_parent(one, parent) and tree.is_parent(parent, other) {
       is_true(tree, one, other, term)
@@ -79,6 +74,9 @@ pub proof fn siblings_share_a_parent(tree: Tree, one: Id, other: Id) {
   }
 
   a_term_is_found_just_when_it_is_true(tree, one, other, Term { role: :sibling })
+
+  // A half sibling shares a parent too, and a stepsibling shares none.
+  a_term_is_found_just_when_it_is_true(tree, one, other, Term { role: :sibling, bond: :half })
   a_term_is_found_just_when_it_is_true(tree, one, other, Term { role: :sibling, bond: :half })
   a_term_is_found_just_when_it_is_true(tree, one, other, Term { role: :sibling, bond: :step })
   prove every parent: Id {
@@ -100,18 +98,11 @@ pub proof fn children_of_the_same_two_parents_are_never_half(
   require mother != father and tree.is_parent(mother, one) and tree.is_parent(father, one)
   require tree.is_parent(mother, other) and tree.is_parent(father, other)
   claim not is_true(tree, one, other, Term { role: :sibling, bond: :half })
-
-  a_term_is_found_just_when_it_is_true(tree, one, other, Term { role: :sibling, bond: :half })
 }
 
 pub proof fn a_parent_is_never_called_a_stepparent(tree: Tree, parent: Id, child: Id) {
   require tree.is_parent(parent, child)
   claim not is_true(tree, parent, child, Term { role: :ancestor(1), bond: :step })
-
-  a_term_is_found_just_when_it_is_true(tree, parent, child, Term {
-    role: :ancestor(1),
-    bond: :step,
-  })
 }
 
 // A sibling's child is a niece or a nephew, and then each generation adds a degree. Half stays
@@ -136,14 +127,13 @@ pub proof fn the_lines_of_siblings_give_aunts_and_cousins(
   claim is_true(tree, one[0], two[0], Term { role, bond })
 
   (elder, younger) = (one[one.size - 1], two[two.size - 1])
-  a_term_is_found_just_when_it_is_true(tree, elder, younger, Term { role: :sibling, bond })
   prove every parent: Id {
     if tree.is_parent(parent, elder) and tree.is_parent(parent, younger) {
       is_true(tree, one[0], two[0], Term { role, bond })
     }
   } by {
     a_line_goes_on(tree, one[0], one, parent)
-    a_line_goes_on(tree, two[0], two, parent)
+    a_line_goes_on(tree, two[0], two, parent)  // Both lines go on to the siblings' parent.
     the_top_is_new(tree, one[0], one + [parent])
     the_top_is_new(tree, two[0], two + [parent])
     what_is_shown_is_found(
@@ -161,10 +151,7 @@ proof fn a_line_goes_on(tree: Tree, person: Id, line: [Id], parent: Id) {
   require tree.is_line_from(person, line) and tree.is_parent(parent, line[line.size - 1])
   claim tree.is_line_from(person, line + [parent])
 
-  if line.size > 1 {
-    a_line_goes_on(tree, line[1], line[1..], parent)
-    prove (line + [parent])[1..] == line[1..] + [parent]
-  }
+  if line.size > 1 { a_line_goes_on(tree, line[1], line[1..], parent) }
 }
 
 pub proof fn relatives_by_descent_share_an_ancestor(tree: Tree, one: Id, other: Id, term: Term) {
@@ -174,9 +161,8 @@ pub proof fn relatives_by_descent_share_an_ancestor(tree: Tree, one: Id, other: 
   }
 
   if ties.between(tree, one, other).first_where(tie => tie.term(tree) == term) is some(tie) {
-    a_tie_shows_its_term(tree, one, other, tie)
     a_line_descends(tree, one, tie.subject.line)
-    a_line_descends(tree, other, tie.other.line)
+    a_line_descends(tree, other, tie.other.line)  // Both lines end at the same person.
   }
 }
 
@@ -201,7 +187,6 @@ pub proof fn an_in_law_is_a_partners_relative_or_a_relatives_partner(
   claim is_true(tree, up[0], down[0], Term { role })
     or is_true(tree, up[0], down[0], Term { role, bond: :half })
 
-  a_tie_shows_its_term(tree, one, other, tie)
   if glossary.shows(tree, up[0], down[0], Term { role }, up, down) {
     what_is_shown_is_found(tree, up[0], down[0], Term { role }, up, down)
   } else {

@@ -149,6 +149,4 @@ pub proof fn what_is_shown_is_found(
   }
 
   tops_are_parents(tree, tie)
-  prove is_tie(tree, subject, other, tie)
-  prove tie.term(tree) == term
 }

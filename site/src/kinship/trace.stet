@@ -66,7 +66,7 @@ pub fn of(tree: Tree, tie: Tie) -> Trace {
     every hop in way_up(tie.subject) + way_up(tie.other) { hop.holds(tree) }
   } by {
     the_way_up_was_entered(tree, tie.subject)
-    the_way_up_was_entered(tree, tie.other)
+    the_way_up_was_entered(tree, tie.other)  // The same goes for the other side.
   }
 
   shared = tie.shared_ancestors(tree)

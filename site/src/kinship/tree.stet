@@ -86,6 +86,8 @@ pub fn Tree.add_link(edit self, link: Link) {
       if is_knot_in(wanted, knot) { @descends(link.parent, link.child) }
     } by {
       a_knot_leads_to_the_new_link(self, link, knot, knot[0])
+
+      // So the new link is in the knot, and climbing from it comes back round to it.
       a_knot_leads_to_the_new_link(self, link, knot, link)
     }
 
@@ -126,11 +128,8 @@ fn eldest_first(links: [Link]) -> List<Link>? {
 
     invariant every link: Link { links.has(link) == (sorted.has(link) or waiting.has(link)) }
 
-    ready = waiting.find_where(link => waiting.all(other => other.child != link.parent)) else {
-      prove is_knot_in(links, waiting)
-      return none
-    }
-
+    // If no link is ready, those that are waiting are a knot.
+    ready = try waiting.find_where(link => waiting.all(other => other.child != link.parent))
     sorted.push(waiting.remove(ready))
   }
 
