@@ -8,6 +8,7 @@ import ../kinship/tree { Id }
 import ./progress { Focus, Outcome, Pair, Spot }
 import ./questions
 import ./round { Round }
+import ./shapes
 
 const pairs_remembered = 12
 
@@ -78,6 +79,18 @@ pub fn Session.practice(edit self, spot: Spot) {
         and (played.tie.term(tree) == term or played.tie.term(tree) == term.reversed())
     } else {
       not questions.can_practice(@family, spot.focus)
+    }
+  }
+
+  // It's about the two with whom it went wrong only if nobody else has the shape.
+  claim if spot.focus is :shape(term)
+      and spot.focus == progress.on_shape(term)
+      and @exercise is :relation(played) {
+    asked = Pair { subject: played.subject, other: played.other }
+    if asked == spot.origin or asked == spot.origin.reversed() {
+      every pair: Pair {
+        pair == asked or pair == asked.reversed() or not shapes.has_shape(tree, pair, term)
+      }
     }
   }
 
