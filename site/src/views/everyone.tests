@@ -1,5 +1,5 @@
 import test_tabs { BrowserTab, css, open_tab }
-import ../helpers { heading }
+import ../helpers { heading, open_file }
 
 with test_tabs
 
@@ -26,4 +26,22 @@ test "the list can be for anyone, and leads to a lookup" {
   expect row(tab, "Lucy") == ["Lucy", "half-sister", "half-brother", "Theo"]
   tab.click("Look up Omar")
   expect heading(tab) == "Omar is Finn’s stepbrother."
+}
+
+// Finn has married his stepsister, so Kim is two things to him, and neither is the closer.
+const married_stepsiblings = `
+  {"me": "Finn", "people": [
+    {"name": "Finn", "parents": ["Theo"], "partners": ["Una"]},
+    {"name": "Theo", "partners": ["Kim"]},
+    {"name": "Kim"},
+    {"name": "Una", "parents": ["Kim"]}
+  ]}
+  `
+
+test "two relationships that are as close are listed in the same order in reverse" {
+  tab = open_tab("/")
+  tab.click("My family")
+  open_file(tab, married_stepsiblings)
+  tab.click("Who’s who")
+  expect row(tab, "Kim")[1..3] == ["stepparent; parent-in-law", "stepchild; child-in-law"]
 }

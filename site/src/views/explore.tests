@@ -34,6 +34,15 @@ test "each tag says what its person is, and can be picked" {
   expect tab.is_visible("Pick someone else in the tree, to see what they are to Maya.")
 }
 
+test "asking in reverse keeps to the way that was chosen" {
+  tab = open_tab("/")
+  tab.click("Look up")
+  tab.type("Who", "Iris")
+  tab.click("aunt by marriage")
+  tab.click("Ask in reverse")
+  expect tab.texts(css("h2")) == ["Maya is Iris’s niece by marriage."]
+}
+
 const double_cousins = `
   {"people": [
     {"name": "Al", "parents": ["Cy", "Di"]}, {"name": "Bo", "parents": ["Ed", "Flo"]},
