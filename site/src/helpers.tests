@@ -1,5 +1,7 @@
 // Steps that several files of page tests take.
+import json
 import test_tabs { BrowserTab, css, open_tab, role }
+import ./kinship/family { Family }
 
 // Presses each of these buttons in turn.
 pub fn press_all(tab: BrowserTab, labels: [Str]) {
@@ -14,6 +16,14 @@ pub fn start_family() -> BrowserTab {
   tab.click("Enter your own")
   tab.type("Your name", "Ada")
   press_all(tab, ["she", "Start my family"])
+  tab
+}
+
+// Opens the page with this as the person's own family.
+pub fn open_with(own: Family) -> BrowserTab {
+  tab = open_tab("/")
+  tab.store(:local, "family", json.encode(own))
+  tab.store(:local, "prefers-own", "true")
   tab
 }
 

@@ -231,6 +231,11 @@ pub proof fn asking_in_reverse_gives_the_matching_term(tree: Tree, one: Id, othe
   holds_in_reverse(tree, other, one, term.reversed())
 }
 
+// So the first way that's shown, or any other, is matched by the one in the same place in reverse.
+pub proof fn the_ways_are_in_the_same_order_in_reverse(tree: Tree, one: Id, other: Id) {
+  claim distinct(tree, other, one) == distinct(tree, one, other).map(tie => tie.reversed())
+}
+
 proof fn holds_in_reverse(tree: Tree, one: Id, other: Id, term: Term) {
   claim if is_true(tree, one, other, term) { is_true(tree, other, one, term.reversed()) }
 

@@ -1,5 +1,6 @@
 import test_tabs { css, open_tab, wait }
-import ../helpers { open_file }
+import ../helpers { open_file, open_with }
+import ../kinship/samples
 
 with test_tabs
 
@@ -41,6 +42,23 @@ test "asking in reverse keeps to the way that was chosen" {
   tab.click("aunt by marriage")
   tab.click("Ask in reverse")
   expect tab.texts(css("h2")) == ["Maya is Iris’s niece by marriage."]
+}
+
+test "in any family, asking in reverse gives what the working said that it would" {
+  family = samples.grown(each(0..8))
+  subject = family.ids().max_by(id => ties.distinct(family.tree, id, 1).size) else 1
+  tab = open_with(family)
+  tab.click("Look up")
+  tab.type("To whom", family.name(1))
+  tab.type("Who", family.name(subject))
+  for way in 1..=tab.count(css(".chips button")) {
+    tab.click(css(".chips button:nth-of-type({way})"))
+    for _ in 0..2 {
+      promised = tab.texts(css(".reverse"))
+      tab.click("Ask in reverse")
+      expect tab.texts(css("h2")) == promised
+    }
+  }
 }
 
 const double_cousins = `
