@@ -162,13 +162,33 @@ pub fn is_true(tree: Tree, subject: Id, other: Id, term: Term) -> Bool {
 // end at are one.
 pub fn distinct(tree: Tree, subject: Id, other: Id) -> List<Tie> {
   claim every tie in result { is_tie(tree, subject, other, tie) }
-  claim every tie in between(tree, subject, other) {
-    result.any(kept => kept.term(tree) == tie.term(tree))
+  claim every tie: Tie {
+    if is_tie(tree, subject, other, tie) { result.any(kept => kept.term(tree) == tie.term(tree)) }
   }
 
   // Double cousins keep both of their ties, though the term is the same.
-  claim every tie in between(tree, subject, other) {
-    result.any(kept => differ_only_at_the_top(kept, tie))
+  claim every tie: Tie {
+    if is_tie(tree, subject, other, tie) { result.any(kept => differ_only_at_the_top(kept, tie)) }
+  }
+
+  // Ties that are as close are in the order that they're found, so a pair is always traced from the
+  // same end.
+  if subject <= other { return closest_first(tree, subject, other) }
+  prove every tie: Tie {
+    is_tie(tree, subject, other, tie) == is_tie(tree, other, subject, tie.reversed())
+      and (not is_tie(tree, subject, other, tie)
+        or tie.reversed().term(tree) == tie.term(tree).reversed())
+  } by {
+    a_tie_holds_in_reverse(tree, subject, other, tie)
+  }
+
+  closest_first(tree, other, subject).map(tie => tie.reversed())
+}
+
+fn closest_first(tree: Tree, subject: Id, other: Id) -> List<Tie> {
+  claim every tie in result { is_tie(tree, subject, other, tie) }
+  claim every tie: Tie {
+    if is_tie(tree, subject, other, tie) { result.any(kept => kept.route(tree) == tie.route(tree)) }
   }
 
   var kept = List<Tie>()

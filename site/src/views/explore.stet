@@ -11,6 +11,7 @@ import ./tree_chart { TreeChart }
 import ./working_list { WorkingList }
 
 pub view Explore(family: Family, subject: Id, other: Id, on.ask: (Id, Id)) {
+  // Which of the ways is shown. Asking in reverse keeps it, since they come in the same order.
   var chosen = 0
   live found = ties.distinct(family.tree, subject, other)
   live tie = copy @found.get(@chosen) else @found.first()
@@ -45,7 +46,7 @@ pub view Explore(family: Family, subject: Id, other: Id, on.ask: (Id, Id)) {
           class="ghost icon"
           aria-label="Ask in reverse"
           data-tip="Ask in reverse"
-          on.click={ask(other, subject)}
+          on.click={on.ask((other, subject))}
         >
           <Icon name={icons.arrow_left_right}/>
         </button>
