@@ -1,5 +1,10 @@
+import json
 import test_tabs { BrowserTab, css, open_tab, role }
-import ../helpers { heading, open_file, press_all }
+import ../drill/progress { Pair, Progress, Spot }
+import ../helpers { heading, open_file, open_with, press_all }
+import ../kinship/family { Family }
+import ../kinship/roster
+import ../kinship/terms { Term }
 
 with test_tabs
 
@@ -166,6 +171,36 @@ test "the less obvious of two relationships is accepted, and the other is mentio
   expect heading(tab) == "That’s right!"
   expect tab.texts(css(".also"))
     == ["They’re related in more than one way, so “{also}” would be right too."]
+}
+
+// Opens a family with one spot to practice, which this many right answers have moved on.
+fn with_spot(own: Family, focus: Focus, streak: Int = 0) -> BrowserTab {
+  tab = open_with(own)
+  spots: List<Spot> = [Spot { focus, origin: Pair { subject: 1, other: 1 }, streak }]
+  tab.store(:local, "scores", "\{\"own\": {json.encode(Progress { spots })}}")
+  tab
+}
+
+test "naming another of a pair's relationships is right, but doesn't mend the one in practice" {
+  tab = with_spot(roster.read(raised_by_gran), :shape(Term { role: :ancestor(2) }), streak: 2)
+  tab.click(css(".scoreboard li button"))
+  is_about_gran = heading(tab) == "What is Gran to Cy?"
+  press_all(tab, [if is_about_gran { "mother" } else { "daughter" }, "Check"])
+  expect heading(tab) == "That’s right!" and score(tab) == ["1 of 1", "1", "0"]
+  expect tab.count(css(".pips .won")) == 2
+  expect tab.texts(css(".finding"))
+    == ["To mend this shape, name another way that they’re related."]
+
+  tab.click("Keep practicing")
+  buttons: List<Str> = if heading(tab) == "What is Gran to Cy?" {
+    ["mother", "grandmother"]
+  } else {
+    ["daughter", "granddaughter"]
+  }
+
+  press_all(tab, buttons + ["Check"])
+  expect tab.texts(css(".finding")) == ["That makes three, so this shape is mended."]
+  expect score(tab) == ["2 of 2", "2", "1"]
 }
 
 // One line of eight generations, which is more than the form allows for at the least.
