@@ -219,6 +219,17 @@ pub fn Session.outcome(self) -> Outcome? {
     outcome.practiced == @focus and (not outcome.is_right or outcome.faults.is_empty())
   }
 
+  // A right answer counts as practice of a shape just when it names that shape, and of a link just
+  // when the relationship that it names runs through that link.
+  claim if @exercise is :relation(played) and played.stage == :right and @focus is some(focus) {
+    (result?.practiced == focus) == match focus {
+      :shape(term) => played.first_answer == term or played.first_answer == term.reversed()
+      :link(hop) => trace.of(@family.tree, played.tie)
+        .hops()
+        .any(asked => asked == hop or asked == hop.reversed())
+    }
+  }
+
   // What goes on to be practiced is each link that was missed, and the shape if it was miscounted.
   claim if @exercise is :relation(played) {
     if result is some(outcome) {
