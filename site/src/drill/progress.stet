@@ -16,7 +16,8 @@ pub data Pair is Json { subject: Id, other: Id }
 pub data Spot is Json { focus: Focus, origin: Pair, streak: Int = 0 }
   where 0 <= streak < streak_to_mend
 
-// How a question ended. `faults` is what went wrong, and `practiced` what it was asked for.
+// How a question ended. `faults` is what went wrong. `practiced` is what it was asked for, unless
+// the answer was about another of the pair's ties.
 pub data Outcome { pair: Pair, is_right: Bool, faults: List<Focus> = [], practiced: Focus? = none }
 
 pub data Progress is Json {

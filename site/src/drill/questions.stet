@@ -88,7 +88,7 @@ pub fn tie_for(tree: Tree, pair: Pair, focus: Focus) -> Tie? {
   found[try found.map(tie => practices(tree, tie, focus)).find(true)]
 }
 
-fn practices(tree: Tree, tie: Tie, focus: Focus) -> Bool {
+pub fn practices(tree: Tree, tie: Tie, focus: Focus) -> Bool {
   claim if focus is :link(hop)
       and ties.is_tie(tree, hop.to, hop.from, tie)
       and tie.term(tree) == term_for(hop.way) {

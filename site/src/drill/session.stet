@@ -216,7 +216,8 @@ pub fn Session.play(edit self, move: Move) -> Outcome? {
 // This is none until the exercise is over.
 pub fn Session.outcome(self) -> Outcome? {
   claim if result is some(outcome) {
-    outcome.practiced == @focus and (not outcome.is_right or outcome.faults.is_empty())
+    (outcome.practiced == @focus or (@exercise is :relation(_) and outcome.practiced is none))
+      and (not outcome.is_right or outcome.faults.is_empty())
   }
 
   // A right answer counts as practice of a shape just when it names that shape, and of a link just
@@ -255,7 +256,11 @@ pub fn Session.outcome(self) -> Outcome? {
       pair: Pair { subject: played.subject, other: played.other },
       is_right: played.stage == :right,
       faults: faults(played, played.tie.term(@family.tree)),
-      practiced: @focus,
+      practiced: if @focus is some(focus) and questions.practices(@family.tree, played.tie, focus) {
+        focus
+      } else {
+        none
+      },
     }
     :link(Quiz { hop, was_right: some(is_right) }) => Outcome {
       pair: Pair { subject: hop.to, other: hop.from },

@@ -127,6 +127,7 @@ test "in any family, a shape is practiced on that shape, and elsewhere if it can
     expect progress.on_shape(played.tie.term(family.tree)) == focus
     is_same_pair = [played.subject, played.other].sorted() == [subject, other]
     expect is_same_pair == (pairs.size == 1)
+    expect session.play(:name(played.tie.term(family.tree)))?.practiced == focus
   }
 }
 
@@ -136,6 +137,8 @@ test "in any family, a link's whole question asks for that link" (seed: Int) {
   for hop in trace.hops_from(family.tree, 1) + trace.hops_from(family.tree, 2) {
     focus = progress.on_link(hop)
     session.practice(Spot { focus, origin: Pair { subject: hop.from, other: hop.to }, streak: 2 })
+    var knowing = copy session
+    expect knowing.play(:name(session.opened().tie.term(family.tree)))?.practiced == focus
     _ = session.play(:name(none))
     expect session.opened().hops.map(progress.on_link).has(focus)
   }

@@ -58,18 +58,24 @@ pub view Finding(is_good: Bool, children: view()) {
 // Offers to practice what just went wrong, or else to go on with what was being practiced.
 pub view NextButtons() {
   outcome = sitting.current.outcome() else return
-  wanted = outcome.faults.first() else outcome.practiced
+  purpose = sitting.current.focus
+  wanted = outcome.faults.first() else purpose
   open = wanted.map(focus => sitting.spots.any(spot => spot.focus == focus)) else false
 
-  if outcome.is_right and outcome.practiced is some(focus) and not open {
-    <Finding is_good={true}>
-      "That makes three, so this {if focus is :link(_) { "link" } else { "shape" }} is mended."
-    </Finding>
+  if outcome.is_right and purpose is some(focus) {
+    noun = if focus is :link(_) { "link" } else { "shape" }
+    if outcome.practiced is none {
+      <Finding is_good={false}>
+        "To mend this {noun}, name another way that they’re related."
+      </Finding>
+    } else if not open {
+      <Finding is_good={true}>"That makes three, so this {noun} is mended."</Finding>
+    }
   }
   <div class="row">
     if open and wanted is some(focus) {
       <button class="primary" autofocus on.click={sitting.practice(focus)}>
-        if outcome.practiced == focus { "Keep practicing" } else { {invitation(focus)} }
+        if purpose == focus { "Keep practicing" } else { {invitation(focus)} }
       </button>
     }
     <button class.primary={not open} autofocus={not open} on.click={sitting.next()}>
