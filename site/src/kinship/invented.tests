@@ -7,6 +7,8 @@ test "the invented family has the relationships that it was drawn up to show" {
   expect said("Iris", "Maya") == ["first cousin once removed", "aunt by marriage"]
   expect said("Finn", "Lucy") == ["half-brother"]
   expect said("Omar", "Finn") == ["stepbrother"]
+  expect said("Theo", "Omar") == ["stepfather"] and said("Theo", "Lucy") == ["father"]
+  expect said("Omar", "Lucy") == ["half-brother"]
   expect said("Jo", "Carmen") == ["child-in-law"]
   expect said("Hugo", "Maya") == ["great-great-uncle"]
   expect said("Gail", "Maya") == []
