@@ -105,6 +105,37 @@ pub proof fn a_parent_is_never_called_a_stepparent(tree: Tree, parent: Id, child
   claim not is_true(tree, parent, child, Term { role: :ancestor(1), bond: :step })
 }
 
+// If her father is your stepfather, and you share only your mother, you're half siblings.
+pub proof fn a_stepparents_child_with_your_parent_is_a_half_sibling(
+  tree: Tree,
+  you: Id,
+  sibling: Id,
+  shared: Id,
+  stepparent: Id,
+) {
+  require every parent: Id {
+    (tree.is_parent(parent, you) and tree.is_parent(parent, sibling)) == (parent == shared)
+  }
+
+  require tree.is_parent(stepparent, sibling)
+  require is_true(tree, stepparent, you, Term { role: :ancestor(1), bond: :step })
+  claim is_true(tree, you, sibling, Term { role: :sibling, bond: :half })
+
+  a_term_is_found_just_when_it_is_true(tree, stepparent, you, Term {
+    role: :ancestor(1),
+    bond: :step,
+  })
+
+  what_is_shown_is_found(
+    tree,
+    you,
+    sibling,
+    Term { role: :sibling, bond: :half },
+    [you, shared],
+    [sibling, shared],
+  )
+}
+
 // A sibling's child is a niece or a nephew, and then each generation adds a degree. Half stays
 // half.
 pub proof fn the_lines_of_siblings_give_aunts_and_cousins(
