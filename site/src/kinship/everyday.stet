@@ -117,7 +117,7 @@ pub proof fn a_stepparents_child_with_your_parent_is_a_half_sibling(
     (tree.is_parent(parent, you) and tree.is_parent(parent, sibling)) == (parent == shared)
   }
 
-  require tree.is_parent(stepparent, sibling)
+  require tree.is_parent(shared, you) and tree.is_parent(stepparent, sibling)
   require is_true(tree, stepparent, you, Term { role: :ancestor(1), bond: :step })
   claim is_true(tree, you, sibling, Term { role: :sibling, bond: :half })
 

@@ -50,16 +50,20 @@ fn Tie.bond(self, tree: Tree) -> Bond {
 // Whether this is the partner of the very ancestor at whom the lines meet.
 fn is_step_ancestor(side: Side) -> Bool { side.is_by_marriage() and side.steps() == 0 }
 
-// A parent who simply wasn't entered doesn't make anyone a half sibling, so each of the two needs a
-// parent of their own.
+// A parent who simply wasn't entered doesn't make anyone a half sibling. So each of the two needs a
+// parent of their own, unless one's own parent is the other's stepparent.
 fn are_half_siblings(tree: Tree, one: Id, other: Id, shared: Id) -> Bool {
   claim if tree.is_parent(shared, one) and tree.is_parent(shared, other) {
     result == glossary.are_half(tree, one, other)
   }
 
-  tree.parents(one).all(parent => parent == shared or not tree.is_parent(parent, other))
-    and tree.parents(one).any(parent => parent != shared)
-    and tree.parents(other).any(parent => parent != shared)
+  (ones, others) = (tree.parents(one), tree.parents(other))
+  each_has_their_own =
+    ones.any(parent => parent != shared) and others.any(parent => parent != shared)
+  one_has_a_stepparent =
+    tree.partners(shared).any(partner => ones.has(partner) != others.has(partner))
+  ones.all(parent => parent == shared or not tree.is_parent(parent, other))
+    and (each_has_their_own or one_has_a_stepparent)
 }
 
 // Whether two sides make a tie.

@@ -41,10 +41,13 @@ test "both members of a couple are shared ancestors" {
   expect distinct(made, 'g', 'i').map(tie => tie.shared_ancestors(made)) == [['a', 'b']]
 }
 
-test "half needs a different parent on each side" {
+test "half needs a different parent on each side, or a stepparent on one" {
   expect said("ab>c ax>d", 'c', 'd') == ["half-sister"]
   expect said("ab>c ax>d c>e d>f", 'e', 'f') == ["half first cousin"]
   expect said("ab>c a>d", 'c', 'd') == ["sister"]
+  expect said("a+b ab>c a>d", 'c', 'd') == ["half-sister"]
+  expect said("a+b ab>c a>d c>e d>f", 'f', 'e') == ["half first cousin"]
+  expect said("a+b a>cd", 'c', 'd') == ["sister"]
   expect said("abx>c aby>d", 'c', 'd') == ["sister"]
 }
 
@@ -76,7 +79,7 @@ test "a couple ties each partner to the other's relatives" {
 test "stepsiblings share no parent" {
   family = "a+b a>c b>d ab>e"
   expect said(family, 'c', 'd') == ["stepsister"]
-  expect said(family, 'c', 'e') == ["sister"]
+  expect said(family, 'c', 'e') == ["half-sister"]
 }
 
 test "two people can be related in several ways" {
@@ -180,7 +183,10 @@ fn add_fork(edit facts: Facts, made: Tree, left: [Id], right: [Id]) {
   var is_half = false
   if left.size > 1 and right.size > 1 {
     (mine, theirs) = (raw_parents(made, left[1]), raw_parents(made, right[1]))
-    is_half = mine.count(parent => theirs.has(parent)) == 1 and mine.size > 1 and theirs.size > 1
+    has_stepparent =
+      raw_partners(made, left[0]).any(partner => mine.has(partner) != theirs.has(partner))
+    is_half = mine.count(parent => theirs.has(parent)) == 1
+      and (min(mine.size, theirs.size) > 1 or has_stepparent)
   }
 
   facts.add((one, other, Term { role, bond: if is_half { :half } else { :full } }))

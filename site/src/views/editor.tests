@@ -26,13 +26,14 @@ test "a family is entered a relative at a time, and the terms follow" {
   expect heading(tab) == "Eli is Maya’s third cousin."
 }
 
-test "unticking a parent makes a half sibling, once they have another" {
+test "unticking a parent makes a half sibling" {
   tab = start_family()
   add(tab, "parent", "Mom", "she")
   add(tab, "parent", "Dad", "he")
   add(tab, "sibling", "Kit", "he", ticks: ["Dad’s child"])
   select(tab, "Kit")
   expect links(tab) == ["Mom mother"]
+  expect tab.texts(css(`[aria-label="Pick Kit"] .caption`)) == ["half-brother"]
   add(tab, "parent", "Max", "he")
   expect tab.texts(css(`[aria-label="Pick Kit"] .caption`)) == ["half-brother"]
 }
