@@ -23,6 +23,17 @@ test "a saved family opens in another browser" {
   expect captions(cousin) == ["mother"] and cousin.is_checked("Adoptive link with Mom")
 }
 
+test "a family with nobody marked as you opens that way" {
+  tab = start_family()
+  add(tab, "parent", "Mom", "she")
+  press_all(tab, ["Remove Ada", "Save"])
+  expect tab.is_visible("This is me")
+  cousin = open_tab("/", browser: "cousin")
+  cousin.click("My family")
+  open_file(cousin, tab.downloads()[0].text())
+  expect cousin.is_visible("This is me") and not cousin.is_visible("This is you")
+}
+
 test "opening a file asks first, clears the score, and can be undone" {
   tab = start_family()
   add(tab, "partner", "Dee", "she")
