@@ -1,5 +1,6 @@
 import ./invented { id, lindqvists }
 import ./samples
+import ./trace
 
 test "a family comes back from its file as it was" {
   back = read(write(lindqvists))
@@ -7,13 +8,40 @@ test "a family comes back from its file as it was" {
   expect back.is_adoptive(Link { child: id("Iris"), parent: id("Ray") })
 }
 
-test "any family has the same people, links, adoptions and couples after a file" (seed: Int) {
-  family = samples.grown(seed)
-  back = read(write(family))
-  expect back.people == family.people and back.me == family.me
-  expect Set.of(back.tree.links) == Set.of(family.tree.links)
-  expect Set.of(back.tree.couples) == Set.of(family.tree.couples)
-  expect family.tree.links.all(link => back.is_adoptive(link) == family.is_adoptive(link))
+// All that can be found out about a family, by name, since a file has no ids.
+fn contents(family: Family) -> (List<(Text, Gender)>, Text?, Set<Text>) {
+  var links = Set<Text>()
+  for person in family.people {
+    for hop in trace.hops_from(family.tree, person.id) {
+      is_adoptive = hop.link() is some(link) and family.is_adoptive(link)
+      links.add("{person.name} {hop.way.name} {family.name(hop.to)} {is_adoptive}")
+    }
+  }
+
+  (
+    family.people.map(person => (person.name, person.gender)),
+    family.me.map(me => family.name(me)),
+    links,
+  )
+}
+
+type Someone = Int where 1 <= it <= 15
+type Edit = remove(Someone) | be(Someone) | rename(Someone, Text, Gender)
+
+test "any family, however it was edited, is the same after a file" (
+  seed: Int,
+  changes: List<Edit>,
+) {
+  var family = samples.grown(seed)
+  for change in changes {
+    match change {
+      :remove(person) => if family.people.size > 1 { family.remove_person(person) }
+      :be(person) => family.set_me(person)
+      :rename(person, name, gender) => _ = family.change_person(person, name, gender) catch _ {}
+    }
+  }
+
+  expect contents(read(write(family))) == contents(family)
 }
 
 fn reason(people: Str) -> Text {
