@@ -148,6 +148,12 @@ pub fn Family.set_me(edit self, id: Id) {
   if @has(id) { @me = id }
 }
 
+pub fn Family.forget_me(edit self) {
+  claim identical(self, Family { ..old self, me: none })
+
+  @me = none
+}
+
 pub fn Family.add_parent(edit self, link: Link, is_adoptive: Bool = false) {
   proved require @has(link.child) and @has(link.parent)
 

@@ -63,7 +63,7 @@ pub fn Roster.family(self) -> Family {
   var made = Family()
   for entry in @people { _ = made.add_person(entry.name, entry.gender) }
   for entry in @people { add_links(edit made, entry) }
-  if @me is some(me) { made.set_me(id_of(made, me)) }
+  if @me is some(me) { made.set_me(id_of(made, me)) } else { made.forget_me() }
   made
 }
 
