@@ -148,6 +148,19 @@ test "a link that has been taken out of the family doesn't come back for review"
   }
 }
 
+test "a link that was missed and then undone isn't held against whoever is added next" {
+  tab = start_family()
+  add(tab, "partner", "Bo", "he")
+  tab.click("Drill")
+  press_all(tab, ["I’m not sure", "I don’t remember", "partner", "Check"])
+  expect tab.texts(css(".spot")) == ["Ada’s partner"]
+  tab.click("My family")
+  tab.click("Undo")
+  add(tab, "partner", "Cy", "he")
+  tab.click("Drill")
+  expect tab.texts(css(".spot")) == []
+}
+
 test "another tab can remove the people that this one is asking about, or adding to" {
   tab = start_family()
   add(tab, "parent", "Mom", "she")

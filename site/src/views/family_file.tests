@@ -52,6 +52,20 @@ test "opening a file asks first, clears the score, and can be undone" {
   expect tab.texts(css(".scoreboard dd"))[0] == "0 of 0"
 }
 
+test "a link that was missed in a file's family isn't held against the one that Undo brings back" {
+  tab = start_family()
+  add(tab, "partner", "Dee", "she")
+  open_file(tab, `{"people": [{"name": "Al", "partners": ["Bo"]}, {"name": "Bo"}]}`)
+  tab.click("Replace it")
+  tab.click("Drill")
+  press_all(tab, ["I’m not sure", "I don’t remember", "partner", "Check"])
+  expect tab.texts(css(".spot")) == ["Al’s partner"]
+  tab.click("My family")
+  tab.click("Undo")
+  tab.click("Drill")
+  expect tab.texts(css(".spot")) == []
+}
+
 test "a bad file changes nothing, and starting over goes back to the invented family" {
   tab = start_family()
   open_file(tab, "not a family")
