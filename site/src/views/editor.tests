@@ -1,5 +1,7 @@
+import json
 import test_tabs { BrowserTab, css, open_tab, role }
-import ../helpers { add, heading, press_all, select, start_family }
+import ../helpers { add, heading, open_file, press_all, select, start_family }
+import ../kinship/family { Family }
 
 with test_tabs
 
@@ -159,6 +161,45 @@ test "a link that was missed and then undone isn't held against whoever is added
   add(tab, "partner", "Cy", "he")
   tab.click("Drill")
   expect tab.texts(css(".spot")) == []
+}
+
+type Deed = add | remove | undo | redo | open | start_over | reload
+
+// Whoever this brings into the family is called `name`.
+fn perform(tab: BrowserTab, deed: Deed, name: Str) {
+  has_family = tab.is_visible("Start over")
+  match deed {
+    :add if has_family => add(tab, "child", name, "they")
+    :add => {
+      tab.type("Your name", name)
+      tab.click("Start my family")
+    }
+    :remove => if has_family { tab.click("Remove {tab.value("Name")}") }
+    :undo => if not tab.is_disabled("Undo") { tab.click("Undo") }
+    :redo => if not tab.is_disabled("Redo") { tab.click("Redo") }
+    :open => {
+      open_file(tab, `{"people": [{"name": "NAME"}]}`.replace("NAME", name))
+      if has_family { tab.click("Replace it") }
+    }
+    :start_over => if has_family { press_all(tab, ["Start over", "Clear my family"]) }
+    :reload => {
+      tab.reload()
+      tab.click("My family")
+    }
+  }
+}
+
+// The practice list is saved apart from the family, and knows its people only by their ids.
+test "an id that has been one person's is never another's" (deeds: [Deed; 8]) {
+  tab = start_family()
+  var names = Map<Id, Text>()
+  names[1] = "Ada"
+  for at, deed in deeds {
+    perform(tab, deed, "Person {at}")
+    for person in json.decode<Family>(tab.stored(:local, "family") else "").people {
+      expect names.get_or_insert(person.id, person.name) == person.name
+    }
+  }
 }
 
 test "another tab can remove the people that this one is asking about, or adding to" {
