@@ -18,6 +18,7 @@ pub type Family {
   adoptions: List<Link> = [],
   // The person who's getting ready for the reunion.
   pub readonly me: Id? = none,
+  // This never goes back, since the practice list still has the ids of people who have gone.
   next_id: Id = 1,
 }
   // Every link and every couple is between people of this family.
@@ -37,6 +38,16 @@ pub Family is Json
 fn is_among(id: Id, people: [Person]) -> Bool { people.any(person => person.id == id) }
 
 pub fn Family.new() -> Family { Family {} }
+
+// A family with nobody in it, which will give out none of the ids that this one has.
+pub fn Family.emptied(self) -> Family { Family { next_id: @next_id } }
+
+// Becomes another version of itself, as for Undo.
+pub fn Family.restore(edit self, version: Family) {
+  claim identical(self, Family { ..version, next_id: @next_id }) and @next_id >= old @next_id
+
+  self = Family { ..version, next_id: max(@next_id, version.next_id) }
+}
 
 pub fn Family.has(self, id: Id) -> Bool { is_among(id, @people) }
 

@@ -37,6 +37,13 @@ pub fn read(text: Str) -> Family {
   }
 }
 
+// The same family, with ids that nobody has had in the one that it's replacing.
+pub fn renumbered(from: Family, replacing: Family) -> Family {
+  of(from).family(replacing: replacing) catch _ {
+    panic("a family keeps the rules for entering it")
+  }
+}
+
 fn of(from: Family) -> Roster {
   Roster { people: from.ids().map(id => entry_for(from, id)), me: from.me.map(me => from.name(me)) }
 }
@@ -59,8 +66,8 @@ fn entry_for(from: Family, child: Id) -> Entry {
 }
 
 // Enters the people and their links one at a time, so a file has to keep the same rules as typing.
-pub fn Roster.family(self) -> Family {
-  var made = Family()
+pub fn Roster.family(self, replacing: Family = Family()) -> Family {
+  var made = replacing.emptied()
   for entry in @people { _ = made.add_person(entry.name, entry.gender) }
   for entry in @people { add_links(edit made, entry) }
   if @me is some(me) { made.set_me(id_of(made, me)) } else { made.forget_me() }

@@ -30,10 +30,16 @@ pub fn change<E>(make_change: fn(edit Family) fails E) fails E {
 
 pub fn step_back() {
   var earlier = copy @own
-  if @history.undo(edit earlier) { @saved.set(earlier) }
+  if @history.undo(edit earlier) { restore(earlier) }
 }
 
 pub fn step_forward() {
   var later = copy @own
-  if @history.redo(edit later) { @saved.set(later) }
+  if @history.redo(edit later) { restore(later) }
+}
+
+fn restore(version: Family) {
+  var restored = copy @own
+  restored.restore(version)
+  @saved.set(restored)
 }

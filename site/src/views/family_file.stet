@@ -50,6 +50,6 @@ fn replace_with(other: Family, question: Str, accept: Str) {
     if not await dialog.confirm(question, detail, accept, is_destructive: true) { return }
   }
 
-  families.change(own => own = other)
+  families.change(own => own = roster.renumbered(other, own))
   sitting.forget_own_score()
 }
