@@ -1,4 +1,5 @@
 import json
+import random
 import test_tabs { BrowserTab, css, open_tab, role }
 import ../helpers { add, heading, open_file, press_all, select, start_family }
 import ../kinship/family { Family }
@@ -190,12 +191,13 @@ fn perform(tab: BrowserTab, deed: Deed, name: Str) {
 }
 
 // The practice list is saved apart from the family, and knows its people only by their ids.
-test "an id that has been one person's is never another's" (deeds: [Deed; 8]) {
+test "an id that has been one person's is never another's" {
+  set_time_limit(120s)
+  var rng = random.new(each(0..4)), names = Map<Id, Text>()
   tab = start_family()
-  var names = Map<Id, Text>()
   names[1] = "Ada"
-  for at, deed in deeds {
-    perform(tab, deed, "Person {at}")
+  for at in 0..40 {
+    perform(tab, Deed.all[rng.below(Deed.all.size)], "Person {at}")
     for person in json.decode<Family>(tab.stored(:local, "family") else "").people {
       expect names.get_or_insert(person.id, person.name) == person.name
     }
