@@ -64,6 +64,7 @@ test "someone who forgot a parent practices that one link" {
   expect heading(tab) == "Which of these is Carmen’s parent?" and tab.count(css(".tree")) == 0
   press_all(tab, ["Hugo", "Keep practicing"])
   expect heading(tab) == "Which of these is Hugo’s child?" and tab.count(css(".pips .won")) == 1
+  expect tab.texts(css(".spot")) == ["Hugo’s child"]
   press_all(tab, ["I don’t remember"])
   expect tab.is_visible("Carmen is Hugo’s daughter.") and tab.count(css(".pips .won")) == 0
 }
