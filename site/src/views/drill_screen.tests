@@ -1,10 +1,12 @@
 import json
-import test_tabs { BrowserTab, css, open_tab, role }
+import test_tabs { BrowserTab, css, open_tab, role, wait }
+import ../drill/advice
 import ../drill/progress { Pair, Progress, Spot }
 import ../helpers { heading, open_file, open_with, press_all }
 import ../kinship/family { Family }
 import ../kinship/roster
 import ../kinship/terms { Term }
+import ../kinship/trace
 
 with test_tabs
 
@@ -180,6 +182,32 @@ fn with_spot(own: Family, focus: Focus, streak: Int = 0) -> BrowserTab {
   spots: List<Spot> = [Spot { focus, origin: Pair { subject: 1, other: 1 }, streak }]
   tab.store(:local, "scores", "\{\"own\": {json.encode(Progress { spots })}}")
   tab
+}
+
+test "a link's place on the practice list never names the person who's being asked for" {
+  family = roster.read(
+    `{"people": [{"name": "Al", "partners": ["Bo"]}, {"name": "Bo"}, {"name": "Cy", "parents": ["Al"]}]}`
+  )
+  focus = progress.on_link(trace.hops_from(family.tree, 1)[each(0, 1)])
+  tab = with_spot(family, focus, streak: each(0..3))
+  tab.click(css(".scoreboard li button"))
+  if tab.is_visible("I’m not sure") { tab.click("I’m not sure") }
+
+  // A label names one end of a link, so while that link is asked for, it has to be the question's.
+  :link(link) = focus else panic("it's a link")
+  var times_asked = 0
+  while tab.is_visible("I don’t remember") {
+    for hop in [link, link.reversed()] {
+      if heading(tab) != "Which of these is {advice.sought(family, hop)}?" { continue }
+      expect not tab.has_text(css(".spot"), family.name(hop.to))
+      times_asked += 1
+    }
+
+    wait(1s)
+    tab.click("I don’t remember")
+  }
+
+  expect times_asked == 1
 }
 
 test "naming another of a pair's relationships is right, but doesn't mend the one in practice" {
