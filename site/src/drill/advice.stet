@@ -69,11 +69,12 @@ fn on_bond(truth: Term) -> Text {
 // Such as "Rosa's parent". It doesn't say "mother", which would rule out some of the choices.
 pub fn sought(family: Family, hop: Hop) -> Text { "{family.name(hop.from)}’s {hop.way.name}" }
 
-// A short name for a weak spot. It's on screen during practice, so it mustn't give the answer away.
-pub fn label(family: Family, spot: Spot) -> Text {
+// A short name for a weak spot. It's on screen during practice, so it mustn't give away the link
+// that's being `asked` for.
+pub fn label(family: Family, spot: Spot, asked: Hop?) -> Text {
   Pair { subject, other } = spot.origin
   match spot.focus {
-    :link(hop) => sought(family, hop)
+    :link(hop) => sought(family, if asked == hop.reversed() { hop.reversed() } else { hop })
     :shape(_) if family.has(subject) and family.has(other) =>
       "Pairs like {family.name(subject)} and {family.name(other)}"
     :shape(_) => "A shape from before"

@@ -36,7 +36,7 @@ pub view Scoreboard(family: Family) {
 }
 
 view SpotRow(family: Family, spot: Spot) {
-  label = advice.label(family, spot)
+  label = advice.label(family, spot, sitting.current.hop())
 
   <li>
     <Icon name={if spot.focus is :link(_) { icons.link } else { icons.network }}/>
