@@ -36,3 +36,23 @@ pub fn grown(seed: Int) -> Family {
 
   made
 }
+
+// Eight generations of twelve, who all have both parents from the generation above.
+pub fn village() -> Family {
+  var rng = random.new(1), made = Family(), above = List<Id>()
+  for generation in 0..8 {
+    var row = List<Id>()
+    for seat in 0..12 {
+      child = made.add_person("Person {generation}.{seat}", :neutral)
+      for parent in rng.sample(above, min(above.size, 2)) {
+        if made.has(child) and made.has(parent) { made.add_parent(Link { child, parent }) }
+      }
+
+      row.push(child)
+    }
+
+    above = row
+  }
+
+  made
+}

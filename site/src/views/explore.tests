@@ -80,6 +80,17 @@ test "double cousins can be traced up either side" {
   expect tab.texts(css(".ladder .name")) == ["Bo", "Flo", "Al", "Di", "Hal"]
 }
 
+test "a family whose people are related in a thousand ways doesn't freeze the page" {
+  set_time_limit(60s)
+  family = samples.village()
+  expect ties.distinct(family.tree, 95, 96).size > 1000
+  tab = open_with(family)
+  tab.click("Look up")
+  tab.type("To whom", family.name(96))
+  tab.type("Who", family.name(95))
+  expect tab.count(css(".chips button")) > 1000
+}
+
 test "an adoptive link is dotted on the ladder, and counts in full" {
   tab = open_tab("/")
   tab.click("Look up")
