@@ -195,9 +195,9 @@ fn closest_first(tree: Tree, subject: Id, other: Id) -> List<Tie> {
     if is_tie(tree, subject, other, tie) { result.any(kept => kept.route(tree) == tie.route(tree)) }
   }
 
-  var kept = List<Tie>()
+  var kept = List<Tie>(), routes = Set<Route>()
   for tie in between(tree, subject, other) {
-    if not kept.any(earlier => earlier.route(tree) == tie.route(tree)) { kept.push(tie) }
+    if routes.add(tie.route(tree)) { kept.push(tie) }
   }
 
   kept.sorted_by(tie => (tie.is_by_marriage(), tie.subject.steps() + tie.other.steps()))
@@ -208,7 +208,9 @@ spec fn differ_only_at_the_top(one: Tie, other: Tie) -> Bool {
     and one.other.line[..one.other.steps()] == other.other.line[..other.other.steps()]
 }
 
-fn Tie.route(self, tree: Tree) -> (Term, List<Id>, List<Id>) {
+type Route = (Term, List<Id>, List<Id>)
+
+fn Tie.route(self, tree: Tree) -> Route {
   (@term(tree), @subject.line[..@subject.steps()], @other.line[..@other.steps()])
 }
 

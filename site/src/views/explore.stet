@@ -14,6 +14,7 @@ pub view Explore(family: Family, subject: Id, other: Id, on.ask: (Id, Id)) {
   // Which of the ways is shown. Asking in reverse keeps it, since they come in the same order.
   var chosen = 0
   live found = ties.distinct(family.tree, subject, other)
+  live labels = way_labels(family, @found)
   live tie = copy @found.get(@chosen) else @found.first()
   live lit = @tie.map(each => trace.of(family.tree, each)) else Trace { subject, other }
   live captions = family.captions(other)
@@ -53,10 +54,8 @@ pub view Explore(family: Family, subject: Id, other: Id, on.ask: (Id, Id)) {
       </div>
       if @found.size > 1 {
         <div class="chips" role="group" aria-label="Ways they’re related">
-          for i, each in @found key i {
-            <button aria-pressed={each == @tie} on.click={@chosen = i}>
-              {way_label(family, each, @found)}
-            </button>
+          for i, label in @labels key i {
+            <button aria-pressed={@found.get(i) == @tie} on.click={@chosen = i}>{label}</button>
           }
         </div>
       }
@@ -93,8 +92,14 @@ pub view Explore(family: Family, subject: Id, other: Id, on.ask: (Id, Id)) {
 }
 
 // Double cousins have the same word twice, so those are told apart by where their lines meet.
-fn way_label(family: Family, tie: Tie, all: [Tie]) -> Text {
-  word = family.word_for(tie)
-  if all.count(other => family.word_for(other) == word) == 1 { return word }
-  "{word}, through {family.name(tie.subject.top())}"
+fn way_labels(family: Family, ways: [Tie]) -> List<Text> {
+  plain = ways.map(tie => family.word_for(tie))
+  told_apart(plain, i => "{plain[i]}, through {family.name(ways[i].subject.top())}")
+}
+
+// Keeps each label that's the only one of its kind, and asks for a longer one for the rest.
+fn told_apart(labels: [Text], longer: fn(Int) -> Text) -> List<Text> {
+  var counts = Map<Text, Int>()
+  for label in labels { counts.get_or_insert(label, 0) += 1 }
+  List.filled_by(labels.size, i => if counts.get(labels[i]) == 1 { labels[i] } else { longer(i) })
 }
