@@ -1,5 +1,6 @@
 import test_tabs { css, open_tab, wait }
 import ../helpers { open_file, open_with }
+import ../kinship/roster
 import ../kinship/samples
 
 with test_tabs
@@ -78,6 +79,23 @@ test "double cousins can be traced up either side" {
     == ["first cousin, through Gus", "first cousin, through Hal"]
   tab.click("first cousin, through Hal")
   expect tab.texts(css(".ladder .name")) == ["Bo", "Flo", "Al", "Di", "Hal"]
+}
+
+// Flo's parents are cousins, so she descends from Al along two lines.
+const child_of_cousins = `
+  {"me": "Flo", "people": [
+    {"name": "Al"}, {"name": "Bo", "parents": ["Al"]}, {"name": "Cy", "parents": ["Al"]},
+    {"name": "Di", "parents": ["Bo"]}, {"name": "Ed", "parents": ["Cy"]},
+    {"name": "Flo", "parents": ["Di", "Ed"]}
+  ]}
+  `
+
+test "two lines up to the same ancestor are told apart by who's on them" {
+  tab = open_with(roster.read(child_of_cousins))
+  tab.click("Look up")
+  tab.type("Who", "Al")
+  expect tab.texts(css(".chips button"))
+    == ["great-grandparent, through Bo and Di", "great-grandparent, through Cy and Ed"]
 }
 
 test "a family whose people are related in a thousand ways doesn't freeze the page" {
