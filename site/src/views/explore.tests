@@ -98,6 +98,14 @@ test "two lines up to the same ancestor are told apart by who's on them" {
     == ["great-grandparent, through Bo and Di", "great-grandparent, through Cy and Ed"]
 }
 
+test "in any family, no two ways that a pair are related have the same label" (seed: Int) {
+  family = samples.grown(seed)
+  for other in family.ids() {
+    labels = way_labels(family, ties.distinct(family.tree, 1, other))
+    expect Set.of(labels).keys() == labels
+  }
+}
+
 test "a family whose people are related in a thousand ways doesn't freeze the page" {
   set_time_limit(60s)
   family = samples.village()
