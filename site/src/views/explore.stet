@@ -91,10 +91,17 @@ pub view Explore(family: Family, subject: Id, other: Id, on.ask: (Id, Id)) {
   </div>
 }
 
-// Double cousins have the same word twice, so those are told apart by where their lines meet.
+// Double cousins have the same word twice, so those are told apart by where their lines meet. Ways
+// that meet at the same person, too, are told apart by everyone along them.
 fn way_labels(family: Family, ways: [Tie]) -> List<Text> {
   plain = ways.map(tie => family.word_for(tie))
-  told_apart(plain, i => "{plain[i]}, through {family.name(ways[i].subject.top())}")
+  by_top = told_apart(plain, i => "{plain[i]}, through {family.name(ways[i].subject.top())}")
+  told_apart(by_top, i => "{plain[i]}, along {working.names(family, people_along(ways[i]))}")
+}
+
+// Up the subject's line, and down the other's.
+fn people_along(tie: Tie) -> List<Id> {
+  Set.of(tie.subject.line + tie.other.line.reversed()).keys()
 }
 
 // Keeps each label that's the only one of its kind, and asks for a longer one for the rest.

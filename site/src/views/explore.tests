@@ -94,12 +94,30 @@ test "two lines up to the same ancestor are told apart by who's on them" {
   tab = open_with(roster.read(child_of_cousins))
   tab.click("Look up")
   tab.type("Who", "Al")
-  expect tab.texts(css(".chips button"))
-    == ["great-grandparent, through Bo and Di", "great-grandparent, through Cy and Ed"]
+  expect tab.texts(css(".chips button")) == [
+    "great-grandparent, along Al, Bo, Di and Flo",
+    "great-grandparent, along Al, Cy, Ed and Flo",
+  ]
+}
+
+test "a way's long label fits a phone" {
+  tab = open_with(roster.read(child_of_cousins.replace("Bo", "Bartholomew Lindqvist")))
+  tab.resize(360, 740)
+  tab.click("Look up")
+  tab.type("Who", "Al")
+  expect tab.count(css(".chips button")) == 2 and not tab.overflows_horizontally(css(".panel"))
 }
 
 test "in any family, no two ways that a pair are related have the same label" (seed: Int) {
-  family = samples.grown(seed)
+  check_labels(samples.grown(seed))
+}
+
+// Two people here are each in a couple with their own parent, so two ways pass the same people.
+test "ways are told apart even if they differ only in which end is by marriage" {
+  check_labels(samples.grown(4084))
+}
+
+fn check_labels(family: Family) {
   for other in family.ids() {
     labels = way_labels(family, ties.distinct(family.tree, 1, other))
     expect Set.of(labels).keys() == labels
