@@ -124,6 +124,13 @@ pub fn Family.add_person(edit self, name: Str, gender: Gender) -> Id {
 pub fn Family.change_person(edit self, id: Id, name: Str, gender: Gender) {
   claim identical(self, Family { ..old self, people: @people }) and @ids() == old @ids()
   claim every at, person in old @people { person.id == id or @people[at] == person }
+  claim if fails {
+    identical(self, old self)
+  } else {
+    every person in @people {
+      person.id != id or person == Person { id, name: unicode.trim(name), gender }
+    }
+  }
 
   vetted = @vet_name(name, id)
   @people = @people.map(person => if person.id == id {
@@ -146,6 +153,10 @@ pub fn Family.remove_person(edit self, id: Id) {
     @tree.are_couple(a, b) == (a != id and b != id and (old @tree).are_couple(a, b))
   }
 
+  claim every link: Link {
+    link.child == id or link.parent == id or @is_adoptive(link) == (old self).is_adoptive(link)
+  }
+
   @tree.remove_person(id)
   @adoptions.retain(link => link.child != id and link.parent != id)
   @people.retain(person => person.id != id)
@@ -154,7 +165,7 @@ pub fn Family.remove_person(edit self, id: Id) {
 
 // This does nothing for someone who has gone, as they may have in another tab.
 pub fn Family.set_me(edit self, id: Id) {
-  claim identical(self, Family { ..old self, me: @me })
+  claim identical(self, Family { ..old self, me: if old @has(id) { id } else { old @me } })
 
   if @has(id) { @me = id }
 }
@@ -172,6 +183,10 @@ pub fn Family.add_parent(edit self, link: Link, is_adoptive: Bool = false) {
   claim if succeeds { @tree.is_parent(link.parent, link.child) }
   claim every other: Link {
     other == link or @tree.links.has(other) == old @tree.links.has(other)
+  }
+
+  claim every other: Link {
+    other == link or @is_adoptive(other) == (old self).is_adoptive(other)
   }
 
   claim @tree.couples == old @tree.couples and @people == old @people
@@ -208,6 +223,10 @@ pub fn Family.set_adoptive(edit self, link: Link, is_adoptive: Bool) {
 pub fn Family.remove_parent(edit self, link: Link) {
   claim every other: Link {
     @tree.links.has(other) == (other != link and old @tree.links.has(other))
+  }
+
+  claim every other: Link {
+    other == link or @is_adoptive(other) == (old self).is_adoptive(other)
   }
 
   claim @tree.couples == old @tree.couples and @people == old @people
