@@ -77,7 +77,6 @@ pub proof fn siblings_share_a_parent(tree: Tree, one: Id, other: Id) {
 
   // A half sibling shares a parent too, and a stepsibling shares none.
   a_term_is_found_just_when_it_is_true(tree, one, other, Term { role: :sibling, bond: :half })
-  a_term_is_found_just_when_it_is_true(tree, one, other, Term { role: :sibling, bond: :half })
   a_term_is_found_just_when_it_is_true(tree, one, other, Term { role: :sibling, bond: :step })
   prove every parent: Id {
     if one != other and tree.is_parent(parent, one) and tree.is_parent(parent, other) {
@@ -120,11 +119,6 @@ pub proof fn a_stepparents_child_with_your_parent_is_a_half_sibling(
   require tree.is_parent(shared, you) and tree.is_parent(stepparent, sibling)
   require is_true(tree, stepparent, you, Term { role: :ancestor(1), bond: :step })
   claim is_true(tree, you, sibling, Term { role: :sibling, bond: :half })
-
-  a_term_is_found_just_when_it_is_true(tree, stepparent, you, Term {
-    role: :ancestor(1),
-    bond: :step,
-  })
 
   what_is_shown_is_found(
     tree,
