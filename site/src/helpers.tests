@@ -3,6 +3,17 @@ import json
 import test_tabs { BrowserTab, css, open_tab, role }
 import ./kinship/family { Family }
 
+// Ann and Bob aren't a couple, and only Ann is entered for Di.
+pub const anns_family = `
+  {"people": [
+    {"name": "Ann", "gender": "female"},
+    {"name": "Bob", "gender": "male"},
+    {"name": "Cy", "gender": "male", "parents": ["Ann", "Bob"]},
+    {"name": "Di", "gender": "female", "parents": ["Ann"]},
+    {"name": "Ed", "gender": "male", "parents": ["Di"]}
+  ]}
+  `
+
 // Presses each of these buttons in turn.
 pub fn press_all(tab: BrowserTab, labels: [Str]) {
   for label in labels { tab.click(role(:button, label)) }

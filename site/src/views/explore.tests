@@ -1,5 +1,5 @@
-import test_tabs { css, open_tab, wait }
-import ../helpers { open_file, open_with }
+import test_tabs { BrowserTab, css, open_tab, wait }
+import ../helpers { add, anns_family, heading, open_file, open_with, select }
 import ../kinship/roster
 import ../kinship/samples
 
@@ -60,6 +60,42 @@ test "in any family, asking in reverse gives what the working said that it would
       expect tab.texts(css("h2")) == promised
     }
   }
+}
+
+fn look_up(tab: BrowserTab, subject: Str, other: Str) -> Text {
+  tab.click("Look up")
+  tab.type("To whom", other)
+  tab.type("Who", subject)
+  heading(tab)
+}
+
+fn cys_terms(tab: BrowserTab) -> List<Text> {
+  [look_up(tab, "Cy", "Di"), look_up(tab, "Cy", "Ed"), look_up(tab, "Ed", "Cy")]
+}
+
+test "in a saved family, one sibling's other parent makes them half, couple or not" {
+  tab = open_with(roster.read(anns_family))
+  halves: List<Text> = [
+    "Cy is Di’s half-brother.",
+    "Cy is Ed’s half-uncle.",
+    "Ed is Cy’s half-nephew.",
+  ]
+  expect cys_terms(tab) == halves
+
+  tab.click("My family")
+  select(tab, "Bob")
+  tab.click("Adoptive link with Cy")
+  expect tab.count(css(".tree .adoptive")) == 1 and cys_terms(tab) == halves
+
+  tab.click("My family")
+  select(tab, "Bob")
+  add(tab, "partner", "Ann", "she")
+  expect tab.count(css(".tree .couple")) == 1 and cys_terms(tab) == halves
+
+  tab.click("My family")
+  select(tab, "Bob")
+  tab.click("Remove Bob")
+  expect cys_terms(tab) == ["Cy is Di’s brother.", "Cy is Ed’s uncle.", "Ed is Cy’s nephew."]
 }
 
 const double_cousins = `
