@@ -99,6 +99,39 @@ pub proof fn children_of_the_same_two_parents_are_never_half(
   claim not is_true(tree, one, other, Term { role: :sibling, bond: :half })
 }
 
+pub proof fn siblings_with_all_the_same_parents_are_never_half(tree: Tree, one: Id, other: Id) {
+  require every parent: Id { tree.is_parent(parent, one) == tree.is_parent(parent, other) }
+  claim not is_true(tree, one, other, Term { role: :sibling, bond: :half })
+}
+
+// Whoever is with whom, no sibling, aunt, niece or cousin gains or loses a "half" by it.
+pub proof fn couples_play_no_part_in_half(
+  tree: Tree,
+  recoupled: Tree,
+  one: Id,
+  other: Id,
+  role: Role,
+) {
+  require tree.links == recoupled.links
+
+  term = Term { role, bond: :half }
+  claim if is_true(tree, one, other, term) { is_true(recoupled, one, other, term) }
+
+  if ties.between(tree, one, other).first_where(tie => tie.term(tree) == term) is some(tie) {
+    a_line_needs_only_links(tree, recoupled, one, tie.subject.line)
+    a_line_needs_only_links(tree, recoupled, other, tie.other.line)
+    glossary.a_tie_shows_its_term(tree, one, other, tie)
+    what_is_shown_is_found(recoupled, one, other, term, tie.subject.line, tie.other.line)
+  }
+}
+
+proof fn a_line_needs_only_links(tree: Tree, recoupled: Tree, person: Id, line: [Id]) {
+  require tree.links == recoupled.links and tree.is_line_from(person, line)
+  claim recoupled.is_line_from(person, line)
+
+  if line.size > 1 { a_line_needs_only_links(tree, recoupled, line[1], line[1..]) }
+}
+
 pub proof fn a_parent_is_never_called_a_stepparent(tree: Tree, parent: Id, child: Id) {
   require tree.is_parent(parent, child)
   claim not is_true(tree, parent, child, Term { role: :ancestor(1), bond: :step })

@@ -50,32 +50,19 @@ spec fn takes_steps(role: Role, subject: Int, other: Int) -> Bool {
   }
 }
 
-// They share just one parent. Each has another entered, or else one's other parent is the shared
-// parent's partner.
+// They share exactly one entered parent, and either has another entered.
 pub spec fn are_half(tree: Tree, one: Id, other: Id) -> Bool {
   (any shared: Id {
     every parent: Id {
       (tree.is_parent(parent, one) and tree.is_parent(parent, other)) == (parent == shared)
     }
   })
-    and ((has_own_parent(tree, one, other) and has_own_parent(tree, other, one))
-      or has_own_parent_in_the_couple(tree, one, other)
-      or has_own_parent_in_the_couple(tree, other, one))
+    and (has_own_parent(tree, one, other) or has_own_parent(tree, other, one))
 }
 
 spec fn has_own_parent(tree: Tree, person: Id, sibling: Id) -> Bool {
   any parent: Id {
     tree.is_parent(parent, person) and not tree.is_parent(parent, sibling)
-  }
-}
-
-spec fn has_own_parent_in_the_couple(tree: Tree, person: Id, sibling: Id) -> Bool {
-  any parent: Id, shared: Id {
-    tree.is_parent(parent, person)
-      and not tree.is_parent(parent, sibling)
-      and tree.is_parent(shared, person)
-      and tree.is_parent(shared, sibling)
-      and tree.are_couple(parent, shared)
   }
 }
 

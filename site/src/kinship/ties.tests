@@ -41,10 +41,11 @@ test "both members of a couple are shared ancestors" {
   expect distinct(made, 'g', 'i').map(tie => tie.shared_ancestors(made)) == [['a', 'b']]
 }
 
-test "half needs a different parent on each side, or a stepparent on one" {
+test "half needs just one shared parent, and another on either side" {
   expect said("ab>c ax>d", 'c', 'd') == ["half-sister"]
   expect said("ab>c ax>d c>e d>f", 'e', 'f') == ["half first cousin"]
-  expect said("ab>c a>d", 'c', 'd') == ["sister"]
+  expect said("ab>c a>d", 'c', 'd') == ["half-sister"]
+  expect said("ab>c a>d", 'd', 'c') == ["half-sister"]
   expect said("a+b ab>c a>d", 'c', 'd') == ["half-sister"]
   expect said("a+b ab>c a>d c>e d>f", 'f', 'e') == ["half first cousin"]
   expect said("a+b a>cd", 'c', 'd') == ["sister"]
@@ -87,7 +88,7 @@ test "two people can be related in several ways" {
 
   // A grandmother adopts her daughter's child.
   expect said("a>bc b>c", 'a', 'c') == ["mother", "grandmother"]
-  expect said("a>bc b>c", 'b', 'c') == ["mother", "sister"]
+  expect said("a>bc b>c", 'b', 'c') == ["mother", "half-sister"]
 
   // Cousins marry, and have a child.
   expect said("a>bc b>d c>e d+e de>f", 'd', 'e') == ["first cousin", "partner"]
@@ -183,10 +184,7 @@ fn add_fork(edit facts: Facts, made: Tree, left: [Id], right: [Id]) {
   var is_half = false
   if left.size > 1 and right.size > 1 {
     (mine, theirs) = (raw_parents(made, left[1]), raw_parents(made, right[1]))
-    has_stepparent =
-      raw_partners(made, left[0]).any(partner => mine.has(partner) != theirs.has(partner))
-    is_half = mine.count(parent => theirs.has(parent)) == 1
-      and (min(mine.size, theirs.size) > 1 or has_stepparent)
+    is_half = mine.count(parent => theirs.has(parent)) == 1 and max(mine.size, theirs.size) > 1
   }
 
   facts.add((one, other, Term { role, bond: if is_half { :half } else { :full } }))
