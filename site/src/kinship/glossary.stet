@@ -56,8 +56,7 @@ pub spec fn are_half(tree: Tree, one: Id, other: Id) -> Bool {
     every parent: Id {
       (tree.is_parent(parent, one) and tree.is_parent(parent, other)) == (parent == shared)
     }
-  })
-    and (has_own_parent(tree, one, other) or has_own_parent(tree, other, one))
+  }) and (has_own_parent(tree, one, other) or has_own_parent(tree, other, one))
 }
 
 spec fn has_own_parent(tree: Tree, person: Id, sibling: Id) -> Bool {

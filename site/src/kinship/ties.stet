@@ -50,20 +50,16 @@ fn Tie.bond(self, tree: Tree) -> Bond {
 // Whether this is the partner of the very ancestor at whom the lines meet.
 fn is_step_ancestor(side: Side) -> Bool { side.is_by_marriage() and side.steps() == 0 }
 
-// A parent who simply wasn't entered doesn't make anyone a half sibling. So each of the two needs a
-// parent of their own, unless one's own parent is the other's stepparent.
+// A parent who wasn't entered can't be told from a different one, so it's enough that either of the
+// two has another.
 fn are_half_siblings(tree: Tree, one: Id, other: Id, shared: Id) -> Bool {
   claim if tree.is_parent(shared, one) and tree.is_parent(shared, other) {
     result == glossary.are_half(tree, one, other)
   }
 
   (ones, others) = (tree.parents(one), tree.parents(other))
-  each_has_their_own =
-    ones.any(parent => parent != shared) and others.any(parent => parent != shared)
-  one_has_a_stepparent =
-    tree.partners(shared).any(partner => ones.has(partner) != others.has(partner))
-  ones.all(parent => parent == shared or not tree.is_parent(parent, other))
-    and (each_has_their_own or one_has_a_stepparent)
+  ones.all(parent => parent == shared or not others.has(parent))
+    and (ones.any(parent => parent != shared) or others.any(parent => parent != shared))
 }
 
 // Whether two sides make a tie.

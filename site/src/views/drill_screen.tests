@@ -166,8 +166,8 @@ test "the less obvious of two relationships is accepted, and the other is mentio
   (buttons, also): (List<Str>, Str) = match heading(tab) {
     "What is Gran to Cy?" => (["mother", "grandmother"], "mother")
     "What is Cy to Gran?" => (["daughter", "granddaughter"], "daughter")
-    "What is Bea to Cy?" => (["sister"], "mother")
-    else => (["sister"], "daughter")
+    "What is Bea to Cy?" => (["sister", "half"], "mother")
+    else => (["sister", "half"], "daughter")
   }
 
   press_all(tab, buttons + ["Check"])
