@@ -19,6 +19,17 @@ test "a couple is a hop too" {
   expect told(traced("Omar", "Finn").hops()) == ["parent Kim", "parent Theo", "partner Kim"]
 }
 
+fn climb(subject: Str, other: Str) -> List<Text> {
+  traced(subject, other).hops().map(hop => "{lindqvists.name(hop.from)}>{lindqvists.name(hop.to)}")
+}
+
+test "a climb ends with each other parent of two half siblings, and of nobody else" {
+  expect climb("Finn", "Lucy") == ["Finn>Theo", "Lucy>Theo", "Finn>Gail", "Lucy>Kim"]
+  expect climb("Lucy", "Finn") == ["Lucy>Theo", "Finn>Theo", "Lucy>Kim", "Finn>Gail"]
+  expect climb("Omar", "Lucy") == ["Omar>Kim", "Lucy>Kim", "Lucy>Theo"]
+  expect climb("Ben", "Maya") == ["Ben>Nora", "Maya>Dev"]
+}
+
 test "every hop of every trace was entered" {
   subject = each(1..=32)
   for other in lindqvists.ids() {

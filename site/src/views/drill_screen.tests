@@ -4,8 +4,10 @@ import ../drill/advice
 import ../drill/progress { Pair, Progress, Spot }
 import ../helpers { heading, open_file, open_with, press_all }
 import ../kinship/family { Family }
+import ../kinship/invented { lindqvists }
 import ../kinship/roster
 import ../kinship/terms { Term }
+import ../kinship/ties
 import ../kinship/trace
 
 with test_tabs
@@ -251,4 +253,78 @@ test "the form reaches as far as the family's longest line" {
   expect tab.texts(css(".draft strong")) == ["5× great-grandparent"]
   press_all(tab, ["cousin", "sixth", "5 times"])
   expect tab.texts(css(".draft strong")) == ["sixth cousin 5 times removed"]
+}
+
+// Opens the drill on these two, as the practice of their shape. The family is the invented one,
+// unless another is given.
+fn practicing(subject: Str, other: Str, own: Family? = none) -> BrowserTab {
+  (family, slot) = if own is some(given) { (given, "own") } else { (lindqvists, "invented") }
+  [one, two] = [subject, other].map(name => family.named(name) else panic("they're in it"))
+    else panic("there are two")
+  focus = progress.on_shape(ties.distinct(family.tree, one, two)[0].term(family.tree))
+  spots: List<Spot> = [Spot { focus, origin: Pair { subject: 1, other: 1 } }]
+  tab = if own is none { open_tab("/") } else { open_with(family) }
+  tab.store(:local, "scores", "\{\"{slot}\": {json.encode(Progress { spots })}}")
+  for _ in 0..200 {
+    tab.click(css(".scoreboard li button"))
+    if heading(tab) == "What is {subject} to {other}?" { return tab }
+  }
+
+  panic("the practice never came to these two")
+}
+
+// The same question, with nothing on the practice list.
+fn asking(subject: Str, other: Str, own: Family? = none) -> BrowserTab {
+  tab = practicing(subject, other, own: own)
+  tab.store(:local, "scores", none)
+  tab
+}
+
+fn ladder_tags(tab: BrowserTab) -> List<Text> { tab.texts(css(".ladder .name")).sorted() }
+
+// Expects to be asked for this person's parent, and presses a button.
+fn climb(tab: BrowserTab, child: Str, button: Str) {
+  expect heading(tab) == "Which of these is {child}’s parent?"
+  wait(1s)
+  press_all(tab, [button])
+}
+
+// Calls Finn Lucy's brother, and gets all the rest right but for this answer about his mother.
+fn finn_to_lucy(for_gail: Str) -> BrowserTab {
+  tab = asking("Finn", "Lucy")
+  press_all(tab, ["brother", "Check"])
+  climb(tab, "Finn", "Theo")
+  climb(tab, "Lucy", "Theo")
+  climb(tab, "Finn", for_gail)
+  climb(tab, "Lucy", "Kim")
+  expect ladder_tags(tab) == ["Finn", "Gail", "Kim", "Lucy", "Theo"]
+  press_all(tab, ["brother", "half", "Check"])
+  expect ladder_tags(tab) == ["Finn", "Gail", "Kim", "Lucy", "Theo"]
+  tab
+}
+
+test "someone who forgot a half sibling's other parent practices that link, and not the shape" {
+  tab = finn_to_lucy("I don’t remember")
+  expect tab.texts(css(".finding")) == [
+    "The links. To remember: Gail is Finn’s mother.",
+    "The counting. You got it right with the lines in view.",
+  ]
+  expect tab.texts(css(".spot")) == ["Finn’s parent"]
+
+  tab.click("Practice that link")
+  climb(tab, "Finn", "Gail")
+  tab.click("Keep practicing")
+  expect heading(tab) == "Which of these is Gail’s child?"
+  press_all(tab, ["Finn", "Keep practicing"])
+  is_about_finn = heading(tab) == "What is Finn to Lucy?"
+  expect is_about_finn or heading(tab) == "What is Lucy to Finn?"
+  press_all(tab, [if is_about_finn { "brother" } else { "sister" }, "half", "Check"])
+  expect tab.is_visible("That makes three, so this link is mended.")
+}
+
+test "someone who knew both other parents and left out the half practices the shape" {
+  tab = finn_to_lucy("Gail")
+  expect tab.texts(css(".finding.good")) == ["The links. You knew every one."]
+  expect tab.has_text(css(".finding:not(.good)"), "The counting. You said “brother”.")
+  expect tab.texts(css(".spot")) == ["Pairs like Finn and Lucy"]
 }
