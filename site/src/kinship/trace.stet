@@ -59,7 +59,7 @@ pub data Trace {
 pub fn of(tree: Tree, tie: Tie) -> Trace {
   claim result.subject == tie.subject.person and result.other == tie.other.person
   claim if ties.is_tie(tree, tie.subject.person, tie.other.person, tie) {
-    is_climb_of(tree, tie, result.subject_hops + result.other_hops)
+    is_climb_of(tree, tie, result.hops())
   }
 
   prove if ties.is_tie(tree, tie.subject.person, tie.other.person, tie) {
@@ -83,12 +83,19 @@ pub fn of(tree: Tree, tie: Tie) -> Trace {
 }
 
 // Whether these are the links to ask for: the subject's way up, then the other's, and last the
-// couple at the top if the lines end at one. The very last may go to another parent of both.
+// couple at the top if the lines end at one, or the other parents if they part at half siblings.
+// Otherwise the very last may go to another parent of both.
 pub spec fn is_climb_of(tree: Tree, tie: Tie, hops: [Hop]) -> Bool {
   if hops.is_empty() or not every hop in hops { hop.holds(tree) } { return false }
   (ways, last) = (way_up(tie.subject) + way_up(tie.other), hops[hops.size - 1])
   if tie.subject.top() != tie.other.top() {
     return hops == ways + [Hop { from: tie.other.top(), way: :partner, to: tie.subject.top() }]
+  }
+
+  if tie.term(tree).bond == :half {
+    return hops.size >= ways.size
+      and hops[..ways.size] == ways
+      and go_to_the_other_parents(tree, tie, hops[ways.size..])
   }
 
   hops.size == ways.size
@@ -98,6 +105,19 @@ pub spec fn is_climb_of(tree: Tree, tie: Tie, hops: [Hop]) -> Bool {
         and tie.other.steps() > 0
         and last == Hop { ..ways[ways.size - 1], to: last.to }
         and tree.is_parent(last.to, tie.subject.line[tie.subject.steps() - 1])))
+}
+
+// Whether these go to each other parent of the two siblings at the top, the subject's side first.
+spec fn go_to_the_other_parents(tree: Tree, tie: Tie, hops: [Hop]) -> Bool {
+  one = tie.subject.line[tie.subject.steps() - 1]
+  two = tie.other.line[tie.other.steps() - 1]
+  (every hop: Hop {
+    hops.has(hop)
+      == ((hop.from == one or hop.from == two)
+        and hop.way == :parent
+        and tree.is_parent(hop.to, hop.from)
+        and hop.to != tie.subject.top())
+  }) and every at in 1..hops.size { hops[at - 1].from == one or hops[at].from == two }
 }
 
 spec fn way_up(side: Side) -> [Hop] {

@@ -1,4 +1,5 @@
 import ./invented { id, lindqvists }
+import ./samples
 
 fn traced(subject: Str, other: Str) -> Trace {
   of(lindqvists.tree, ties.distinct(lindqvists.tree, id(subject), id(other))[0])
@@ -37,6 +38,35 @@ test "every hop of every trace was entered" {
       hops = of(lindqvists.tree, tie).hops()
       expect hops.size > 0
       expect hops.all(hop => hop.holds(lindqvists.tree) and hop.reversed().holds(lindqvists.tree))
+    }
+  }
+}
+
+// The tree of someone who knows just the links that are asked for, and the shared ancestors.
+fn known_from(tie: Tie, whole: Trace) -> Tree {
+  var known = Tree(), links = Set.of(whole.hops().filter_map(hop => hop.link()))
+  for hop in whole.hops() {
+    if hop.way == :partner { known.add_couple(hop.from, hop.to) }
+  }
+
+  for side in [tie.subject, tie.other] {
+    child = side.line.get(side.steps() - 1) else continue
+    for parent in whole.shared { links.add(Link { child, parent }) }
+  }
+
+  for link in links { known.add_link(link) }
+  known
+}
+
+test "in any family, a climb asks for enough to tell the term from, and for nothing twice" (
+  seed: Int,
+) {
+  family = samples.grown(seed)
+  for one in family.ids() {
+    for tie in family.ids().flat_map(other => ties.distinct(family.tree, one, other)) {
+      whole = of(family.tree, tie)
+      expect ties.is_true(known_from(tie, whole), one, whole.other, tie.term(family.tree))
+      expect Set.of(whole.hops()).keys() == whole.hops()
     }
   }
 }
