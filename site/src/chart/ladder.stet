@@ -17,7 +17,9 @@ const beside = card_width + 16.0
 // A stop with no person is the one that's being asked for.
 pub data Stop { at: Point, person: Id?, part: Part }
 
-pub data Rail { path: Text, hop: Hop, is_subjects: Bool, middle: Point, step: Int? }
+// Only a known hop up a line is a step to count.
+pub data Rail { path: Text, hop: Hop, is_subjects: Bool, is_known: Bool, middle: Point, step: Int? }
+
 pub data Label { at: Point, text: Text, is_rung: Bool }
 
 pub data Ladder {
@@ -35,14 +37,24 @@ pub fn of(family: Family, tie: Tie, known: Size, has_labels: Bool) -> Ladder {
   whole = trace.of(family.tree, tie)
   shown = whole.up_to(known)
   is_married = tie.subject.is_by_marriage() or tie.other.is_by_marriage()
+  other_parents = max(whole.subject_half_hops.size, whole.other_half_hops.size)
+  tags_outside = if is_married { 1 } else { max(other_parents - 1, 0) }
   var ladder = Ladder {
-    half_width: reach + card_width / 2.0 + 28.0 + (if is_married { beside } else { 0.0 }),
+    half_width: reach + card_width / 2.0 + 28.0 + F64(tags_outside) * beside,
     rows: max(tie.subject.steps(), tie.other.steps()) + 1,
   }
 
   ladder.add_line(tie, shown, whole.subject_hops, known, is_subjects: true)
   ladder.add_line(tie, shown, whole.other_hops, known - whole.subject_hops.size, is_subjects: false)
   if not shown.shared.is_empty() { ladder.add_crown(shown) }
+  past_the_top = known - whole.subject_hops.size - whole.other_hops.size
+  ladder.add_other_parents(shown, whole.subject_half_hops, past_the_top, is_subjects: true)
+  ladder.add_other_parents(
+    shown,
+    whole.other_half_hops,
+    past_the_top - whole.subject_half_hops.size,
+    is_subjects: false,
+  )
   if has_labels { ladder.labels = labels(family, tie) }
   ladder
 }
@@ -74,13 +86,43 @@ fn Ladder.add_line(
     if hop.way == :parent { row -= 1 }
     crosses_over = hop.way == :partner and not side.is_by_marriage()
     next = point_on(tie, shown, if crosses_over { -sign } else { sign }, row)
-    step = if hop.way == :parent and i < known { some(side.steps() - row) } else { none }
-    @rails.push(Rail { path: path(at, next), hop, is_subjects, middle: at.halfway_to(next), step })
+    is_known = i < known
+    step = if hop.way == :parent and is_known { some(side.steps() - row) } else { none }
+    middle = at.halfway_to(next)
+    @rails.push(Rail { path: path(at, next), hop, is_subjects, is_known, middle, step })
     if not crosses_over {
-      @add_stop(shown, next, if i < known { hop.to } else { none })
+      @add_stop(shown, next, if is_known { hop.to } else { none })
     }
 
     at = next
+  }
+}
+
+// A half sibling's other parents stand in the top row, outward from the one who's shared.
+fn Ladder.add_other_parents(
+  edit self,
+  shown: Trace,
+  hops: [Hop],
+  known: Int,
+  is_subjects: Bool = true,
+) {
+  sign = if is_subjects { -1.0 } else { 1.0 }
+  sibling = Point { x: sign * reach, y: step_height }
+  for i, hop in hops {
+    if i > known { return }
+    is_known = i < known
+    parent = Point { x: sign * (reach + F64(i) * beside), y: 0.0 }
+    middle = sibling.halfway_to(parent)
+    @rails.push(Rail {
+      path: path(sibling, parent),
+      hop,
+      is_subjects,
+      is_known,
+      middle,
+      step: none,
+    })
+
+    @add_stop(shown, parent, if is_known { hop.to } else { none })
   }
 }
 

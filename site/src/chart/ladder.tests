@@ -28,6 +28,15 @@ test "a climb shows only as far as it has gone" {
   expect ladder_for("Rosa", "Ben", known: 3).tags() == "Alma0 Hugo1 Carmen2 Rosa3 ?3 Ben4"
 }
 
+test "half siblings' other parents appear as they're asked for, and aren't steps to count" {
+  expect ladder_for("Finn", "Lucy", known: 1).tags() == "Theo0 Finn1 ?0 Lucy1"
+  expect ladder_for("Finn", "Lucy", known: 2).tags() == "?0 Finn1 Theo0 Lucy1"
+  expect ladder_for("Finn", "Lucy", known: 3).tags() == "Gail0 Finn1 Theo0 ?0 Lucy1"
+  expect ladder_for("Finn", "Lucy").tags() == "Gail0 Finn1 Theo0 Kim0 Lucy1"
+  expect ladder_for("Finn", "Lucy").rails.map(rail => rail.step) == [1, 1, none, none]
+  expect ladder_for("Omar", "Lucy", known: 2).tags() == "Omar1 Kim0 ?0 Lucy1"
+}
+
 test "direct lines, in-laws and stepsiblings have ladders too" {
   expect ladder_for("June", "Ben").tags() == "June0 Nora1 Ben2"
   expect ladder_for("June", "Ben").labels.map(label => label.text) == ["daughter", "grandson"]

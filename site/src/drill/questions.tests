@@ -36,9 +36,8 @@ test "every link has a question through it, and choices of which one is right" {
     hop = Hop { from: link.child, way: :parent, to: link.parent }
     pair = through(lindqvists, hop, [], edit rng)
 
-    // Gail and Jo each have one child and no other blood relative, so no longer way runs through
-    // them.
-    if link.parent == id("Gail") or link.parent == id("Jo") {
+    // Jo has one child and no other blood relative, so no longer way runs through them.
+    if link.parent == id("Jo") {
       expect pair == Pair { subject: link.parent, other: link.child }
     } else {
       expect runs_through(lindqvists.tree, pair, hop)

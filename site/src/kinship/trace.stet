@@ -53,6 +53,9 @@ pub data Trace {
   other: Id,
   subject_hops: List<Hop> = [],
   other_hops: List<Hop> = [],
+  // If the lines part at half siblings, these go from each of them to their other parents.
+  subject_half_hops: List<Hop> = [],
+  other_half_hops: List<Hop> = [],
   shared: List<Id> = [],
 }
 
@@ -79,7 +82,16 @@ pub fn of(tree: Tree, tie: Tie) -> Trace {
   }
 
   subject_hops = hops_up(tie.subject)
-  Trace { subject: tie.subject.person, other: tie.other.person, subject_hops, other_hops, shared }
+  (subject_half_hops, other_half_hops) = half_hops(tree, tie)
+  Trace {
+    subject: tie.subject.person,
+    other: tie.other.person,
+    subject_hops,
+    other_hops,
+    subject_half_hops,
+    other_half_hops,
+    shared,
+  }
 }
 
 // Whether these are the links to ask for: the subject's way up, then the other's, and last the
@@ -155,20 +167,47 @@ fn hops_up(side: Side) -> List<Hop> {
   hops
 }
 
-// The subject climbs first.
-pub fn Trace.hops(self) -> List<Hop> { @subject_hops + @other_hops }
+// The subject's side, and then the other's.
+fn half_hops(tree: Tree, tie: Tie) -> (List<Hop>, List<Hop>) {
+  claim if tie.term(tree).bond == :half {
+    go_to_the_other_parents(tree, tie, result.0 + result.1)
+  } else {
+    result.0.is_empty() and result.1.is_empty()
+  }
+
+  if tie.term(tree).bond != :half { return ([], []) }
+  (to_other_parents(tree, tie.subject), to_other_parents(tree, tie.other))
+}
+
+fn to_other_parents(tree: Tree, side: Side) -> List<Hop> {
+  from = side.line[side.steps() - 1]
+  tree.parents(from).filter(to => to != side.top()).map(to => Hop { from, way: :parent, to })
+}
+
+// The subject climbs first, and other parents come after both lines.
+pub fn Trace.hops(self) -> List<Hop> {
+  @subject_hops + @other_hops + @subject_half_hops + @other_half_hops
+}
 
 // The trace as it stands after this many hops.
 pub fn Trace.up_to(self, count: Size) -> Trace {
-  if count >= @hops().size { return self }
-  on_subjects_side = min(count, @subject_hops.size)
+  past_the_top = count - @subject_hops.size - @other_hops.size
   Trace {
     subject: @subject,
     other: @other,
-    subject_hops: @subject_hops[..on_subjects_side],
-    other_hops: @other_hops[..count - on_subjects_side],
+    subject_hops: first(count, @subject_hops),
+    other_hops: first(count - @subject_hops.size, @other_hops),
+    subject_half_hops: first(past_the_top, @subject_half_hops),
+    other_half_hops: first(past_the_top - @subject_half_hops.size, @other_half_hops),
+    shared: if past_the_top >= 0 { @shared } else { [] },
   }
 }
+
+fn first(count: Int, hops: [Hop]) -> List<Hop> { hops[..count.clamp(0, hops.size)] }
+
+pub fn Trace.on_subjects_side(self) -> List<Hop> { @subject_hops + @subject_half_hops }
+
+pub fn Trace.on_others_side(self) -> List<Hop> { @other_hops + @other_half_hops }
 
 // What someone is in a trace, which gives their tag its color.
 pub type Part = plain | subject | other | subject_line | other_line | shared
@@ -177,6 +216,6 @@ pub fn Trace.part_of(self, person: Id) -> Part {
   if person == @subject { return :subject }
   if person == @other { return :other }
   if @shared.has(person) { return :shared }
-  if @subject_hops.any(hop => hop.to == person) { return :subject_line }
-  if @other_hops.any(hop => hop.to == person) { :other_line } else { :plain }
+  if @on_subjects_side().any(hop => hop.to == person) { return :subject_line }
+  if @on_others_side().any(hop => hop.to == person) { :other_line } else { :plain }
 }

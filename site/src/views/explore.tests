@@ -180,6 +180,28 @@ test "an adoptive link is dotted on the ladder, and counts in full" {
   expect tab.count(css(".ladder .branch")) == 4 and tab.count(css(".ladder .adoptive")) == 1
 }
 
+// Cy has as many parents as anyone can, and shares just Ann with Di.
+const four_parents = `
+  {"people": [
+    {"name": "Ann"}, {"name": "Bob"}, {"name": "Flo"}, {"name": "Gus"}, {"name": "Hal"},
+    {"name": "Cy", "parents": ["Ann", "Bob"], "adoptive_parents": ["Flo", "Gus"]},
+    {"name": "Di", "parents": ["Hal"], "adoptive_parents": ["Ann"]},
+    {"name": "Ed", "parents": ["Di"]}
+  ]}
+  `
+
+test "a half relationship's ladder has room for every other parent, by birth or adoption" {
+  tab = open_with(roster.read(four_parents))
+  expect look_up(tab, "Ed", "Cy") == "Ed is Cy’s half-niece/nephew."
+  expect tab.texts(css(".ladder .name")) == ["Ed", "Di", "Cy", "Ann", "Hal", "Bob", "Flo", "Gus"]
+  expect tab.count(css(".ladder .adoptive")) == 3 and tab.count(css(".tree .lit")) == 7
+  (frame, tags) = (tab.bounding_box(css(".ladder")), tab.bounding_boxes(css(".ladder .backing")))
+  for tag in tags {
+    expect frame.x <= tag.x and tag.x + tag.width <= frame.x + frame.width
+    expect tags.count(each => each.overlaps(tag)) == 1
+  }
+}
+
 test "on a phone, the tree opens close up and follows whoever is looked up" {
   tab = open_tab("/")
   tab.resize(390, 800)

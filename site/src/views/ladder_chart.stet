@@ -24,8 +24,7 @@ pub view LadderChart(family: Family, tie: Tie, known: Size = 1000, has_labels: B
     height={height}
   >
     for i, rail in @shape.rails key i {
-      is_adoptive =
-        rail.step is not none and rail.hop.link() is some(link) and family.is_adoptive(link)
+      is_adoptive = rail.is_known and rail.hop.link() is some(link) and family.is_adoptive(link)
       <path
         class="branch lit"
         class.others={not rail.is_subjects}

@@ -45,10 +45,10 @@ pub view TreeChart(
   >
     <svg viewBox="0 0 {@picture.width()} {@picture.height()}">
       <Branches family={family} picture={@picture}/>
-      for hop in lit.subject_hops key hop.from {
+      for hop in lit.on_subjects_side() key hop {
         <LitHop family={family} picture={@picture} hop={hop}/>
       }
-      for hop in lit.other_hops key hop.from {
+      for hop in lit.on_others_side() key hop {
         <LitHop family={family} picture={@picture} hop={hop} class="others"/>
       }
       for person in family.people {
