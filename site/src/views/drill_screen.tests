@@ -2,7 +2,7 @@ import json
 import test_tabs { BrowserTab, css, open_tab, role, wait }
 import ../drill/advice
 import ../drill/progress { Pair, Progress, Spot }
-import ../helpers { heading, open_file, open_with, press_all }
+import ../helpers { anns_family, heading, open_file, open_with, press_all }
 import ../kinship/family { Family }
 import ../kinship/invented { lindqvists }
 import ../kinship/roster
@@ -327,4 +327,27 @@ test "someone who knew both other parents and left out the half practices the sh
   expect tab.texts(css(".finding.good")) == ["The links. You knew every one."]
   expect tab.has_text(css(".finding:not(.good)"), "The counting. You said “brother”.")
   expect tab.texts(css(".spot")) == ["Pairs like Finn and Lucy"]
+}
+
+test "in my own family, the climb is from memory, and the tree is back at the recount" {
+  tab = asking("Cy", "Ed", own: roster.read(anns_family))
+  expect tab.count(css(".tree")) == 1 and not tab.is_checked("Hide the tree")
+  press_all(tab, ["cousin", "Check"])
+  for (child, parent) in [("Cy", "Ann"), ("Ed", "Di"), ("Di", "Ann"), ("Cy", "Bob")] {
+    expect tab.count(css(".tree")) == 0 and not tab.is_visible("The tree")
+    expect ladder_tags(tab).has("?") and not ladder_tags(tab).has("Bob")
+    climb(tab, child, parent)
+  }
+
+  expect ladder_tags(tab) == ["Ann", "Bob", "Cy", "Di", "Ed"]
+  tab.click("The tree")
+  expect tab.count(css(".tree")) == 1
+  tab.click("Hide the tree")
+  expect tab.count(css(".tree")) == 0
+}
+
+test "the invented family keeps its tree during the climb, for someone who has their own too" {
+  tab = open_with(roster.read(anns_family))
+  press_all(tab, ["Invented", "I’m not sure"])
+  expect heading(tab) == "Which of these is Rosa’s parent?" and tab.count(css(".tree")) == 1
 }
