@@ -1,4 +1,5 @@
 import ../kinship/invented { id, lindqvists }
+import ../kinship/samples
 
 fn ladder_for(subject: Str, other: Str, known: Size = 99) -> Ladder {
   tie = ties.distinct(lindqvists.tree, id(subject), id(other))[0]
@@ -28,6 +29,12 @@ test "a climb shows only as far as it has gone" {
   expect ladder_for("Rosa", "Ben", known: 3).tags() == "Alma0 Hugo1 Carmen2 Rosa3 ?3 Ben4"
 }
 
+test "no rail points to the partner who's being asked for" {
+  expect ladder_for("Jo", "Rosa", known: 0).rails.is_empty()
+  expect ladder_for("Omar", "Finn", known: 2).rails.size == 2
+  expect ladder_for("Omar", "Finn").rails.size == 3
+}
+
 test "half siblings' other parents appear as they're asked for, and aren't steps to count" {
   expect ladder_for("Finn", "Lucy", known: 1).tags() == "Theo0 Finn1 ?0 Lucy1"
   expect ladder_for("Finn", "Lucy", known: 2).tags() == "?0 Finn1 Theo0 Lucy1"
@@ -43,4 +50,23 @@ test "direct lines, in-laws and stepsiblings have ladders too" {
   expect ladder_for("Kim", "Finn").tags() == "Kim0 Theo0 Finn1"
   expect ladder_for("Kim", "Ben").tags() == "Kim1 Theo1 Sam0 June0 Nora1 Ben2"
   expect ladder_for("Omar", "Finn").tags() == "Kim0 Omar1 Theo0 Finn1"
+}
+
+test "in any family, a ladder draws the links that were climbed, and any other leads to a blank" (
+  seed: Int,
+) {
+  family = samples.grown(seed)
+  for tie in family.ids().flat_map(other => ties.distinct(family.tree, 1, other)) {
+    hops = trace.of(family.tree, tie).hops()
+    for known in 0..=hops.size {
+      ladder = of(family, tie, known, false)
+      expect ladder.rails.filter(rail => rail.is_known).map(rail => rail.hop) == hops[..known]
+      expect ladder.rails.size - known == ladder.stops.count(stop => stop.person is none)
+
+      told = [tie.subject.person, tie.other.person] + hops[..known].map(hop => hop.to)
+      if known < hops.size {
+        expect ladder.stops.filter_map(stop => stop.person).all(person => told.has(person))
+      }
+    }
+  }
 }

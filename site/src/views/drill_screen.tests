@@ -6,6 +6,7 @@ import ../helpers { anns_family, heading, open_file, open_with, press_all }
 import ../kinship/family { Family }
 import ../kinship/invented { lindqvists }
 import ../kinship/roster
+import ../kinship/samples
 import ../kinship/terms { Term }
 import ../kinship/ties
 import ../kinship/trace
@@ -344,6 +345,22 @@ test "in my own family, the climb is from memory, and the tree is back at the re
   expect tab.count(css(".tree")) == 1
   tab.click("Hide the tree")
   expect tab.count(css(".tree")) == 0
+}
+
+test "in any family of my own, the climb's picture has only what has been told, and no controls" {
+  tab = open_with(samples.grown(each(0..6)))
+  if each(false, true) { tab.click("Hide the tree") }
+  var told = heading(tab).replace("?", " ")
+  tab.click("I’m not sure")
+  expect tab.is_visible("I don’t remember")
+  while tab.is_visible("I don’t remember") {
+    told.add(tab.texts(css(".finding")).join(" "))
+    names = tab.texts(css(".stage .name"))
+    expect names.size >= 2 and names.all(name => name == "?" or told.contains("{name} "))
+    expect tab.count(css(".stage :is(button, input)")) == 0
+    wait(1s)
+    tab.click("I don’t remember")
+  }
 }
 
 test "the invented family keeps its tree during the climb, for someone who has their own too" {
