@@ -85,8 +85,11 @@ fn Ladder.add_line(
     if i > known { return }
     if hop.way == :parent { row -= 1 }
     crosses_over = hop.way == :partner and not side.is_by_marriage()
-    next = point_on(tie, shown, if crosses_over { -sign } else { sign }, row)
     is_known = i < known
+
+    // The other line's top is already drawn, so a rail to it would give the answer away.
+    if crosses_over and not is_known { return }
+    next = point_on(tie, shown, if crosses_over { -sign } else { sign }, row)
     step = if hop.way == :parent and is_known { some(side.steps() - row) } else { none }
     middle = at.halfway_to(next)
     @rails.push(Rail { path: path(at, next), hop, is_subjects, is_known, middle, step })

@@ -4,6 +4,7 @@ import ../drill/session { Quiz }
 import ../kinship/family { Family }
 import ../kinship/ties
 import ../kinship/trace { Hop, Trace }
+import ../state/families
 import ../state/sitting
 import ./ladder_chart { LadderChart }
 import ./tree_chart { TreeChart }
@@ -16,7 +17,9 @@ type Picture = tree | ladder
 
 pub view RoundStage(family: Family, played: Round) {
   var chosen: Picture? = none
-  live can_show_tree = played.is_over() or not sitting.hides_tree
+  // The tree would answer each link. But nobody knows the invented family by heart.
+  live must_hide_tree = families.is_own and played.stage == :climbing
+  live can_show_tree = played.is_over() or not (sitting.hides_tree or @must_hide_tree)
   live usual: Picture = if played.stage is :asking | :climbing { :tree } else { :ladder }
   live picture: Picture = if @can_show_tree { @chosen else @usual } else { :ladder }
   live drawn = part_to_draw(
@@ -44,15 +47,17 @@ pub view RoundStage(family: Family, played: Round) {
         <button aria-pressed={@picture == :tree} on.click={@chosen = :tree}>"The tree"</button>
       </div>
     }
-    <label>
-      <input
-        type="checkbox"
-        role="switch"
-        checked={sitting.hides_tree}
-        on.change={sitting.set_hides_tree(checked)}
-      />
-      "Hide the tree"
-    </label>
+    if not @must_hide_tree {
+      <label>
+        <input
+          type="checkbox"
+          role="switch"
+          checked={sitting.hides_tree}
+          on.change={sitting.set_hides_tree(checked)}
+        />
+        "Hide the tree"
+      </label>
+    }
   </header>
   if @picture == :tree {
     <TreeChart family={@drawn} lit={trace.of(family.tree, played.tie).up_to(@known)}/>
