@@ -78,3 +78,27 @@ test "a recount that's wrong in a new way is the one that's judged, even if ever
   gave_up.recount(links, none)
   expect gave_up.miscount == :wrong(cousin(1, 2), :mixed_up)
 }
+
+test "an aunt or a niece by marriage can be named without it, and is shown in full" {
+  (subject, other, role) = each(
+    ("Kim", "Maya", Role.aunt(1)),
+    ("Maya", "Lena", Role.niece(2)),
+    ("Iris", "Maya", Role.aunt(1)),
+  )
+  round = answered(subject, other, Term { role })
+  expect round.stage == :right and round.tie.term(links) == Term { role, bond: :in_law }
+}
+
+test "the shorter word does for the recount too" {
+  var round = answered("Kim", "Maya", cousin(1, 0))
+  round.climb_all(forgets: "Maya")
+  round.recount(links, Term { role: :aunt(1) })
+  expect round.stage == :traced and round.forgotten.size == 1 and round.miscount is none
+}
+
+test "nothing else can be left out of a term, or added to it" {
+  expect answered("Lena", "Maya", Term { role: :aunt(1) }).stage == :climbing
+  expect answered("Theo", "Maya", Term { role: :aunt(1), bond: :in_law }).stage == :climbing
+  expect answered("Luis", "Maya", cousin(1, 2)).stage == :climbing
+  expect answered("Kim", "Nora", Term { role: :sibling }).stage == :climbing
+}

@@ -368,3 +368,17 @@ test "the invented family keeps its tree during the climb, for someone who has t
   press_all(tab, ["Invented", "I’m not sure"])
   expect heading(tab) == "Which of these is Rosa’s parent?" and tab.count(css(".tree")) == 1
 }
+
+test "“aunt” is right for an uncle's wife, moves that shape on, and gets the full term back" {
+  tab = practicing("Kim", "Maya")
+  press_all(tab, ["aunt", "Check"])
+  expect heading(tab) == "That’s right!" and score(tab) == ["1 of 1", "1", "0"]
+  expect tab.texts(css(".answer")) == ["Kim is Maya’s aunt by marriage."]
+  expect tab.count(css(".pips .won")) == 1 and tab.count(css(".finding")) == 0
+}
+
+test "“uncle” is still wrong for a half-uncle" {
+  tab = asking("Cy", "Ed", own: roster.read(anns_family))
+  press_all(tab, ["uncle", "Check"])
+  expect heading(tab) == "Which of these is Cy’s parent?"
+}
