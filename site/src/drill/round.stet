@@ -37,6 +37,23 @@ pub type Round {
   }
   claim every hop in @forgotten { @hops.has(hop) }
 
+// Whether an answer names a true relationship: in full, or as the plain word for an aunt, uncle,
+// niece or nephew by marriage.
+pub spec fn is_right_answer(tree: Tree, subject: Id, other: Id, given: Term?) -> Bool {
+  term = given else return false
+  ties.is_true(tree, subject, other, term)
+    or (term.bond == :full
+      and term.role is :aunt(_) | :niece(_)
+      and ties.is_true(tree, subject, other, Term { role: term.role, bond: :in_law }))
+}
+
+pub proof fn an_answer_is_right_in_reverse_too(tree: Tree, one: Id, other: Id, term: Term) {
+  claim is_right_answer(tree, one, other, term) == is_right_answer(tree, other, one, term.reversed())
+
+  ties.asking_in_reverse_gives_the_matching_term(tree, one, other, term)
+  ties.asking_in_reverse_gives_the_matching_term(tree, one, other, Term { ..term, bond: :in_law })
+}
+
 // Whether the round is true to this tree: its tie is a real one, and once there has been a first
 // answer, its links are that tie's, and it's being traced only if that answer was false.
 pub spec fn Round.fits(self, tree: Tree) -> Bool {
@@ -75,7 +92,7 @@ pub fn along(tie: Tie) -> Round {
 pub fn Round.answer(edit self, tree: Tree, given: Term?) {
   proved require @fits(tree)
 
-  spec is_true = given is some(term) and ties.is_true(tree, old @subject, old @other, term)
+  spec is_true = is_right_answer(tree, old @subject, old @other, given)
   claim if old @stage == :asking {
     @stage == (if is_true { :right } else { :climbing })
   }
@@ -165,7 +182,7 @@ pub fn Round.climb(edit self, tree: Tree, picked: Id?) {
 
 pub fn Round.recount(edit self, tree: Tree, given: Term?) {
   spec is_due = old @stage == :counting
-  spec is_true = given is some(term) and ties.is_true(tree, old @subject, old @other, term)
+  spec is_true = is_right_answer(tree, old @subject, old @other, given)
   claim @forgotten == old @forgotten
   claim if is_due {
     identical(self, Round { ..old self, stage: :traced, miscount: @miscount })
@@ -201,7 +218,7 @@ pub fn Round.recount(edit self, tree: Tree, given: Term?) {
   }
 
   claim if is_due and (old self).fits(tree) and @miscount is some(:wrong(term, _)) {
-    not ties.is_true(tree, @subject, @other, term)
+    not is_right_answer(tree, @subject, @other, term)
   }
 
   if @stage != :counting { return }

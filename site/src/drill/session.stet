@@ -2,7 +2,6 @@
 import random { Rng }
 import ../kinship/family { Family }
 import ../kinship/terms { Term }
-import ../kinship/ties
 import ../kinship/trace { Hop }
 import ../kinship/tree { Id }
 import ./progress { Focus, Outcome, Pair, Spot }
@@ -171,7 +170,7 @@ pub fn Session.play(edit self, move: Move) -> Outcome? {
   // A first answer is scored as right just when it's true, and so is a link that's asked by itself.
   claim if old @exercise is :relation(played) and played.stage == :asking and move is :name(given) {
     (result?.is_right == true)
-      == (given is some(term) and ties.is_true(@family.tree, played.subject, played.other, term))
+      == round.is_right_answer(@family.tree, played.subject, played.other, given)
   }
 
   claim if old @exercise is :link(Quiz { hop, was_right: none }) and move is :pick(picked) {
@@ -187,8 +186,7 @@ pub fn Session.play(edit self, move: Move) -> Outcome? {
       }
       :name(given) => if before.stage == :counting and not before.forgotten.is_empty() {
         match after.miscount {
-          none =>
-            given is some(term) and ties.is_true(@family.tree, before.subject, before.other, term)
+          none => round.is_right_answer(@family.tree, before.subject, before.other, given)
           some(:stuck) => given is none
           some(:wrong(term, _)) => given == term
         }

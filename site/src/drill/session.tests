@@ -2,7 +2,10 @@ import ../kinship/invented { id, lindqvists }
 import ../chart/ladder
 import ../kinship/roster { Entry, Roster }
 import ../kinship/samples
+import ../kinship/terms { Bond }
+import ../kinship/ties
 import ../kinship/tree { Link }
+import ../kinship/words
 import ../kinship/working
 import ./advice
 import ./progress { Progress }
@@ -128,6 +131,36 @@ test "in any family, a shape is practiced on that shape, and elsewhere if it can
     is_same_pair = [played.subject, played.other].sorted() == [subject, other]
     expect is_same_pair == (pairs.size == 1)
     expect session.play(:name(played.tie.term(family.tree)))?.practiced == focus
+  }
+}
+
+// What a family would say for this term. It goes by the English, where the code goes by the Term.
+fn sayings(term: Term) -> List<Text> {
+  full = words.for_term(term, :female)
+  short = full.replace("aunt by marriage", "aunt").replace("niece by marriage", "niece")
+  [full, short]
+}
+
+test "in any family, just what a family would say is accepted, and it mends the shape in practice" (
+  seed: Int,
+) {
+  family = samples.grown(seed)
+  var session = Session(family, seed)
+  found = family.ids().flat_map(other => ties.distinct(family.tree, 1, other))
+  for focus in Set.of(found.map(tie => progress.on_shape(tie.term(family.tree)))) {
+    session.practice(Spot { focus, origin: Pair { subject: 1, other: 1 } })
+    opened = copy session.opened()
+    truth = opened.tie.term(family.tree)
+    accepted = ties.distinct(family.tree, opened.subject, opened.other)
+      .flat_map(tie => sayings(tie.term(family.tree)))
+    for bond in Bond.all {
+      given = Term { ..truth, bond }
+      said = words.for_term(given, :female)
+      var answered = copy session
+      outcome = answered.play(:name(given))
+      expect (outcome?.is_right == true) == accepted.has(said)
+      expect (outcome?.practiced == focus) == sayings(truth).has(said)
+    }
   }
 }
 
