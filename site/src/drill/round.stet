@@ -61,12 +61,16 @@ pub spec fn Round.fits(self, tree: Tree) -> Bool {
   if @stage == :asking { return true }
   trace.is_climb_of(tree, @tie, @hops)
     and if @stage == :right {
-      @first_answer == @tie.term(tree)
+      @first_answer_names(@tie.term(tree))
     } else {
       every tie: Tie {
-        not ties.is_tie(tree, @subject, @other, tie) or @first_answer != tie.term(tree)
+        not ties.is_tie(tree, @subject, @other, tie) or not @first_answer_names(tie.term(tree))
       }
     }
+}
+
+pub spec fn Round.first_answer_names(self, term: Term) -> Bool {
+  @first_answer is some(given) and given.names(term)
 }
 
 // Returns none if the two aren't related.
@@ -114,7 +118,7 @@ pub fn Round.answer(edit self, tree: Tree, given: Term?) {
 }
 
 fn Round.accepts(self, tree: Tree, given: Term?) -> Bool {
-  given is some(term) and ties.is_true(tree, @subject, @other, term)
+  given is some(term) and ties.between(tree, @subject, @other).any(tie => term.names(tie.term(tree)))
 }
 
 // Of several that are as near, it keeps to the one that was opened, which may be the one to
@@ -124,7 +128,7 @@ fn nearest(tree: Tree, opened: Tie, given: Term) -> Tie {
   spec other = opened.other.person
   proved require ties.is_tie(tree, subject, other, opened)
   claim ties.is_tie(tree, subject, other, result) and is_nearest(tree, result, given)
-  claim if ties.is_true(tree, subject, other, given) { result.term(tree) == given }
+  claim if is_right_answer(tree, subject, other, given) { given.names(result.term(tree)) }
   claim if is_nearest(tree, opened, given) { result == opened }
 
   ([copy opened] + ties.distinct(tree, opened.subject.person, opened.other.person)).min_by(

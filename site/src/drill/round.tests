@@ -29,7 +29,8 @@ test "any of several relationships is accepted, and is the one that's shown" {
 }
 
 test "a wrong answer is traced along the tie that it came nearest to" {
-  round = answered("Iris", "Maya", Term { role: Role.aunt(1) })
+  round = answered("Iris", "Maya", Term { role: Role.aunt(2) })
+  expect round.stage == :climbing
   expect round.tie.term(links) == Term { role: :aunt(1), bond: :in_law }
 }
 

@@ -177,6 +177,16 @@ pub fn Session.play(edit self, move: Move) -> Outcome? {
     result?.is_right == (picked is some(to) and (Hop { ..hop, to }).holds(@family.tree))
   }
 
+  // An answer that names the tie in practice counts toward it, whatever else it names.
+  claim if old @exercise is :relation(played)
+      and played.stage == :asking
+      and move is :name(some(given))
+      and given.names(played.tie.term(@family.tree))
+      and @focus is some(focus)
+      and questions.practices(@family.tree, played.tie, focus) {
+    result?.practiced == focus
+  }
+
   // The later answers reach the round as they were given.
   claim if old @exercise is :relation(before) {
     @exercise is :relation(after) and match move {
@@ -218,15 +228,17 @@ pub fn Session.outcome(self) -> Outcome? {
       and (not outcome.is_right or outcome.faults.is_empty())
   }
 
-  // A right answer counts as practice of a shape just when it names that shape, and of a link just
-  // when the relationship that it names runs through that link.
+  // A right answer counts as practice of a shape just when the relationship that it's taken to name
+  // has that shape, and of a link just when that relationship runs through that link.
   claim if @exercise is :relation(played) and played.stage == :right and @focus is some(focus) {
-    (result?.practiced == focus) == match focus {
-      :shape(term) => played.first_answer == term or played.first_answer == term.reversed()
-      :link(hop) => trace.of(@family.tree, played.tie)
-        .hops()
-        .any(asked => asked == hop or asked == hop.reversed())
-    }
+    named = played.tie.term(@family.tree)
+    played.first_answer_names(named)
+      and (result?.practiced == focus) == match focus {
+        :shape(term) => named == term or named == term.reversed()
+        :link(hop) => trace.of(@family.tree, played.tie)
+          .hops()
+          .any(asked => asked == hop or asked == hop.reversed())
+      }
   }
 
   // What goes on to be practiced is each link that was missed, and the shape if it was miscounted.

@@ -90,6 +90,24 @@ test "a shape is practiced on that shape, even if its only pair has a closer tie
   expect practiced(people, spot, Term { role: :ancestor(1) }).stage == :right
 }
 
+test "“aunt” counts toward either shape, for someone who's an aunt both ways" {
+  people = [
+    Entry { name: "Al", parents: ["Gran"], partners: ["Bo"] },
+    Entry { name: "Bo", parents: ["Nan"] },
+    Entry { name: "Cy", parents: ["Ma", "Pa"] },
+    Entry { name: "Ma", parents: ["Gran"] },
+    Entry { name: "Pa", parents: ["Nan"] },
+    Entry { name: "Gran" },
+    Entry { name: "Nan" },
+  ]
+
+  focus: Focus = :shape(Term { role: :aunt(1), bond: each(Bond.full, Bond.in_law) })
+  var session = Session(Roster { people }.family(), each(0..4))
+  session.practice(Spot { focus, origin: Pair { subject: 4, other: 5 } })
+  role = session.opened().tie.term(session.family.tree).role
+  expect session.play(:name(Term { role }))?.practiced == focus
+}
+
 test "a couple's link is practiced on that link, even if the two are cousins" {
   people = [
     Entry { name: "Al", parents: ["Cy"], partners: ["Bo"] },

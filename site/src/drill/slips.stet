@@ -13,15 +13,13 @@ pub table Slip | distance: Int | title: Str {
   kind         | 4             | "The two climbs got the wrong name"
 }
 
-// Returns none for the right answer.
+// Returns none for a right answer.
 pub fn in_answer(given: Term, truth: Term) -> Slip? {
-  claim (result is none) == (given == truth)
-  claim (result == :bond) == (given.role == truth.role and given.bond != truth.bond)
+  claim (result is none) == given.names(truth)
+  claim (result == :bond) == (given.role == truth.role and not given.names(truth))
 
-  if given.role == truth.role {
-    return if given.bond == truth.bond { none } else { :bond }
-  }
-
+  if given.names(truth) { return none }
+  if given.role == truth.role { return :bond }
   match (given.role, truth.role) {
     (:cousin(degree, removed), :cousin(true_degree, true_removed)) => {
       if degree == true_degree { return :removed }

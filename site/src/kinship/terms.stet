@@ -45,6 +45,12 @@ pub fn Role.reversed(self) -> Role {
 
 pub fn Term.reversed(self) -> Term { Term { role: @role.reversed(), bond: @bond } }
 
+// Whether this answer names a term. Families leave "by marriage" off an aunt or a niece.
+pub fn Term.names(self, truth: Term) -> Bool {
+  can_be_plain = truth.bond == :in_law and truth.role is :aunt(_) | :niece(_)
+  @role == truth.role and (@bond == truth.bond or (@bond == :full and can_be_plain))
+}
+
 // Whether two roles differ at most in their numbers.
 pub fn Role.is_like(self, other: Role) -> Bool { @simplest() == other.simplest() }
 
