@@ -28,6 +28,27 @@ test "the list can be for anyone, and leads to a lookup" {
   expect heading(tab) == "Omar is Finn’s stepbrother."
 }
 
+test "the printed list has every row, and none of the controls" {
+  tab = open_tab("/")
+  tab.click("Who’s who")
+  controls = [css("[role=tablist]"), css("input[type=search]"), css("button", text: "Print")]
+  expect controls.all(control => tab.is_visible(control))
+  on_screen = tab.texts(css("tbody tr"))
+
+  tab.set_printing(true)
+  names = tab.texts(css("td .link"))
+  expect names.size == 31 and names.first() == "Nora" and names.last() == "Omar"
+  expect tab.texts(css("tbody tr")) == on_screen
+  expect heading(tab) == "What everyone is to" and tab.is_visible("Whose list")
+  expect not controls.any(control => tab.is_visible(control))
+
+  // A row that's scrolled out of a box would be cut off on paper.
+  last = tab.bounding_box(css("tr:has([aria-label='Look up Omar'])"))
+  for box in tab.bounding_boxes(css("body :has(table)")) {
+    expect last.y + last.height <= box.y + box.height + 1.0
+  }
+}
+
 // Finn has married his stepsister, so Kim is two things to him, and neither is the closer.
 const married_stepsiblings = `
   {"me": "Finn", "people": [
