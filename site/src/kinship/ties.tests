@@ -77,6 +77,11 @@ test "a couple ties each partner to the other's relatives" {
   expect said(family, 'y', 'a') == []
 }
 
+test "a stepparent's parent has no term, and nor does a partner's sibling's partner" {
+  expect said("a>c a+x y>x", 'y', 'c') == []
+  expect said("a>cd c+x d+y", 'x', 'y') == []
+}
+
 test "stepsiblings share no parent" {
   family = "a+b a>c b>d ab>e"
   expect said(family, 'c', 'd') == ["stepsister"]
