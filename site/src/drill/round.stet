@@ -48,9 +48,12 @@ pub spec fn is_right_answer(tree: Tree, subject: Id, other: Id, given: Term?) ->
 }
 
 pub proof fn an_answer_is_right_in_reverse_too(tree: Tree, one: Id, other: Id, term: Term) {
-  claim is_right_answer(tree, one, other, term) == is_right_answer(tree, other, one, term.reversed())
+  claim is_right_answer(tree, one, other, term)
+    == is_right_answer(tree, other, one, term.reversed())
 
   ties.asking_in_reverse_gives_the_matching_term(tree, one, other, term)
+
+  // The same goes for the full term that a plain word may stand for.
   ties.asking_in_reverse_gives_the_matching_term(tree, one, other, Term { ..term, bond: :in_law })
 }
 
@@ -118,7 +121,8 @@ pub fn Round.answer(edit self, tree: Tree, given: Term?) {
 }
 
 fn Round.accepts(self, tree: Tree, given: Term?) -> Bool {
-  given is some(term) and ties.between(tree, @subject, @other).any(tie => term.names(tie.term(tree)))
+  given is some(term)
+    and ties.between(tree, @subject, @other).any(tie => term.names(tie.term(tree)))
 }
 
 // Of several that are as near, it keeps to the one that was opened, which may be the one to

@@ -119,9 +119,9 @@ pub proof fn couples_play_no_part_in_half(
 
   if ties.between(tree, one, other).first_where(tie => tie.term(tree) == term) is some(tie) {
     a_line_needs_only_links(tree, recoupled, one, tie.subject.line)
+
+    // So both lines are still there.
     a_line_needs_only_links(tree, recoupled, other, tie.other.line)
-    glossary.a_tie_shows_its_term(tree, one, other, tie)
-    what_is_shown_is_found(recoupled, one, other, term, tie.subject.line, tie.other.line)
   }
 }
 

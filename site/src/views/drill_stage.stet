@@ -17,6 +17,7 @@ type Picture = tree | ladder
 
 pub view RoundStage(family: Family, played: Round) {
   var chosen: Picture? = none
+
   // The tree would answer each link. But nobody knows the invented family by heart.
   live must_hide_tree = families.is_own and played.stage == :climbing
   live can_show_tree = played.is_over() or not (sitting.hides_tree or @must_hide_tree)
