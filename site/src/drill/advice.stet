@@ -69,6 +69,13 @@ fn on_bond(truth: Term) -> Text {
 // Such as "Rosa's parent". It doesn't say "mother", which would rule out some of the choices.
 pub fn sought(family: Family, hop: Hop) -> Text { "{family.name(hop.from)}’s {hop.way.name}" }
 
+// The same for the link that a climb has come to. It asks for a second parent of the same person
+// only if they're a half sibling.
+pub fn sought_in_climb(family: Family, hop: Hop, climbed: [Hop]) -> Text {
+  is_repeat = climbed.any(earlier => earlier.from == hop.from and earlier.way == hop.way)
+  if is_repeat { "{family.name(hop.from)}’s other {hop.way.name}" } else { sought(family, hop) }
+}
+
 // A short name for a weak spot. It's on screen during practice, so it mustn't give away the link
 // that's being `asked` for.
 pub fn label(family: Family, spot: Spot, asked: Hop?) -> Text {

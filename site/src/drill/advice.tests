@@ -1,4 +1,5 @@
 import ../kinship/invented { id, lindqvists }
+import ../kinship/samples
 import ./round
 import ./slips
 
@@ -55,4 +56,18 @@ test headline_after {
   0, 3    => "The degree went wrong"
   2, 2    => "2 links slipped your mind"
   1, 3    => "One link slipped, and so did the counting"
+}
+
+test "in any family, a climb says “other parent” just for the half siblings' other parents" (
+  seed: Int,
+) {
+  family = samples.grown(seed)
+  for tie in family.ids().flat_map(other => ties.distinct(family.tree, 1, other)) {
+    traced = trace.of(family.tree, tie)
+    (hops, lines) = (traced.hops(), traced.subject_hops.size + traced.other_hops.size)
+    for at, hop in hops {
+      noun = if at < lines { hop.way.name } else { "other parent" }
+      expect sought_in_climb(family, hop, hops[..at]) == "{family.name(hop.from)}’s {noun}"
+    }
+  }
 }

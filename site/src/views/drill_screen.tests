@@ -284,8 +284,8 @@ fn asking(subject: Str, other: Str, own: Family? = none) -> BrowserTab {
 fn ladder_tags(tab: BrowserTab) -> List<Text> { tab.texts(css(".ladder .name")).sorted() }
 
 // Expects to be asked for this person's parent, and presses a button.
-fn climb(tab: BrowserTab, child: Str, button: Str) {
-  expect heading(tab) == "Which of these is {child}’s parent?"
+fn climb(tab: BrowserTab, child: Str, button: Str, noun: Str = "parent") {
+  expect heading(tab) == "Which of these is {child}’s {noun}?"
   wait(1s)
   press_all(tab, [button])
 }
@@ -296,8 +296,8 @@ fn finn_to_lucy(for_gail: Str) -> BrowserTab {
   press_all(tab, ["brother", "Check"])
   climb(tab, "Finn", "Theo")
   climb(tab, "Lucy", "Theo")
-  climb(tab, "Finn", for_gail)
-  climb(tab, "Lucy", "Kim")
+  climb(tab, "Finn", for_gail, noun: "other parent")
+  climb(tab, "Lucy", "Kim", noun: "other parent")
   expect ladder_tags(tab) == ["Finn", "Gail", "Kim", "Lucy", "Theo"]
   press_all(tab, ["brother", "half", "Check"])
   expect ladder_tags(tab) == ["Finn", "Gail", "Kim", "Lucy", "Theo"]
@@ -337,7 +337,7 @@ test "in my own family, the climb is from memory, and the tree is back at the re
   for (child, parent) in [("Cy", "Ann"), ("Ed", "Di"), ("Di", "Ann"), ("Cy", "Bob")] {
     expect tab.count(css(".tree")) == 0 and not tab.is_visible("The tree")
     expect ladder_tags(tab).has("?") and not ladder_tags(tab).has("Bob")
-    climb(tab, child, parent)
+    climb(tab, child, parent, noun: if parent == "Bob" { "other parent" } else { "parent" })
   }
 
   expect ladder_tags(tab) == ["Ann", "Bob", "Cy", "Di", "Ed"]

@@ -3,7 +3,6 @@ import ../drill/advice
 import ../drill/round { Round }
 import ../drill/session { Quiz }
 import ../kinship/family { Family }
-import ../kinship/trace { Hop }
 import ../kinship/working
 import ../state/sitting
 import ./answer_form { AnswerForm }
@@ -60,7 +59,7 @@ view Climb(family: Family, played: Round) {
       "Not quite. Let’s climb up from each of them, and find the step that slipped."
     </Finding>
   }
-  <LinkQuestion family={family} hop={hop}/>
+  <LinkQuestion family={family} sought={advice.sought_in_climb(family, hop, played.hops[..played.climbed])}/>
 }
 
 view LastHop(family: Family, played: Round) {
@@ -73,8 +72,8 @@ view LastHop(family: Family, played: Round) {
   </Finding>
 }
 
-view LinkQuestion(family: Family, hop: Hop) {
-  <h2 tabindex="-1" autofocus>"Which of these is {advice.sought(family, hop)}?"</h2>
+view LinkQuestion(family: Family, sought: Str) {
+  <h2 tabindex="-1" autofocus>"Which of these is {sought}?"</h2>
   <div class="names">
     for person in sitting.current.choices {
       <button on.click={sitting.play(:pick(person))}>{family.name(person)}</button>
@@ -93,6 +92,6 @@ pub view QuizPanel(family: Family, quiz: Quiz) {
     <Finding is_good={is_right}>{working.fact(family, quiz.hop)}</Finding>
     <NextButtons/>
   } else {
-    <LinkQuestion family={family} hop={quiz.hop}/>
+    <LinkQuestion family={family} sought={advice.sought(family, quiz.hop)}/>
   }
 }
