@@ -18,6 +18,8 @@ pub type Family {
   adoptions: List<Link> = [],
   // The person who's getting ready for the reunion.
   pub readonly me: Id? = none,
+  // Those who are marked as not coming to it.
+  absent: List<Id> = [],
   // This never goes back, since the practice list still has the ids of people who have gone.
   next_id: Id = 1,
 }
@@ -32,6 +34,7 @@ pub type Family {
   }
   claim if @me is some(me) { is_among(me, @people) }
   claim every person in @people { person.id < @next_id }
+  claim every id in @absent { id < @next_id }
 
 pub Family is Json
 
@@ -40,7 +43,7 @@ fn is_among(id: Id, people: [Person]) -> Bool { people.any(person => person.id =
 pub fn Family.new() -> Family { Family {} }
 
 // A family with nobody in it, which will give out none of the ids that this one has.
-pub fn Family.emptied(self) -> Family { Family { next_id: @next_id } }
+pub fn Family.emptied(self) -> Family { Family { absent: [], next_id: @next_id } }
 
 // Becomes another version of itself, as for Undo.
 pub fn Family.restore(edit self, version: Family) {
@@ -67,6 +70,12 @@ pub fn Family.named(self, name: Str) -> Id? {
 }
 
 pub fn Family.is_adoptive(self, link: Link) -> Bool { @adoptions.has(link) }
+
+// "Me" can have this mark, from when someone else was "me". It's kept for when someone else is
+// again.
+pub fn Family.is_marked_absent(self, id: Id) -> Bool { @absent.has(id) }
+
+pub fn Family.is_coming(self, id: Id) -> Bool { id == @me or not @is_marked_absent(id) }
 
 // What a tie makes its subject, such as "great-aunt".
 pub fn Family.word_for(self, tie: Tie) -> Text {
@@ -113,6 +122,7 @@ pub fn Family.add_person(edit self, name: Str, gender: Gender) -> Id {
   }
 
   claim identical(@tree, old @tree) and @adoptions == old @adoptions
+  claim @absent == old @absent and (fails or @is_coming(result))
 
   person = Person { id: @next_id, name: @vet_name(name, none), gender }
   if @people.is_empty() { @me = person.id }
@@ -157,7 +167,12 @@ pub fn Family.remove_person(edit self, id: Id) {
     link.child == id or link.parent == id or @is_adoptive(link) == (old self).is_adoptive(link)
   }
 
+  claim every other: Id {
+    other == id or @is_coming(other) == (old self).is_coming(other)
+  }
+
   @tree.remove_person(id)
+  @absent.retain(other => other != id)
   @adoptions.retain(link => link.child != id and link.parent != id)
   @people.retain(person => person.id != id)
   if @me == id { @me = none }
@@ -174,6 +189,20 @@ pub fn Family.forget_me(edit self) {
   claim identical(self, Family { ..old self, me: none })
 
   @me = none
+}
+
+// This too does nothing for someone who has gone.
+pub fn Family.set_coming(edit self, id: Id, is_coming: Bool) {
+  // No relationship changes, since the tree doesn't, and nor does anything else.
+  claim identical(self, Family { ..old self, absent: @absent })
+  claim if @has(id) { @is_coming(id) == (is_coming or id == @me) }
+  claim every other: Id {
+    other == id or @is_coming(other) == (old self).is_coming(other)
+  }
+
+  if not @has(id) { return }
+  @absent.retain(other => other != id)
+  if not is_coming { @absent.push(id) }
 }
 
 pub fn Family.add_parent(edit self, link: Link, is_adoptive: Bool = false) {

@@ -130,3 +130,25 @@ test "after any edits, a family holds just what a plain list of them does" (chan
     expect json.try_decode<Family>(json.encode(family)) == family
   }
 }
+
+test "“me” counts as coming, and is back to their mark when someone else is “me”" {
+  var family = Family()
+  (flo, ann) = (family.add_person("Flo", :female), family.add_person("Ann", :female))
+  family.set_coming(ann, false)
+  expect family.is_coming(flo) and not family.is_coming(ann)
+  family.set_me(ann)
+  expect family.is_coming(flo) and family.is_coming(ann)
+  family.set_me(flo)
+  expect not family.is_coming(ann)
+}
+
+const older_save = `
+  {"people": [{"id": 1, "name": "Al", "gender": "male"}, {"id": 2, "name": "Bo", "gender": "male"}],
+   "tree": {"links": [{"child": 1, "parent": 2}], "couples": []},
+   "adoptions": [], "me": 1, "next_id": 3}
+  `
+
+test "everyone is coming in a family that was saved before anyone could be marked" {
+  saved = json.decode<Family>(older_save)
+  expect saved.words_for(2, 1) == ["father"] and saved.is_coming(1) and saved.is_coming(2)
+}

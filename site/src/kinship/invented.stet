@@ -9,8 +9,8 @@ pub const lindqvists = build()
 
 fn build() -> Family {
   people = [
-    Entry { name: "Alma", gender: :female, partners: ["Otto"] },
-    Entry { name: "Otto", gender: :male },
+    Entry { name: "Alma", gender: :female, partners: ["Otto"], is_coming: false },
+    Entry { name: "Otto", gender: :male, is_coming: false },
 
     Entry { name: "Walt", gender: :male },
     Entry { name: "Pearl", gender: :female, parents: ["Alma", "Otto"], partners: ["Walt"] },

@@ -13,3 +13,7 @@ test "the invented family has the relationships that it was drawn up to show" {
   expect said("Hugo", "Maya") == ["great-great-uncle"]
   expect said("Gail", "Maya") == []
 }
+
+test "only Alma and Otto aren't coming" {
+  expect lindqvists.ids().filter(each => not lindqvists.is_coming(each)) == [id("Alma"), id("Otto")]
+}

@@ -11,6 +11,7 @@ pub data Entry is Json {
   parents: List<Text> = [],
   adoptive_parents: List<Text> = [],
   partners: List<Text> = [],
+  is_coming: Bool = true,
 }
 
 pub data Roster is Json { people: List<Entry>, me: Text? = none }
@@ -51,7 +52,8 @@ fn of(from: Family) -> Roster {
 fn entry_for(from: Family, child: Id) -> Entry {
   person = from.person(child)
   partners = from.tree.partners(child).sorted().map(partner => from.name(partner))
-  var entry = Entry { name: person.name, gender: person.gender, partners }
+  is_coming = not from.is_marked_absent(child)
+  var entry = Entry { name: person.name, gender: person.gender, partners, is_coming }
   for parent in from.tree.parents(child) {
     edit names = if from.is_adoptive(Link { child, parent }) {
       entry.adoptive_parents
@@ -68,7 +70,11 @@ fn entry_for(from: Family, child: Id) -> Entry {
 // Enters the people and their links one at a time, so a file has to keep the same rules as typing.
 pub fn Roster.family(self, replacing: Family = Family()) -> Family {
   var made = replacing.emptied()
-  for entry in @people { _ = made.add_person(entry.name, entry.gender) }
+  for entry in @people {
+    id = made.add_person(entry.name, entry.gender)
+    made.set_coming(id, entry.is_coming)
+  }
+
   for entry in @people { add_links(edit made, entry) }
   if @me is some(me) { made.set_me(id_of(made, me)) } else { made.forget_me() }
   made

@@ -9,7 +9,7 @@ test "a family comes back from its file as it was" {
 }
 
 // All that can be found out about a family, by name, since a file has no ids.
-fn contents(family: Family) -> (List<(Text, Gender)>, Text?, Set<Text>) {
+fn contents(family: Family) -> (List<(Text, Gender, Bool)>, Text?, Set<Text>) {
   var links = Set<Text>()
   for person in family.people {
     for hop in trace.hops_from(family.tree, person.id) {
@@ -19,14 +19,19 @@ fn contents(family: Family) -> (List<(Text, Gender)>, Text?, Set<Text>) {
   }
 
   (
-    family.people.map(person => (person.name, person.gender)),
+    family.people.map(person => (person.name, person.gender, family.is_marked_absent(person.id))),
     family.me.map(me => family.name(me)),
     links,
   )
 }
 
 type Someone = Int where 1 <= it <= 15
-type Edit = remove(Someone) | be(Someone) | rename(Someone, Text, Gender)
+
+type Edit =
+  | remove(Someone)
+  | be(Someone)
+  | rename(Someone, Text, Gender)
+  | mark(Someone, is_coming: Bool)
 
 test "any family, however it was edited, is the same after a file" (
   seed: Int,
@@ -36,12 +41,18 @@ test "any family, however it was edited, is the same after a file" (
   for change in changes {
     match change {
       :remove(person) => if family.people.size > 1 { family.remove_person(person) }
+      :mark(person, is_coming) => family.set_coming(person, is_coming)
       :be(person) => family.set_me(person)
       :rename(person, name, gender) => _ = family.change_person(person, name, gender) catch _ {}
     }
   }
 
   expect contents(read(write(family))) == contents(family)
+}
+
+test "everyone is coming in a file that doesn't say" {
+  opened = read(`{"people": [{"name": "Ann", "partners": ["Bo"]}, {"name": "Bo"}]}`)
+  expect opened.ids().all(each => opened.is_coming(each))
 }
 
 fn reason(people: Str) -> Text {
