@@ -14,6 +14,19 @@ pub const anns_family = `
   ]}
   `
 
+// Cy and Gia aren't a couple, so Gia has no term to Flo.
+pub const flos_family = `
+  {"me": "Flo", "people": [
+    {"name": "Ann", "gender": "female", "partners": ["Bob"], "is_coming": false},
+    {"name": "Bob", "gender": "male"},
+    {"name": "Cy", "gender": "male", "parents": ["Ann", "Bob"]},
+    {"name": "Di", "gender": "female", "parents": ["Ann", "Bob"]},
+    {"name": "Flo", "gender": "female", "parents": ["Di"]},
+    {"name": "Gia", "gender": "female"},
+    {"name": "Ed", "gender": "male", "parents": ["Cy", "Gia"]}
+  ]}
+  `
+
 // Presses each of these buttons in turn.
 pub fn press_all(tab: BrowserTab, labels: [Str]) {
   for label in labels { tab.click(role(:button, label)) }

@@ -21,10 +21,14 @@ fn shuffled<T: Copy>(items: [T], edit rng: Rng) -> List<T> {
   mixed
 }
 
-// A question about `anchor`, or about someone else if they have no relatives. It returns none only
-// if nobody does.
+// A question about `anchor`, or about someone else if none of their relatives is coming. It returns
+// none only if no two people who are coming are related.
 pub fn fresh(family: Family, anchor: Id?, recent: [Pair], edit rng: Rng) -> Pair? {
-  for other in shuffled(family.ids(), edit rng).sorted_by(id => id != anchor) {
+  claim if result is some(pair) {
+    family.is_coming(pair.subject) and family.is_coming(pair.other)
+  }
+
+  for other in shuffled(family.coming(), edit rng).sorted_by(id => id != anchor) {
     pair = about_relative(family, other, recent, edit rng) else continue
     return if rng.chance(0.25) { pair.reversed() } else { pair }
   }
@@ -34,7 +38,7 @@ pub fn fresh(family: Family, anchor: Id?, recent: [Pair], edit rng: Rng) -> Pair
 
 // The term is drawn before the person, so a dozen first cousins don't crowd out the one great-aunt.
 fn about_relative(family: Family, other: Id, recent: [Pair], edit rng: Rng) -> Pair? {
-  related = family.ids().filter_map(subject => {
+  related = family.coming().filter_map(subject => {
     tie = try ties.distinct(family.tree, subject, other).first()
     (tie.term(family.tree), Pair { subject, other })
   })

@@ -1,4 +1,5 @@
 import ../kinship/invented { id, lindqvists }
+import ../kinship/samples
 import ../kinship/tree { Link }
 
 fn pair_of(subject: Str, other: Str) -> Pair { Pair { subject: id(subject), other: id(other) } }
@@ -11,6 +12,19 @@ test "a fresh question is about the anchor, and isn't a recent one" {
     expect not lindqvists.words_for(pair.subject, pair.other).is_empty()
     recent.push(pair)
   }
+}
+
+test "in any family, there's a fresh question just when two who are coming are related" (
+  seed: Int,
+) {
+  var family = samples.grown(seed), rng = random.new(seed)
+  guests = rng.sample(family.ids(), rng.below(5))
+  for person in family.ids() { family.set_coming(person, guests.has(person)) }
+  coming = guests + [1]
+  are_related = coming.any(one => coming.any(other => not family.words_for(one, other).is_empty()))
+  asked = fresh(family, each(family.me, none), [], edit rng)
+  expect (asked is not none) == are_related
+  if asked is some(pair) { expect coming.has(pair.subject) and coming.has(pair.other) }
 }
 
 test "a shape is practiced on two other people" {

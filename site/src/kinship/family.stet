@@ -77,6 +77,8 @@ pub fn Family.is_marked_absent(self, id: Id) -> Bool { @absent.has(id) }
 
 pub fn Family.is_coming(self, id: Id) -> Bool { id == @me or not @is_marked_absent(id) }
 
+pub fn Family.coming(self) -> List<Id> { @ids().filter(id => @is_coming(id)) }
+
 // What a tie makes its subject, such as "great-aunt".
 pub fn Family.word_for(self, tie: Tie) -> Text {
   words.for_term(tie.term(@tree), @person(tie.subject.person).gender)

@@ -5,7 +5,7 @@ import ./drill_stage { QuizStage, RoundStage }
 import ./exercise { QuizPanel, RoundPanel }
 import ./scoreboard { Scoreboard }
 
-pub view DrillScreen(on.edit_family) {
+pub view DrillScreen(on.edit_family, on.choose_guests) {
   live family = sitting.current.family
 
   <div class="screen drill">
@@ -14,9 +14,16 @@ pub view DrillScreen(on.edit_family) {
       match sitting.current.exercise {
         :relation(played) => <RoundPanel family={@family} played={played}/>
         :link(quiz) => <QuizPanel family={@family} quiz={quiz}/>
+        :nothing if not (@family.tree.links.is_empty() and @family.tree.couples.is_empty()) => {
+          <h2>"No two people who are coming are related"</h2>
+          <p>"New questions are only about those who are coming."</p>
+          <div class="row">
+            <button class="primary" on.click={on.choose_guests()}>"Say who’s coming"</button>
+          </div>
+        }
         :nothing => {
           <h2>"There’s nobody to ask about yet"</h2>
-          <p>"The drill starts once two people are linked."</p>
+          <p>"No two people who are coming are related. The drill starts once two are linked."</p>
           <div class="row">
             <button class="primary" on.click={on.edit_family()}>"Add relatives"</button>
           </div>

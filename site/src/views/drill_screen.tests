@@ -2,7 +2,7 @@ import json
 import test_tabs { BrowserTab, css, open_tab, role, wait }
 import ../drill/advice
 import ../drill/progress { Pair, Progress, Spot }
-import ../helpers { anns_family, heading, open_file, open_with, press_all }
+import ../helpers { anns_family, flos_family, heading, open_file, open_with, press_all }
 import ../kinship/family { Family }
 import ../kinship/invented { lindqvists }
 import ../kinship/roster
@@ -381,4 +381,34 @@ test "“uncle” is still wrong for a half-uncle" {
   tab = asking("Cy", "Ed", own: roster.read(anns_family))
   press_all(tab, ["uncle", "Check"])
   expect heading(tab) == "Which of these is Cy’s parent?"
+}
+
+// Flo's family, with these people marked as not coming too.
+fn without(names: [Str]) -> Family {
+  var family = roster.read(flos_family)
+  for name in names {
+    family.set_coming(family.named(name) else panic("they're in it"), false)
+  }
+
+  family
+}
+
+test "new questions leave out whoever isn't coming, but practice and its climb don't" {
+  tab = open_with(without(["Cy"]))
+  for _ in 0..20 {
+    expect heading(tab).starts_with("What is ")
+    expect not heading(tab).contains("Cy") and not heading(tab).contains("Ann")
+    tab.reload()
+  }
+
+  practice = practicing("Cy", "Flo", own: without(["Cy"]))
+  practice.click("I’m not sure")
+  climb(practice, "Cy", "Ann")
+}
+
+test "the drill says so if no two people who are coming are related" {
+  tab = open_with(without(["Bob", "Cy", "Di", "Ed"]))
+  expect heading(tab) == "No two people who are coming are related"
+  tab.click("Say who’s coming")
+  expect heading(tab) == "What everyone is to"
 }
