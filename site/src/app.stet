@@ -67,7 +67,7 @@ view CurrentScreen() {
       on.ask={lookup.ask(value.0, value.1)}
     />
     :everyone => <Everyone
-      family={families.current}
+      family={families.kin}
       me={lookup.pair.1}
       on.choose={lookup.ask(lookup.pair.0, value)}
       on.look_up={

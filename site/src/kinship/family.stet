@@ -79,6 +79,8 @@ pub fn Family.is_coming(self, id: Id) -> Bool { id == @me or not @is_marked_abse
 
 pub fn Family.coming(self) -> List<Id> { @ids().filter(id => @is_coming(id)) }
 
+pub fn Family.with_everyone_coming(self) -> Family { Family { ..self, absent: [] } }
+
 // What a tie makes its subject, such as "great-aunt".
 pub fn Family.word_for(self, tie: Tie) -> Text {
   words.for_term(tie.term(@tree), @person(tie.subject.person).gender)

@@ -8,16 +8,16 @@ var asked: (Id, Id)? = none
 
 // The subject and the other.
 pub live pair = if @asked is some((subject, other))
-    and families.current.has(subject)
-    and families.current.has(other) {
+    and families.kin.has(subject)
+    and families.kin.has(other) {
   (subject, other)
 } else {
-  opening_pair(families.current)
+  opening_pair(families.kin)
 }
 
 // An id means someone else in another family, and an edit may change who "me" is.
 task follow_family {
-  restart on families.current
+  restart on families.kin
 
   @asked = none
 }

@@ -6,6 +6,7 @@ import ../kinship/family { Family }
 import ../kinship/ties
 import ../kinship/tree { Id }
 import ../kinship/working
+import ../state/families
 import ./person_select { PersonSelect }
 
 data Guest { id: Id, name: Text, is_to_me: Text, in_reverse: Text, ancestors: Text }
@@ -18,6 +19,7 @@ pub view Everyone(family: Family, me: Id, on.choose: Id, on.look_up: Id) {
     data_table.column("is_to_me", "To {family.name(me)}", cell_class: "wrap"),
     data_table.column("in_reverse", "{family.name(me)} to them", cell_class: "wrap"),
     data_table.column("ancestors", "Shared ancestors", cell_class: "wrap"),
+    data_table.column("coming", "Coming", sortable: false, has_data: false),
   ]
   live table = data_table.table(@guests, guest => "{guest.id}", @columns, is_paged: false)
 
@@ -46,12 +48,30 @@ pub view Everyone(family: Family, me: Id, on.choose: Id, on.look_up: Id) {
           <button class="link" aria-label="Look up {guest.name}" on.click={on.look_up(guest.id)}>
             {guest.name}
           </button>
+        } else if field == "coming" {
+          <Attendance id={guest.id} name={guest.name}/>
         } else {
           {@table.cell_text(guest, field)}
         }
       }
     </data_table.Table>
   </section>
+}
+
+view Attendance(id: Id, name: Str) {
+  live is_coming = families.current.is_coming(id)
+
+  <label class="attendance" class.muted={not @is_coming}>
+    if families.is_own and id != families.current.me {
+      <input
+        type="checkbox"
+        aria-label="{name} is coming"
+        checked={@is_coming}
+        on.change={families.change(own => own.set_coming(id, checked))}
+      />
+    }
+    if @is_coming { "coming" } else { "not coming" }
+  </label>
 }
 
 // Everyone else, with the closest relatives first.

@@ -1,5 +1,6 @@
-import test_tabs { BrowserTab, css, open_tab }
-import ../helpers { heading, open_file }
+import test_tabs { BrowserTab, css, open_tab, wait }
+import ../helpers { flos_family, heading, open_file, open_with }
+import ../kinship/roster { Entry, Roster }
 
 with test_tabs
 
@@ -12,18 +13,22 @@ test "everyone is listed with their term, its reverse and the shared ancestors" 
   tab.click("Who’s who")
   expect tab.texts(css("td .link"))[..5] == ["Nora", "Dev", "Ben", "Sam", "June"]
   expect tab.count(css("td .link")) == 31
-  expect row(tab, "Theo") == ["Theo", "uncle", "niece", "Sam and June"]
-  expect row(tab, "Kim") == ["Kim", "aunt by marriage", "niece by marriage", ""]
-  expect row(tab, "Zoe")[1..]
-    == ["first cousin; second cousin", "first cousin; second cousin", "Asha; Walt and Pearl"]
-  expect row(tab, "Gail") == ["Gail", "no word for it", "", ""]
+  expect row(tab, "Theo") == ["Theo", "uncle", "niece", "Sam and June", "coming"]
+  expect row(tab, "Kim") == ["Kim", "aunt by marriage", "niece by marriage", "", "coming"]
+  expect row(tab, "Zoe")[1..] == [
+    "first cousin; second cousin",
+    "first cousin; second cousin",
+    "Asha; Walt and Pearl",
+    "coming",
+  ]
+  expect row(tab, "Gail") == ["Gail", "no word for it", "", "", "coming"]
 }
 
 test "the list can be for anyone, and leads to a lookup" {
   tab = open_tab("/")
   tab.click("Who’s who")
   tab.type("Whose list", "Finn")
-  expect row(tab, "Lucy") == ["Lucy", "half-sister", "half-brother", "Theo"]
+  expect row(tab, "Lucy") == ["Lucy", "half-sister", "half-brother", "Theo", "coming"]
   tab.click("Look up Omar")
   expect heading(tab) == "Omar is Finn’s stepbrother."
 }
@@ -65,4 +70,64 @@ test "two relationships that are as close are listed in the same order in revers
   open_file(tab, married_stepsiblings)
   tab.click("Who’s who")
   expect row(tab, "Kim")[1..3] == ["stepparent; parent-in-law", "stepchild; child-in-law"]
+}
+
+fn not_coming(tab: BrowserTab) -> List<Text> {
+  tab.texts(css("td .link")).filter(name => row(tab, name).last() == "not coming")
+}
+
+test "in the invented family, Alma and Otto aren't coming, and that's fixed" {
+  tab = open_tab("/")
+  tab.click("Who’s who")
+  expect not_coming(tab) == ["Alma", "Otto"] and tab.count(css("td input")) == 0
+}
+
+test "one press says who's coming, Undo takes it back, and the file carries it" {
+  tab = open_with(roster.read(flos_family))
+  tab.click("Who’s who")
+  expect not_coming(tab) == ["Ann"]
+  tab.click("Cy is coming")
+  expect not_coming(tab) == ["Ann", "Cy"] and row(tab, "Ed")[1] == "first cousin"
+  tab.click("Ann is coming")
+  expect not_coming(tab) == ["Cy"]
+  tab.click("My family")
+  tab.click("Undo")
+  tab.click("Save")
+
+  cousin = open_tab("/", browser: "cousin")
+  cousin.click("My family")
+  open_file(cousin, tab.downloads()[0].text())
+  cousin.click("Who’s who")
+  expect not_coming(cousin) == ["Ann", "Cy"]
+}
+
+test "“me” is always coming, on anyone's list" {
+  tab = open_with(roster.read(flos_family))
+  tab.click("Who’s who")
+  tab.type("Whose list", "Ed")
+  expect row(tab, "Flo").last() == "coming"
+  expect tab.is_visible("Di is coming") and not tab.is_visible("Flo is coming")
+}
+
+// Ma and her 81 children, of whom Kid 0 is "me".
+fn open_large_family() -> BrowserTab {
+  children = List.filled_by(81, n => Entry { name: "Kid {n}", parents: ["Ma"] })
+  open_with(Roster { people: children + [Entry { name: "Ma" }], me: "Kid 0" }.family())
+}
+
+test "saying who's coming keeps the list, its search, the focus and the place on the screen" {
+  tab = open_large_family()
+  tab.resize(each(390, 1280), 800)
+  tab.click("Who’s who")
+  tab.type("Whose list", "Ma")
+  tab.type(css("input[type=search]"), "Kid 1")
+  wait(1s)
+  box = "Kid 19 is coming"
+  tab.focus(box)
+  wait(1s)
+  before = tab.bounding_box(box)
+  tab.click(box)
+  wait(1s)
+  expect not tab.is_checked(box) and tab.is_focused(box) and tab.bounding_box(box) == before
+  expect row(tab, "Kid 19")[1] == "child" and tab.value(css("input[type=search]")) == "Kid 1"
 }
