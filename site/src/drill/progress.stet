@@ -3,6 +3,7 @@ import json { Json }
 import ../kinship/terms { Term }
 import ../kinship/trace { Hop }
 import ../kinship/tree { Id }
+import ./roll { Reply, Roll }
 
 // A weak spot is mended by this many right answers, with no slip of its own between them.
 pub const streak_to_mend = 3
@@ -26,6 +27,8 @@ pub data Progress is Json {
   right: Int = 0,
   streak: Int = 0,
   mended: Int = 0,
+  // Each "me" has their own.
+  rolls: Map<Id, Roll> = Map(),
 }
 
 // A link is the same link from either end.
@@ -97,6 +100,7 @@ pub fn Progress.record(edit self, outcome: Outcome) {
     }
   }
 
+  claim identical(@rolls, old @rolls)
   claim @asked == old @asked + 1
   claim (@right, @streak)
     == if outcome.is_right { (old @right + 1, old @streak + 1) } else { (old @right, 0) }
@@ -120,4 +124,15 @@ fn Progress.credit(edit self, focus: Focus) {
     // It goes to the back, so that the other spots get their turn.
     @spots.push(Spot { ..spot, streak: spot.streak + 1 })
   }
+}
+
+pub fn Progress.roll_of(self, me: Id) -> Roll { @rolls.get(me) else Roll() }
+
+pub fn Progress.hear(edit self, reply: Reply) {
+  claim identical(self, Progress { ..old self, rolls: @rolls })
+  claim every other: Id {
+    other == reply.me or identical(@roll_of(other), (old self).roll_of(other))
+  }
+
+  @rolls.get_or_insert(reply.me, Roll()).hear(reply)
 }

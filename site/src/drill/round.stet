@@ -120,7 +120,7 @@ pub fn Round.answer(edit self, tree: Tree, given: Term?) {
   @stage = if @accepts(tree, given) { :right } else { :climbing }
 }
 
-fn Round.accepts(self, tree: Tree, given: Term?) -> Bool {
+pub fn Round.accepts(self, tree: Tree, given: Term?) -> Bool {
   given is some(term)
     and ties.between(tree, @subject, @other).any(tie => term.names(tie.term(tree)))
 }

@@ -3,9 +3,11 @@ import random { Rng }
 import ../kinship/family { Family }
 import ../kinship/terms { Term }
 import ../kinship/trace { Hop }
-import ../kinship/tree { Id }
+import ../kinship/tree { Id, are_these_two }
+import ./guests
 import ./progress { Focus, Outcome, Pair, Spot }
 import ./questions
+import ./roll { Reply }
 import ./round { Round }
 import ./shapes
 
@@ -30,6 +32,7 @@ pub type Session {
   pub readonly number: Int = 0,
   // The weak spot that the exercise is for, if any.
   pub readonly focus: Focus? = none,
+  pub readonly is_roll_call: Bool = false,
   // The names that are offered for the link that's being asked for.
   pub readonly choices: List<Id> = [],
   recent: List<Pair> = [],
@@ -55,21 +58,60 @@ pub fn Session.change_family(edit self, take family: Family) {
   @recent.clear()
 }
 
-// Moves on to a new question or a review. Half of the new ones are about the family's "me", or all
-// of them with `is_about_me`.
-pub fn Session.next(edit self, spots: [Spot], is_about_me: Bool = false) {
+// Moves on to a new question or a review. `called` is the guest whom the roll call has come to.
+pub fn Session.next(edit self, spots: [Spot], called: Id? = none) {
   claim @number == old @number + 1
   claim @focus == if @number % 3 == 0 { spots.first()?.focus } else { none }
+  claim if @focus is none { @asks_new(called) } else { not @is_roll_call }
 
-  if (@number + 1) % review_every == 0 and spots.first() is some(spot) { return @practice(spot) }
-  anchor = if is_about_me or @rng.chance(0.5) { @family.me } else { none }
-  @ask(questions.fresh(@family, anchor, @recent, edit @rng))
+  if @is_review_next() and spots.first() is some(spot) { return @practice(spot) }
+  @ask_new(called)
+}
+
+// Starts a new question at once. If that takes a review's turn, the review comes just after it.
+pub fn Session.interrupt(edit self, called: Id?) {
+  claim @focus is none and @asks_new(called) and @number > old @number
+  claim if (old @number + 1) % 3 == 0 { (@number + 1) % 3 == 0 }
+
+  if @is_review_next() { @number += review_every - 1 }
+  @ask_new(called)
+}
+
+fn Session.is_review_next(self) -> Bool { (@number + 1) % review_every == 0 }
+
+// Half of the ordinary questions are about the family's "me".
+fn Session.ask_new(edit self, called: Id?) {
+  if called is some(guest) and @family.me is some(me) {
+    @ask(Pair { subject: guest, other: me })
+    @is_roll_call = true
+  } else {
+    anchor = if @rng.chance(0.5) { @family.me } else { none }
+    @ask(questions.fresh(@family, anchor, @recent, edit @rng))
+  }
+}
+
+// Whether what's up is the roll call's question about this guest, or with no guest, an ordinary one
+// that names only people who are coming.
+spec fn Session.asks_new(self, called: Id?) -> Bool {
+  guest = called
+    else return not @is_roll_call
+      and if @exercise is :relation(played) {
+        @family.is_coming(played.subject) and @family.is_coming(played.other)
+      }
+
+  if guests.is_guest(@family, guest) {
+    @is_roll_call
+      and @exercise is :relation(played)
+      and played.stage == :asking
+      and played.subject == guest
+      and played.other == @family.me
+  }
 }
 
 // A link is asked for from each end, and then inside a whole question.
 pub fn Session.practice(edit self, spot: Spot) {
   spec tree = old @family.tree
-  claim @focus == spot.focus and identical(@family, old @family)
+  claim @focus == spot.focus and not @is_roll_call and identical(@family, old @family)
 
   // A shape's question has that shape, and there is one if the shape is listed for practice.
   claim if spot.focus is :shape(term) {
@@ -142,6 +184,7 @@ fn Session.start(edit self, take exercise: Exercise) {
   @exercise = exercise
   @number += 1
   @focus = none
+  @is_roll_call = false
   @choices = choices_for(@family, @exercise, edit @rng)
 }
 
@@ -158,6 +201,38 @@ fn Exercise.hop(self) -> Hop? {
 
 fn choices_for(family: Family, exercise: Exercise, edit rng: Rng) -> List<Id> {
   if exercise.hop() is some(hop) { questions.choices(family, hop, edit rng) } else { [] }
+}
+
+// What this move would tell the roll. Only a first answer about someone and "me" tells it anything.
+pub fn Session.reply(self, move: Move) -> Reply? {
+  claim (result is not none)
+    == (@exercise is :relation(played)
+      and played.stage == :asking
+      and move is :name(_)
+      and (played.subject == @family.me or played.other == @family.me))
+
+  claim if result is some(reply) and @exercise is :relation(played) and move is :name(given) {
+    reply.me == @family.me
+      and are_these_two(reply.guest.id, reply.me, played.subject, played.other)
+      and reply.guest.is_true_to(@family.tree, reply.me)
+      and reply.is_right == round.is_right_answer(@family.tree, played.subject, played.other, given)
+      and reply.is_roll_call == @is_roll_call
+  }
+
+  :relation(played) = @exercise else return none
+  :name(given) = move else return none
+  me = try @family.me
+  if played.stage != :asking or (played.subject != me and played.other != me) { return none }
+  Reply {
+    me,
+    guest: guests.traced(
+      @family.tree,
+      if played.other == me { played.subject } else { played.other },
+      me,
+    ),
+    is_right: played.accepts(@family.tree, given),
+    is_roll_call: @is_roll_call,
+  }
 }
 
 // Returns the outcome if this is the move that ends the exercise.

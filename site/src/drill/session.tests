@@ -232,6 +232,28 @@ test "a weak spot comes back at every third question" {
   expect reviews == [3, 6]
 }
 
+test "a review keeps its turn in the roll call, and comes just after a question that interrupts" {
+  var scores = Progress {}
+  var session = slip_up(edit scores), kinds = ""
+  for deed in "nnnnnninn".chars {
+    if deed == 'i' {
+      session.interrupt(id("Theo"))
+    } else {
+      session.next(scores.spots, called: id("Theo"))
+    }
+
+    expect session.is_roll_call == (session.focus is none)
+    kinds.add(if session.is_roll_call { "c" } else { "r" })
+  }
+
+  expect kinds == "crccrccrc"
+  session.next(scores.spots)
+  session.interrupt(none)
+  expect session.focus is none and not session.is_roll_call
+  session.next(scores.spots)
+  expect session.focus is not none
+}
+
 test "a family with no links has nothing to ask" {
   var session = Session(Family(), 1)
   session.next([])

@@ -11,6 +11,7 @@ pub view DrillScreen(on.edit_family, on.choose_guests) {
   <div class="screen drill">
     <section class="panel exercise" key={sitting.current.number}>
       if sitting.current.focus is some(focus) { <p class="purpose">{purpose(focus)}</p> }
+      if sitting.current.is_roll_call { <p class="purpose">"Roll call"</p> }
       match sitting.current.exercise {
         :relation(played) => <RoundPanel family={@family} played={played}/>
         :link(quiz) => <QuizPanel family={@family} quiz={quiz}/>

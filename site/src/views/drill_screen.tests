@@ -124,10 +124,10 @@ test "a question outlasts a look at another screen, and the score outlasts a rel
 
 test "new questions can all be about one person" {
   tab = open_tab("/")
-  tab.click("Make new questions about Maya")
-  press_all(tab, right_answer + ["Next question"])
+  tab.click("Roll call")
   for _ in 0..6 {
-    expect heading(tab).contains("Maya")
+    expect heading(tab).ends_with(" to Maya?")
+    tab.click("I’m not sure")
     tab.reload()
   }
 }
@@ -162,15 +162,13 @@ const raised_by_gran = `
 
 test "the less obvious of two relationships is accepted, and the other is mentioned" {
   tab = open_tab("/")
-  tab.click("Make new questions about Maya")
+  tab.click("Roll call")
   tab.click("My family")
   open_file(tab, raised_by_gran)
   tab.click("Drill")
   (buttons, also): (List<Str>, Str) = match heading(tab) {
     "What is Gran to Cy?" => (["mother", "grandmother"], "mother")
-    "What is Cy to Gran?" => (["daughter", "granddaughter"], "daughter")
-    "What is Bea to Cy?" => (["sister", "half"], "mother")
-    else => (["sister", "half"], "daughter")
+    else => (["sister", "half"], "mother")
   }
 
   press_all(tab, buttons + ["Check"])
@@ -411,4 +409,32 @@ test "the drill says so if no two people who are coming are related" {
   expect heading(tab) == "No two people who are coming are related"
   tab.click("Say who’s coming")
   expect heading(tab) == "What everyone is to"
+}
+
+test "the roll call's switch keeps the setting of the one that it replaced" {
+  tab = open_tab("/")
+  tab.store(:local, "settings", `{"hides_tree": false, "is_about_me": true}`)
+  tab.reload()
+  expect tab.is_checked("Roll call") and tab.texts(css(".purpose")) == ["Roll call"]
+  asked = heading(tab)
+  tab.reload()
+  expect heading(tab) == asked and asked.ends_with(" to Maya?")
+  tab.click("Roll call")
+  expect tab.count(css(".purpose")) == 0 and heading(tab) != asked
+}
+
+test "in my own family, a roll call question has no tree until its recount" {
+  tab = open_with(roster.read(flos_family))
+  expect tab.count(css(".tree")) == 1 and not tab.is_checked("Hide the tree")
+  tab.click("Roll call")
+  var button = "I’m not sure"
+  while not tab.is_visible("Show me") {
+    expect tab.count(css(".tree")) == 0 and tab.count(css(".stage :is(button, input)")) == 0
+    wait(1s)
+    tab.click(button)
+    button = "I don’t remember"
+  }
+
+  tab.click("The tree")
+  expect tab.count(css(".tree")) == 1
 }

@@ -46,7 +46,7 @@ action open(file: File) {
 // What was learned of one family says nothing about the next, so the score goes too.
 fn replace_with(other: Family, question: Str, accept: Str) {
   if families.has_own {
-    detail = "Its score and its practice list will be cleared too."
+    detail = "Its score, its practice list and its roll call standings will be cleared too."
     if not await dialog.confirm(question, detail, accept, is_destructive: true) { return }
   }
 

@@ -21,15 +21,15 @@ pub view Scoreboard(family: Family) {
         for spot in sitting.spots key spot.focus { <SpotRow family={family} spot={spot}/> }
       </ul>
     }
-    if family.me is some(me) {
+    if family.me is not none {
       <label>
         <input
           type="checkbox"
           role="switch"
-          checked={sitting.is_about_me}
-          on.change={sitting.set_about_me(checked)}
+          checked={sitting.is_calling_roll}
+          on.change={sitting.set_calling_roll(checked)}
         />
-        "Make new questions about {family.name(me)}"
+        "Roll call"
       </label>
     }
   </section>
