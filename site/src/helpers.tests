@@ -2,6 +2,7 @@
 import json
 import test_tabs { BrowserTab, css, open_tab, role }
 import ./kinship/family { Family }
+import ./kinship/roster
 
 // Ann and Bob aren't a couple, and only Ann is entered for Di.
 pub const anns_family = `
@@ -65,4 +66,35 @@ pub fn add(tab: BrowserTab, kind: Str, name: Str, pronoun: Str, ticks: [Str] = [
 pub fn open_file(tab: BrowserTab, text: Str) {
   tab.add_file("family.json", "application/json", text.bytes)
   tab.type(css("input[type=file]"), "family.json")
+}
+
+// The buttons that say what each of Flo's guests is to her.
+pub table for_flo(guest: Str) -> List<Text> {
+  "Bob" => ["father", "grandfather"]
+  "Cy" => ["uncle"]
+  "Di" => ["mother"]
+  "Ed" => ["cousin"]
+  else => panic("they aren't one of Flo's guests")
+}
+
+// The guest whom the roll call is asking about.
+pub fn called(tab: BrowserTab, me: Str = "Flo") -> Text {
+  expect tab.texts(css(".purpose")) == ["Roll call"]
+  heading(tab).strip_prefix("What is ")?.strip_suffix(" to {me}?") else panic("it's about me")
+}
+
+pub fn answer(tab: BrowserTab, buttons: [Text]) {
+  for label in buttons + ["Check"] { tab.click(role(:button, label)) }
+}
+
+// Flo's drill, once the roll call has found that she knows all four of her guests.
+pub fn flo_knowing_all() -> BrowserTab {
+  tab = open_with(roster.read(flos_family))
+  tab.click("Roll call")
+  for _ in 0..4 {
+    answer(tab, for_flo(called(tab)))
+    tab.click("Next question")
+  }
+
+  tab
 }

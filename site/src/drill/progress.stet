@@ -3,6 +3,7 @@ import json { Json }
 import ../kinship/terms { Term }
 import ../kinship/trace { Hop }
 import ../kinship/tree { Id }
+import ./guests { Guest }
 import ./roll { Reply, Roll }
 
 // A weak spot is mended by this many right answers, with no slip of its own between them.
@@ -135,4 +136,12 @@ pub fn Progress.hear(edit self, reply: Reply) {
   }
 
   @rolls.get_or_insert(reply.me, Roll()).hear(reply)
+}
+
+pub fn Progress.start_roll_again(edit self, me: Id) {
+  claim identical(self, Progress { ..old self, rolls: @rolls })
+  claim every other: Id { other == me or identical(@roll_of(other), (old self).roll_of(other)) }
+  claim every guest: Guest { @roll_of(me).standing(guest) == :not_asked }
+
+  if edit @rolls.get(me) is some(mine) { mine.start_again() }
 }

@@ -72,4 +72,12 @@ pub fn set_calling_roll(is_on: Bool) {
   @current.interrupt(called())
 }
 
+// The roll call goes on with whoever is due now, which the question on screen may not be.
+pub fn start_roll_again() {
+  me = families.current.me else return
+  is_own = families.is_own
+  @scores.change(saved => saved.of(is_own).start_roll_again(me))
+  if @is_calling_roll { @current.interrupt(called()) }
+}
+
 pub fn forget_own_score() { @scores.change(saved => saved.own = Progress {}) }

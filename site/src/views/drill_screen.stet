@@ -3,6 +3,7 @@ import ../drill/progress { Focus }
 import ../state/sitting
 import ./drill_stage { QuizStage, RoundStage }
 import ./exercise { QuizPanel, RoundPanel }
+import ./readiness { Readiness }
 import ./scoreboard { Scoreboard }
 
 pub view DrillScreen(on.edit_family, on.choose_guests) {
@@ -38,6 +39,7 @@ pub view DrillScreen(on.edit_family, on.choose_guests) {
         :nothing => {}
       }
     </section>
+    <Readiness/>
     <Scoreboard family={@family}/>
   </div>
 }

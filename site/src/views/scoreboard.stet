@@ -21,17 +21,6 @@ pub view Scoreboard(family: Family) {
         for spot in sitting.spots key spot.focus { <SpotRow family={family} spot={spot}/> }
       </ul>
     }
-    if family.me is not none {
-      <label>
-        <input
-          type="checkbox"
-          role="switch"
-          checked={sitting.is_calling_roll}
-          on.change={sitting.set_calling_roll(checked)}
-        />
-        "Roll call"
-      </label>
-    }
   </section>
 }
 
