@@ -7,21 +7,54 @@ import ../kinship/ties
 import ../kinship/tree { Id }
 import ../kinship/working
 import ../state/families
+import ../state/sitting
 import ./person_select { PersonSelect }
 
-data Guest { id: Id, name: Text, is_to_me: Text, in_reverse: Text, ancestors: Text }
-Guest is fields.Fields
+data Relative { id: Id, name: Text, is_to_me: Text, in_reverse: Text, ancestors: Text }
+Relative is fields.Fields
+
+table Narrowing | label: Str             | when_empty: Str {
+  everyone      | "Everyone"             | "There’s nobody else in the family yet."
+  coming        | "Those coming"         | "Nobody else is coming."
+  unknown       | "Guests not yet known" | "There’s no guest left to learn."
+}
 
 pub view Everyone(family: Family, me: Id, on.choose: Id, on.look_up: Id) {
-  live guests = guests_of(family, me)
+  var chosen = Narrowing.everyone
+
+  // Only my own list has standings.
+  live is_mine = me == family.me
+  live standings =
+    Map.of(sitting.guest_list.guests, guest => (guest.id, sitting.my_roll.standing(guest)))
+  live offered = Narrowing.all.filter(each => @is_mine or each != :unknown)
+  live narrowing = if @offered.has(@chosen) { @chosen } else { Narrowing.everyone }
+  live relatives = relatives_of(family, me)
+  live shown = @relatives.filter(relative => match @narrowing {
+    :everyone => true
+    :coming => families.current.is_coming(relative.id)
+    :unknown => @standings.get(relative.id) is some(:not_asked | :learning)
+  })
+
   live columns = [
     data_table.column("name", "Name"),
     data_table.column("is_to_me", "To {family.name(me)}", cell_class: "wrap"),
     data_table.column("in_reverse", "{family.name(me)} to them", cell_class: "wrap"),
     data_table.column("ancestors", "Shared ancestors", cell_class: "wrap"),
     data_table.column("coming", "Coming", sortable: false, has_data: false),
-  ]
-  live table = data_table.table(@guests, guest => "{guest.id}", @columns, is_paged: false)
+    data_table.column("standing", "Standing", sortable: false, has_data: false),
+  ].filter(column => @is_mine or column.field != "standing")
+  live table = data_table.table(@shown, relative => "{relative.id}", @columns, is_paged: false)
+
+  // Someone who isn't coming leaves a narrowed list, so the focus goes to the row beside theirs.
+  fn set_coming(id: Id, is_coming: Bool) {
+    rows = @table.matching_rows().map(row => row.id).filter(each => each != family.me)
+    families.change(own => own.set_coming(id, is_coming))
+    if @narrowing != :everyone
+        and rows.find(id) is some(at)
+        and (rows.get(at + 1) else rows.get(at - 1)) is some(beside) {
+      Window.focus("coming-{beside}")
+    }
+  }
 
   <section class="panel everyone">
     <header class="row">
@@ -38,36 +71,57 @@ pub view Everyone(family: Family, me: Id, on.choose: Id, on.look_up: Id) {
         <button on.click={Window.print()}><Icon name={icons.printer}/>"Print"</button>
       </div>
     </header>
-    <data_table.Table
-      table={@table}
-      label="Relatives"
-      empty="There’s nobody else in the family yet."
-    >
-      view cell(guest, field) {
+    <div class="chips tools" role="group" aria-label="Show">
+      for each in @offered {
+        <button aria-pressed={each == @narrowing} on.click={@chosen = each}>{each.label}</button>
+      }
+    </div>
+    if @narrowing != :everyone { <p class="on-paper">{@narrowing.label}</p> }
+    <data_table.Table table={@table} label="Relatives" empty={@narrowing.when_empty}>
+      view cell(relative, field) {
         if field == "name" {
-          <button class="link" aria-label="Look up {guest.name}" on.click={on.look_up(guest.id)}>
-            {guest.name}
+          <button
+            class="link"
+            aria-label="Look up {relative.name}"
+            on.click={on.look_up(relative.id)}
+          >
+            {relative.name}
           </button>
+        } else if field == "standing" {
+          if @standings.get(relative.id) is some(standing) {
+            <span
+              class="badge"
+              class.success={standing == :known}
+              class.warning={standing == :learning}
+            >
+              {standing.label}
+            </span>
+          }
         } else if field == "coming" {
-          <Attendance id={guest.id} name={guest.name}/>
+          <Attendance
+            id={relative.id}
+            name={relative.name}
+            on.set={set_coming(relative.id, value)}
+          />
         } else {
-          {@table.cell_text(guest, field)}
+          {@table.cell_text(relative, field)}
         }
       }
     </data_table.Table>
   </section>
 }
 
-view Attendance(id: Id, name: Str) {
+view Attendance(id: Id, name: Str, on.set: Bool) {
   live is_coming = families.current.is_coming(id)
 
   <label class="attendance" class.muted={not @is_coming}>
     if families.is_own and id != families.current.me {
       <input
         type="checkbox"
+        id="coming-{id}"
         aria-label="{name} is coming"
         checked={@is_coming}
-        on.change={families.change(own => own.set_coming(id, checked))}
+        on.change={on.set(checked)}
       />
     }
     if @is_coming { "coming" } else { "not coming" }
@@ -75,9 +129,9 @@ view Attendance(id: Id, name: Str) {
 }
 
 // Everyone else, with the closest relatives first.
-fn guests_of(family: Family, me: Id) -> List<Guest> {
+fn relatives_of(family: Family, me: Id) -> List<Relative> {
   others = family.ids().filter(id => id != me)
-  others.sorted_by(id => distance(family, id, me)).map(id => guest(family, id, me))
+  others.sorted_by(id => distance(family, id, me)).map(id => relative(family, id, me))
 }
 
 fn distance(family: Family, person: Id, me: Id) -> (Int, Int, Bool) {
@@ -85,10 +139,10 @@ fn distance(family: Family, person: Id, me: Id) -> (Int, Int, Bool) {
   (closest.longer().steps(), closest.shorter().steps(), closest.is_by_marriage())
 }
 
-fn guest(family: Family, id: Id, me: Id) -> Guest {
+fn relative(family: Family, id: Id, me: Id) -> Relative {
   found = ties.distinct(family.tree, id, me)
   by_descent = found.filter(tie => not tie.is_by_marriage())
-  Guest {
+  Relative {
     id,
     name: family.name(id),
     is_to_me: if found.is_empty() { "no word for it" } else { family.words_for(id, me).join("; ") },

@@ -1,5 +1,5 @@
 import test_tabs { BrowserTab, css, open_tab, wait }
-import ../helpers { flos_family, heading, open_file, open_with }
+import ../helpers { flo_knowing_all, flos_family, heading, open_file, open_with, press_all }
 import ../kinship/roster { Entry, Roster }
 
 with test_tabs
@@ -13,15 +13,17 @@ test "everyone is listed with their term, its reverse and the shared ancestors" 
   tab.click("Who’s who")
   expect tab.texts(css("td .link"))[..5] == ["Nora", "Dev", "Ben", "Sam", "June"]
   expect tab.count(css("td .link")) == 31
-  expect row(tab, "Theo") == ["Theo", "uncle", "niece", "Sam and June", "coming"]
-  expect row(tab, "Kim") == ["Kim", "aunt by marriage", "niece by marriage", "", "coming"]
+  expect row(tab, "Theo") == ["Theo", "uncle", "niece", "Sam and June", "coming", "not asked"]
+  expect row(tab, "Kim")
+    == ["Kim", "aunt by marriage", "niece by marriage", "", "coming", "not asked"]
   expect row(tab, "Zoe")[1..] == [
     "first cousin; second cousin",
     "first cousin; second cousin",
     "Asha; Walt and Pearl",
     "coming",
+    "not asked",
   ]
-  expect row(tab, "Gail") == ["Gail", "no word for it", "", "", "coming"]
+  expect row(tab, "Gail") == ["Gail", "no word for it", "", "", "coming", ""]
 }
 
 test "the list can be for anyone, and leads to a lookup" {
@@ -72,8 +74,10 @@ test "two relationships that are as close are listed in the same order in revers
   expect row(tab, "Kim")[1..3] == ["stepparent; parent-in-law", "stepchild; child-in-law"]
 }
 
+fn listed(tab: BrowserTab) -> List<Text> { tab.texts(css("td .link")) }
+
 fn not_coming(tab: BrowserTab) -> List<Text> {
-  tab.texts(css("td .link")).filter(name => row(tab, name).last() == "not coming")
+  listed(tab).filter(name => row(tab, name)[4] == "not coming")
 }
 
 test "in the invented family, Alma and Otto aren't coming, and that's fixed" {
@@ -105,7 +109,7 @@ test "“me” is always coming, on anyone's list" {
   tab = open_with(roster.read(flos_family))
   tab.click("Who’s who")
   tab.type("Whose list", "Ed")
-  expect row(tab, "Flo").last() == "coming"
+  expect row(tab, "Flo")[4] == "coming"
   expect tab.is_visible("Di is coming") and not tab.is_visible("Flo is coming")
 }
 
@@ -119,7 +123,8 @@ test "saying who's coming keeps the list, its search, the focus and the place on
   tab = open_large_family()
   tab.resize(each(390, 1280), 800)
   tab.click("Who’s who")
-  tab.type("Whose list", "Ma")
+  (whose, term) = each(("Ma", "child"), ("Kid 0", "sibling"))
+  tab.type("Whose list", whose)
   tab.type(css("input[type=search]"), "Kid 1")
   wait(1s)
   box = "Kid 19 is coming"
@@ -129,5 +134,61 @@ test "saying who's coming keeps the list, its search, the focus and the place on
   tab.click(box)
   wait(1s)
   expect not tab.is_checked(box) and tab.is_focused(box) and tab.bounding_box(box) == before
-  expect row(tab, "Kid 19")[1] == "child" and tab.value(css("input[type=search]")) == "Kid 1"
+  expect row(tab, "Kid 19")[1] == term and tab.value(css("input[type=search]")) == "Kid 1"
+}
+
+test "my list has each guest's standing, and can be narrowed and printed" {
+  set_time_limit(120s)
+  tab = flo_knowing_all()
+  tab.click("Roll call")
+  while heading(tab) != "What is Flo to Cy?" {
+    for _ in 0..2 { tab.click("Roll call") }
+  }
+
+  press_all(tab, ["daughter", "Check"])
+  tab.reload()
+  tab.click("Who’s who")
+  expect listed(tab).map(name => "{name}: {row(tab, name)[5]}")
+    == ["Di: known", "Ann: ", "Bob: known", "Cy: learning", "Ed: known", "Gia: "]
+  tab.click("Those coming")
+  expect listed(tab).sorted() == ["Bob", "Cy", "Di", "Ed", "Gia"]
+  tab.click("Guests not yet known")
+  expect listed(tab) == ["Cy"] and tab.is_visible("Cy is coming")
+
+  tab.set_printing(true)
+  expect listed(tab) == ["Cy"]
+    and row(tab, "Cy") == ["Cy", "uncle", "niece", "Ann and Bob", "coming", "learning"]
+  expect tab.texts(css(".on-paper")) == ["Guests not yet known"]
+  expect not tab.is_visible("Those coming") and not tab.is_visible("Cy is coming")
+}
+
+test "someone else's list has no standings, and isn't narrowed by mine" {
+  tab = flo_knowing_all()
+  tab.click("Who’s who")
+  tab.click("Guests not yet known")
+  expect listed(tab) == [] and tab.is_visible("There’s no guest left to learn.")
+  tab.type("Whose list", "Ed")
+  expect listed(tab).size == 6 and not tab.screen().contains("known")
+  tab.click("Those coming")
+  expect listed(tab).sorted() == ["Bob", "Cy", "Di", "Flo", "Gia"]
+}
+
+test "a row that leaves a narrowed list makes way for the next, and the rest all print" {
+  tab = open_large_family()
+  tab.resize(each(390, 1280), 800)
+  tab.click("Who’s who")
+  tab.click("Guests not yet known")
+  tab.scroll_by(css("html"), 0.0, 2000.0)
+  wait(1s)
+  name = listed(tab).first_where(each => tab.bounding_box("{each} is coming").y > 300.0)
+    else panic("some are in view")
+  next = listed(tab)[(listed(tab).find(name) else 0) + 1]
+  before = tab.bounding_box("{name} is coming")
+  tab.click("{name} is coming")
+  wait(1s)
+  expect (tab.bounding_box("{next} is coming").y - before.y).abs() < 2.0
+  expect tab.is_focused("{next} is coming")
+  expect not tab.overflows_horizontally(css("html"))
+  tab.set_printing(true)
+  expect listed(tab).size == 80 and not listed(tab).has(name)
 }

@@ -1,4 +1,4 @@
 .readiness { gap: .6rem; font-size: .9rem }
 .tally, .ready { font: 700 1.2rem / 1.3 var(--font-heading) }
 .ready { color: var(--success) }
-progress { width: 100%; height: .6rem }
+progress { width: 100% }
