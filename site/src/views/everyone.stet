@@ -40,8 +40,8 @@ pub view Everyone(family: Family, me: Id, on.choose: Id, on.look_up: Id) {
     data_table.column("is_to_me", "To {family.name(me)}", cell_class: "wrap"),
     data_table.column("in_reverse", "{family.name(me)} to them", cell_class: "wrap"),
     data_table.column("ancestors", "Shared ancestors", cell_class: "wrap"),
-    data_table.column("coming", "Coming", sortable: false, has_data: false),
-    data_table.column("standing", "Standing", sortable: false, has_data: false),
+    data_table.column("coming", "Coming", sortable: false, width: 136, has_data: false),
+    data_table.column("standing", "Standing", sortable: false, width: 104, has_data: false),
   ].filter(column => @is_mine or column.field != "standing")
   live table = data_table.table(@shown, relative => "{relative.id}", @columns, is_paged: false)
 

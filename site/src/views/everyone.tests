@@ -56,6 +56,15 @@ test "the printed list has every row, and none of the controls" {
   }
 }
 
+test "every column fits a sheet, and no name is broken to make room" {
+  tab = open_tab("/")
+  tab.click("Who’s who")
+  tab.resize(700, 1000)
+  tab.set_printing(true)
+  expect tab.bounding_boxes(css("td .link")).all(name => name.height < 30.0)
+  expect tab.bounding_boxes(css("td")).all(cell => cell.x + cell.width <= 700.0)
+}
+
 // Finn has married his stepsister, so Kim is two things to him, and neither is the closer.
 const married_stepsiblings = `
   {"me": "Finn", "people": [
