@@ -59,7 +59,10 @@ view FamilyChooser() {
 
 view CurrentScreen() {
   match @screen {
-    :drill => <DrillScreen on.edit_family={@screen = :editor} on.choose_guests={@screen = :everyone}/>
+    :drill => <DrillScreen
+      on.edit_family={@screen = :editor}
+      on.choose_guests={@screen = :everyone}
+    />
     :explore => <Explore
       family={families.current}
       subject={lookup.pair.0}

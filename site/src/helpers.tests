@@ -71,10 +71,10 @@ pub fn open_file(tab: BrowserTab, text: Str) {
 // The buttons that say what each of Flo's guests is to her.
 pub table for_flo(guest: Str) -> List<Text> {
   "Bob" => ["father", "grandfather"]
-  "Cy" => ["uncle"]
-  "Di" => ["mother"]
-  "Ed" => ["cousin"]
-  else => panic("they aren't one of Flo's guests")
+  "Cy"  => ["uncle"]
+  "Di"  => ["mother"]
+  "Ed"  => ["cousin"]
+  else  => panic("they aren't one of Flo's guests")
 }
 
 // The guest whom the roll call is asking about.

@@ -1,7 +1,7 @@
 // Who's coming to the reunion, and what each of them is to "me".
 import ../kinship/family { Family }
 import ../kinship/terms { Term }
-import ../kinship/ties
+import ../kinship/ties { Tie }
 import ../kinship/tree { Id, Tree }
 
 // `terms` is all that they are to "me".
@@ -11,10 +11,14 @@ pub data Guest { id: Id, terms: List<Term> }
 pub data GuestList { guests: List<Guest> = [], strangers: List<Id> = [] }
 
 pub spec fn is_guest(family: Family, id: Id) -> Bool {
-  me = family.me else return false
   family.has(id)
     and family.is_coming(id)
-    and any term: Term { ties.is_true(family.tree, id, me, term) }
+    and family.me is some(me)
+    and has_a_term(family.tree, id, me)
+}
+
+spec fn has_a_term(tree: Tree, id: Id, me: Id) -> Bool {
+  any tie: Tie { ties.is_tie(tree, id, me, tie) }
 }
 
 pub spec fn Guest.is_true_to(self, tree: Tree, me: Id) -> Bool {
@@ -23,6 +27,7 @@ pub spec fn Guest.is_true_to(self, tree: Tree, me: Id) -> Bool {
 
 pub fn traced(tree: Tree, id: Id, me: Id) -> Guest {
   claim result.id == id and result.is_true_to(tree, me)
+  claim result.terms.is_empty() == not has_a_term(tree, id, me)
 
   Guest { id, terms: Set.of(ties.between(tree, id, me).map(tie => tie.term(tree))).keys() }
 }

@@ -135,12 +135,17 @@ pub fn Progress.hear(edit self, reply: Reply) {
     other == reply.me or identical(@roll_of(other), (old self).roll_of(other))
   }
 
+  claim @roll_of(reply.me).has_heard(old @roll_of(reply.me), reply)
+
   @rolls.get_or_insert(reply.me, Roll()).hear(reply)
 }
 
 pub fn Progress.start_roll_again(edit self, me: Id) {
   claim identical(self, Progress { ..old self, rolls: @rolls })
-  claim every other: Id { other == me or identical(@roll_of(other), (old self).roll_of(other)) }
+  claim every other: Id {
+    other == me or identical(@roll_of(other), (old self).roll_of(other))
+  }
+
   claim every guest: Guest { @roll_of(me).standing(guest) == :not_asked }
 
   if edit @rolls.get(me) is some(mine) { mine.start_again() }

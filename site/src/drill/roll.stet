@@ -1,8 +1,9 @@
 // One person's roll call: which of their guests they know, and whom to ask about next.
 import json { Json }
 import random
+import ../kinship/family { Family }
 import ../kinship/terms { Term }
-import ../kinship/tree { Id }
+import ../kinship/tree { Id, Tree }
 import ./guests { Guest }
 
 const streak_to_learn = 2
@@ -58,22 +59,28 @@ pub fn Roll.knows(self, guest: Guest) -> Bool { @standing(guest) == :known }
 // The lower it is, the longer they've gone without a roll call answer. It's 0 if they've had none.
 pub fn Roll.turn(self, id: Id) -> Int { @turns.get(id) else 0 }
 
-pub fn Roll.hear(edit self, reply: Reply) {
-  spec before = (old self).to_go(reply.guest)
-  claim @to_go(reply.guest)
-    == if not reply.is_right {
-      some(2)
-    } else if not reply.is_roll_call {
-      before
-    } else if before == 2 {
-      some(1)
-    } else {
-      some(0)
-    }
-
-  claim every other: Guest {
-    other.id == reply.guest.id or @to_go(other) == (old self).to_go(other)
+// Whether this is what `before` should become after a reply.
+pub spec fn Roll.has_heard(self, before: Roll, reply: Reply) -> Bool {
+  (id, left) = (reply.guest.id, before.to_go(reply.guest))
+  wanted: Int? = match (reply.is_right, reply.is_roll_call) {
+    (false, _) => 2
+    (true, false) => left
+    (true, true) => if left == 2 { 1 } else { 0 }
   }
+
+  // A roll call answer sends its guest behind everyone else, and nothing else changes the order.
+  @to_go(reply.guest) == wanted
+    and (every other: Guest { other.id == id or @to_go(other) == before.to_go(other) })
+    and (every other: Id { other == id or @turn(other) == before.turn(other) })
+    and if reply.is_roll_call {
+      every other: Id { other == id or @turn(other) < @turn(id) }
+    } else {
+      @turn(id) == before.turn(id)
+    }
+}
+
+pub fn Roll.hear(edit self, reply: Reply) {
+  claim @has_heard(old self, reply)
 
   // Nobody comes to be known but by a right answer in the roll call, as what they were at the time.
   claim every guest: Guest {
@@ -82,16 +89,6 @@ pub fn Roll.hear(edit self, reply: Reply) {
         and reply.is_roll_call
         and guest.id == reply.guest.id
         and every term: Term { guest.terms.has(term) == reply.guest.terms.has(term) }
-    }
-  }
-
-  // A roll call answer sends its guest behind everyone else, and nothing else changes the order.
-  claim every id: Id {
-    if id == reply.guest.id {
-      reply.is_roll_call or @turn(id) == (old self).turn(id)
-    } else {
-      @turn(id) == (old self).turn(id)
-        and (not reply.is_roll_call or @turn(id) < @turn(reply.guest.id))
     }
   }
 
@@ -143,4 +140,50 @@ pub fn Roll.is_ready(self, guests: [Guest]) -> Bool {
   claim result == (guests.size > 0 and @count_known(guests) == guests.size)
 
   not guests.is_empty() and guests.all(guest => @knows(guest))
+}
+
+// Whether someone's standing was set to "known" when they were just what they are to me now.
+spec fn Roll.knows_as_they_are(self, tree: Tree, id: Id, me: Id) -> Bool {
+  @marks.get(id) is some(mark)
+    and mark.to_go == 0
+    and (Guest { id, terms: mark.terms }).is_true_to(tree, me)
+}
+
+proof fn a_standing_goes_by_the_true_terms(roll: Roll, tree: Tree, guest: Guest, me: Id) {
+  require guest.is_true_to(tree, me)
+  claim roll.knows(guest) == roll.knows_as_they_are(tree, guest.id, me)
+}
+
+pub proof fn ready_means_that_every_guest_is_known(roll: Roll, family: Family, me: Id) {
+  require family.me == me
+
+  spec listed = guests.of(family).guests
+  claim roll.is_ready(listed)
+    == ((any id: Id { guests.is_guest(family, id) }) and every id: Id {
+      if guests.is_guest(family, id) { roll.knows_as_they_are(family.tree, id, me) }
+    })
+
+  prove every guest in listed { guests.is_guest(family, guest.id) }
+  prove every guest in listed {
+    roll.knows(guest) == roll.knows_as_they_are(family.tree, guest.id, me)
+  } by {
+    a_standing_goes_by_the_true_terms(roll, family.tree, guest, me)
+  }
+
+  prove if not listed.is_empty() { guests.is_guest(family, listed[0].id) }
+  if listed.first_where(guest => not roll.knows(guest)) is some(unknown) {
+    prove guests.is_guest(family, unknown.id)
+      and not roll.knows_as_they_are(family.tree, unknown.id, me)
+  }
+}
+
+// The harm in a wrong order: that the guest who has just been asked is asked again, while another
+// who isn't known is still waiting. This is here to be proved, and the page doesn't call it.
+pub fn nobody_is_passed_over(roll: Roll, reply: Reply, all: [Guest], shuffle: Int) -> Bool {
+  claim result
+
+  var after = copy roll
+  after.hear(reply)
+  is_another_waiting = all.any(other => other.id != reply.guest.id and not roll.knows(other))
+  not (reply.is_roll_call and is_another_waiting and after.due(all, shuffle) == reply.guest.id)
 }

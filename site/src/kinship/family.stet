@@ -77,7 +77,11 @@ pub fn Family.is_marked_absent(self, id: Id) -> Bool { @absent.has(id) }
 
 pub fn Family.is_coming(self, id: Id) -> Bool { id == @me or not @is_marked_absent(id) }
 
-pub fn Family.coming(self) -> List<Id> { @ids().filter(id => @is_coming(id)) }
+pub fn Family.coming(self) -> List<Id> {
+  claim every id: Id { result.has(id) == (@has(id) and @is_coming(id)) }
+
+  @ids().filter(id => @is_coming(id))
+}
 
 pub fn Family.with_everyone_coming(self) -> Family { Family { ..self, absent: [] } }
 

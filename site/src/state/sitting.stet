@@ -12,7 +12,8 @@ import ./families
 
 data Scores is Json { invented: Progress = Progress {}, own: Progress = Progress {} }
 
-// `shuffle` orders the guests who have had no roll call answer, and is saved so that a reload keeps it.
+// `shuffle` orders the guests who have had no roll call answer, and is saved so that a reload keeps
+// it.
 data Settings { hides_tree: Bool = false, is_calling_roll: Bool = false, shuffle: Int = 0 }
 Settings is Json { is_calling_roll as "is_about_me" }
 
@@ -62,7 +63,9 @@ pub fn play(move: Move) {
   })
 }
 
-fn Scores.of(self, is_own: Bool) -> edit Progress { if is_own { @own } else { @invented } }
+fn Scores.of(self, is_own: Bool) -> edit Progress {
+  if is_own { @own } else { @invented }
+}
 
 pub fn set_hides_tree(is_on: Bool) { @settings.change(saved => saved.hides_tree = is_on) }
 

@@ -18,7 +18,8 @@ type Picture = tree | ladder
 pub view RoundStage(family: Family, played: Round) {
   var chosen: Picture? = none
 
-  // The tree would answer each link, and the roll call. But nobody knows the invented family by heart.
+  // The tree would answer each link, and the roll call. But nobody knows the invented family by
+  // heart.
   live is_called = sitting.current.is_roll_call and played.stage == :asking
   live must_hide_tree = families.is_own and (played.stage == :climbing or @is_called)
   live can_show_tree = played.is_over() or not (sitting.hides_tree or @must_hide_tree)

@@ -59,7 +59,10 @@ view Climb(family: Family, played: Round) {
       "Not quite. Let’s climb up from each of them, and find the step that slipped."
     </Finding>
   }
-  <LinkQuestion family={family} sought={advice.sought_in_climb(family, hop, played.hops[..played.climbed])}/>
+  <LinkQuestion
+    family={family}
+    sought={advice.sought_in_climb(family, hop, played.hops[..played.climbed])}
+  />
 }
 
 view LastHop(family: Family, played: Round) {
