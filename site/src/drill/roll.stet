@@ -170,7 +170,6 @@ pub proof fn ready_means_that_every_guest_is_known(roll: Roll, family: Family, m
     a_standing_goes_by_the_true_terms(roll, family.tree, guest, me)
   }
 
-  prove if not listed.is_empty() { guests.is_guest(family, listed[0].id) }
   if listed.first_where(guest => not roll.knows(guest)) is some(unknown) {
     prove guests.is_guest(family, unknown.id)
       and not roll.knows_as_they_are(family.tree, unknown.id, me)
