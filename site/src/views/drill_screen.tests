@@ -392,6 +392,7 @@ fn without(names: [Str]) -> Family {
 }
 
 test "new questions leave out whoever isn't coming, but practice and its climb don't" {
+  set_time_limit(120s)
   tab = open_with(without(["Cy"]))
   for _ in 0..20 {
     expect heading(tab).starts_with("What is ")
@@ -399,9 +400,11 @@ test "new questions leave out whoever isn't coming, but practice and its climb d
     tab.reload()
   }
 
-  practice = practicing("Cy", "Flo", own: without(["Cy"]))
-  practice.click("I’m not sure")
-  climb(practice, "Cy", "Ann")
+  for (subject, parent) in [("Cy", "Ann"), ("Ed", "Cy")] {
+    practice = practicing(subject, "Flo", own: without(["Cy"]))
+    practice.click("I’m not sure")
+    climb(practice, subject, parent)
+  }
 }
 
 test "the drill says so if no two people who are coming are related" {

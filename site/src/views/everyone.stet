@@ -19,6 +19,7 @@ table Narrowing | label: Str             | when_empty: Str {
   unknown       | "Guests not yet known" | "There’s no guest left to learn."
 }
 
+// `family` doesn't say who's coming, so that a press on a row doesn't trace everyone again.
 pub view Everyone(family: Family, me: Id, on.choose: Id, on.look_up: Id) {
   var chosen = Narrowing.everyone
 
