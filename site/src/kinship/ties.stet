@@ -214,6 +214,11 @@ pub fn Tie.is_by_marriage(self) -> Bool {
   @subject.is_by_marriage() or @other.is_by_marriage() or @subject.top() != @other.top()
 }
 
+// How many parent links and couples lie along it. No tie has more than one couple.
+pub fn Tie.length(self) -> Int {
+  @subject.steps() + @other.steps() + (if @is_by_marriage() { 1 } else { 0 })
+}
+
 // Everyone at whom both lines end, which is usually a couple.
 pub fn Tie.shared_ancestors(self, tree: Tree) -> List<Id> {
   claim if is_tie(tree, @subject.person, @other.person, self) {

@@ -100,6 +100,21 @@ test "two people can be related in several ways" {
   expect said("a>bc b>d c>e d+e de>f", 'd', 'f') == ["mother", "first cousin once removed"]
 }
 
+fn lengths(made: Tree, subject: Id, other: Id) -> List<Int> {
+  distinct(made, subject, other).map(tie => tie.length())
+}
+
+test "a tie's length counts its parent links and its couple" {
+  made = tree_of("a>bc a+x x>y b+p q>p")
+  expect lengths(made, 'a', 'b') == [1]  // Mother
+  expect lengths(made, 'p', 'b') == [1]  // Partner
+  expect lengths(made, 'x', 'b') == [2]  // Stepmother
+  expect lengths(made, 'c', 'b') == [2]  // Sister
+  expect lengths(made, 'q', 'b') == [2]  // Mother-in-law
+  expect lengths(made, 'y', 'b') == [3]  // Stepsister
+  expect lengths(made, 'c', 'p') == [3]  // Sister-in-law
+}
+
 type Few = Int where 0 <= it < 7
 
 // The pairs of counts that are left when the two climb the raw links, each avoiding the people whom
