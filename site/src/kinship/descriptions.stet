@@ -9,6 +9,10 @@ pub data Description { first: Tie, second: Tie }
 
 pub fn Description.go_between(self) -> Id { @first.other.person }
 
+pub fn Description.reversed(self) -> Description {
+  Description { first: @second.reversed(), second: @first.reversed() }
+}
+
 // Such as "mother of Finn, Maya's first cousin".
 pub fn Description.words(self, family: Family) -> Text {
   (go_between, other) = (family.name(@go_between()), family.name(@second.other.person))
@@ -20,10 +24,22 @@ pub fn Description.sentence(self, family: Family) -> Text {
   "{family.name(@first.subject.person)} is the {@words(family)}."
 }
 
+// The first is through the go-between who's nearest to the subject. Asking in reverse may pick
+// another, who then comes second, so that each description has its match in reverse.
 pub fn of(family: Family, subject: Id, other: Id) -> List<Description> {
   if subject == other or not ties.between(family.tree, subject, other).is_empty() { return [] }
+  first = nearest(family, subject, other) else return []
+  in_reverse = nearest(family, other, subject) else panic("a go-between is one from either side")
+  if in_reverse.go_between() == first.go_between() {
+    [first]
+  } else {
+    [first, in_reverse.reversed()]
+  }
+}
+
+fn nearest(family: Family, subject: Id, other: Id) -> Description? {
   found = family.ids().filter_map(id => through(family.tree, subject, id, other))
-  [found.min_by(each => rank(family, each)) else return []]
+  found.min_by(each => rank(family, each))
 }
 
 fn through(tree: Tree, subject: Id, go_between: Id, other: Id) -> Description? {

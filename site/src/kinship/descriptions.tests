@@ -1,5 +1,6 @@
 import ./invented { lindqvists }
 import ./roster { Entry, Roster }
+import ./samples
 
 fn id_in(family: Family, name: Str) -> Id { family.named(name) else panic("they're in the family") }
 
@@ -58,3 +59,67 @@ const married_cousins = `
 test "a half is measured along the term that's listed first, though another is shorter" {
   expect said(roster.read(married_cousins), "Al", "Vi")[0] == "sibling of Bo, Vi’s child-in-law"
 }
+
+test "when the reverse picks another go-between, that one comes second" {
+  expect said(lindqvists, "Kim", "Dev")
+    == ["partner of Theo, Dev’s brother-in-law", "sister-in-law of Nora, Dev’s partner"]
+  expect said(lindqvists, "Dev", "Kim")
+    == ["partner of Nora, Kim’s sister-in-law", "brother-in-law of Theo, Kim’s partner"]
+}
+
+// The rest of this file is a plain model, written from the ticket. It tries everyone, takes each
+// half from what the page lists first, and counts the links and couples from that term alone.
+data Listed { word: Text, away: Int }
+
+fn first_listed(family: Family, subject: Id, other: Id) -> Listed? {
+  term = (try ties.distinct(family.tree, subject, other).first()).term(family.tree)
+  (shorter, longer) = term.role.climbs()
+  couples = if term.role == :partner or term.bond is :step | :in_law { 1 } else { 0 }
+  Listed { word: family.words_for(subject, other)[0], away: shorter + longer + couples }
+}
+
+type Terms = Map<(Id, Id), Listed>
+
+fn all_terms(family: Family) -> Terms {
+  var terms = Terms()
+  for one in family.ids() {
+    for other in family.ids() {
+      if first_listed(family, one, other) is some(listed) { terms[(one, other)] = listed }
+    }
+  }
+
+  terms
+}
+
+fn plain_go_between(family: Family, terms: Terms, subject: Id, other: Id) -> Id? {
+  if subject == other or terms.has((subject, other)) { return none }
+  ranked = family.ids().filter_map(id => {
+    (near, far) = (try terms.get((subject, id)), try terms.get((id, other)))
+    (near.away, far.away, text_order.sort_key(family.name(id)), id)
+  })
+
+  ranked.min()?.3
+}
+
+fn check_against_the_model(family: Family) {
+  terms = all_terms(family)
+  for subject in family.ids() {
+    for other in family.ids() {
+      wanted = [(subject, other), (other, subject)].filter_map(
+        ((from, to)) => plain_go_between(family, terms, from, to)
+      )
+      expected = Set.of(wanted).keys().filter_map(id => {
+        (near, far) = (try terms.get((subject, id)), try terms.get((id, other)))
+        "{near.word} of {family.name(id)}, {family.name(other)}’s {far.word}"
+      })
+
+      expect of(family, subject, other).map(each => each.words(family)) == expected
+    }
+  }
+}
+
+test "every pair of the invented family agrees with a plain model" {
+  check_against_the_model(lindqvists)
+}
+
+test "so does every pair of any family" (seed: Int) { check_against_the_model(samples.grown(seed)) }
