@@ -1,5 +1,6 @@
 // The screen for looking up any two people.
 import icons { Icon }
+import ../kinship/descriptions
 import ../kinship/family { Family }
 import ../kinship/ties { Tie }
 import ../kinship/trace { Trace }
@@ -71,6 +72,9 @@ pub view Explore(family: Family, subject: Id, other: Id, on.ask: (Id, Id)) {
         <h2 role="status">
           "There’s no word for what {family.name(subject)} is to {family.name(other)}."
         </h2>
+        for description in descriptions.of(family, subject, other) key description.go_between() {
+          <p class="description">{description.sentence(family)}</p>
+        }
         <p>
           "By the links entered, they share no ancestor, and neither is the partner of one of the other’s relatives."
         </p>

@@ -69,6 +69,39 @@ fn look_up(tab: BrowserTab, subject: Str, other: Str) -> Text {
   heading(tab)
 }
 
+const why_no_word = "By the links entered, they share no ancestor, and neither is the partner of one of the other’s relatives."
+
+test "with no word for it, a lookup says who they are, and the tree's tag doesn't" {
+  tab = open_tab("/")
+  expect look_up(tab, "Gail", "Maya") == "There’s no word for what Gail is to Maya."
+  expect tab.texts(css(".panel h2 ~ p"))
+    == ["Gail is the mother of Finn, Maya’s first cousin.", why_no_word]
+  expect tab.texts(css(`[aria-label="Pick Finn"] .caption`)) == ["first cousin"]
+    and tab.texts(css(`[aria-label="Pick Gail"] .caption`)) == []
+  tab.click("Pick Finn")
+  expect heading(tab) == "Finn is Maya’s first cousin." and tab.count(css(".description")) == 0
+}
+
+test "with no go-between either, a lookup just says why there's no word" {
+  tab = open_tab("/")
+  expect look_up(tab, "Asha", "Gail") == "There’s no word for what Asha is to Gail."
+  expect tab.texts(css(".panel h2 ~ p")) == [why_no_word]
+}
+
+test "asking in reverse goes through the same go-betweens, with the nearest first" {
+  tab = open_tab("/")
+  _ = look_up(tab, "Kim", "Dev")
+  expect tab.texts(css(".description")) == [
+    "Kim is the partner of Theo, Dev’s brother-in-law.",
+    "Kim is the sister-in-law of Nora, Dev’s partner.",
+  ]
+  tab.click("Ask in reverse")
+  expect tab.texts(css(".description")) == [
+    "Dev is the partner of Nora, Kim’s sister-in-law.",
+    "Dev is the brother-in-law of Theo, Kim’s partner.",
+  ]
+}
+
 fn cys_terms(tab: BrowserTab) -> List<Text> {
   [look_up(tab, "Cy", "Di"), look_up(tab, "Cy", "Ed"), look_up(tab, "Ed", "Cy")]
 }
