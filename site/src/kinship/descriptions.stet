@@ -9,7 +9,7 @@ pub data Description { first: Tie, second: Tie }
 
 pub fn Description.go_between(self) -> Id { @first.other.person }
 
-pub fn Description.reversed(self) -> Description {
+fn Description.reversed(self) -> Description {
   Description { first: @second.reversed(), second: @first.reversed() }
 }
 
@@ -29,12 +29,13 @@ pub fn Description.sentence(self, family: Family) -> Text {
 pub fn of(family: Family, subject: Id, other: Id) -> List<Description> {
   if subject == other or not ties.between(family.tree, subject, other).is_empty() { return [] }
   first = nearest(family, subject, other) else return []
-  in_reverse = nearest(family, other, subject) else panic("a go-between is one from either side")
-  if in_reverse.go_between() == first.go_between() {
-    [first]
-  } else {
-    [first, in_reverse.reversed()]
-  }
+  back = nearest(family, other, subject) else panic("a go-between is one from either side")
+  if back.go_between() == first.go_between() { [first] } else { [first, back.reversed()] }
+}
+
+// What `of` would give the other way round, without looking again.
+pub fn in_reverse(found: [Description]) -> List<Description> {
+  found.reversed().map(each => each.reversed())
 }
 
 fn nearest(family: Family, subject: Id, other: Id) -> Description? {

@@ -2,6 +2,7 @@
 import fields
 import icons { Icon }
 import extra/data_table
+import ../kinship/descriptions { Description }
 import ../kinship/family { Family }
 import ../kinship/ties
 import ../kinship/tree { Id }
@@ -143,14 +144,29 @@ fn distance(family: Family, person: Id, me: Id) -> (Int, Int, Bool) {
 fn relative(family: Family, id: Id, me: Id) -> Relative {
   found = ties.distinct(family.tree, id, me)
   by_descent = found.filter(tie => not tie.is_by_marriage())
+  (is_to_me, in_reverse) = if found.is_empty() {
+    described(family, descriptions.of(family, id, me))
+  } else {
+    (family.words_for(id, me).join("; "), family.words_for(me, id).join("; "))
+  }
+
   Relative {
     id,
     name: family.name(id),
-    is_to_me: if found.is_empty() { "no word for it" } else { family.words_for(id, me).join("; ") },
-    in_reverse: family.words_for(me, id).join("; "),
+    is_to_me,
+    in_reverse,
     ancestors: by_descent
       .filter(tie => tie.shorter().steps() > 0)
       .map(tie => working.names(family, tie.shared_ancestors(family.tree)))
       .join("; "),
   }
+}
+
+// What someone with no term is to me, and the reverse.
+fn described(family: Family, found: [Description]) -> (Text, Text) {
+  if found.is_empty() { return ("no word for it", "") }
+  (
+    found.map(each => each.words(family)).join("; "),
+    descriptions.in_reverse(found).map(each => each.words(family)).join("; "),
+  )
 }

@@ -1,5 +1,7 @@
 import test_tabs { BrowserTab, css, open_tab, wait }
-import ../helpers { flo_knowing_all, flos_family, heading, open_file, open_with, press_all }
+import ../helpers {
+  add, flo_knowing_all, flos_family, heading, open_file, open_with, press_all, select,
+}
 import ../kinship/roster { Entry, Roster }
 
 with test_tabs
@@ -7,6 +9,15 @@ with test_tabs
 fn row(tab: BrowserTab, name: Str) -> List<Text> {
   tab.texts(css("tr:has([aria-label='Look up {name}']) td"))
 }
+
+const gails_row: List<Text> = [
+  "Gail",
+  "mother of Finn, Maya’s first cousin",
+  "first cousin of Finn, Gail’s son",
+  "",
+  "coming",
+  "",
+]
 
 test "everyone is listed with their term, its reverse and the shared ancestors" {
   tab = open_tab("/")
@@ -23,7 +34,7 @@ test "everyone is listed with their term, its reverse and the shared ancestors" 
     "coming",
     "not asked",
   ]
-  expect row(tab, "Gail") == ["Gail", "no word for it", "", "", "coming", ""]
+  expect row(tab, "Gail") == gails_row
 }
 
 test "the list can be for anyone, and leads to a lookup" {
@@ -200,4 +211,105 @@ test "a row that leaves a narrowed list makes way for the next, and the rest all
   expect not tab.overflows_horizontally(css("html"))
   tab.set_printing(true)
   expect listed(tab).size == 80 and not listed(tab).has(name)
+}
+
+test "a description is printed, has no standing, and leaves the rows in their order" {
+  tab = open_tab("/")
+  tab.click("Who’s who")
+  tab.click("Guests not yet known")
+  expect listed(tab).size == 27 and not listed(tab).has("Gail")
+  tab.click("Those coming")
+  tab.set_printing(true)
+  expect row(tab, "Gail") == gails_row and listed(tab)[27..] == ["Gail", "Omar"]
+  expect row(tab, "Finn")
+    == ["Finn", "first cousin", "first cousin", "Sam and June", "coming", "not asked"]
+}
+
+test "the search finds a description, with either kind of apostrophe" {
+  tab = open_tab("/")
+  tab.click("Who’s who")
+  (search, found) = each(
+    ("Finn", "Finn and Gail"),
+    ("mother of Finn, Maya’s first cousin", "Gail"),
+    ("mother of Finn, Maya's first cousin", "Gail"),
+  )
+  tab.type(css("input[type=search]"), search)
+  wait(1s)
+  expect listed(tab).join(" and ") == found
+}
+
+test "anyone's list has descriptions, wherever there's a go-between" {
+  tab = open_tab("/")
+  tab.click("Who’s who")
+  tab.type("Whose list", "Kim")
+  expect row(tab, "Asha")[1] == "mother-in-law of Nora, Kim’s sister-in-law"
+  expect row(tab, "Dev")[1..3] == [
+    "partner of Nora, Kim’s sister-in-law; brother-in-law of Theo, Kim’s partner",
+    "partner of Theo, Dev’s brother-in-law; sister-in-law of Nora, Dev’s partner",
+  ]
+  tab.type("Whose list", "Gail")
+  expect row(tab, "Asha") == ["Asha", "no word for it", "", "", "coming"]
+}
+
+// Flo's editor, once everyone is coming, and Cy and Gia have a second son.
+fn flo_with_two_cousins() -> BrowserTab {
+  tab = open_with(roster.read(flos_family))
+  tab.click("Who’s who")
+  tab.click("Ann is coming")
+  tab.click("My family")
+  select(tab, "Ed")
+  add(tab, "sibling", "Abe", "he")
+  tab
+}
+
+// Reads Gia's row in Flo's list, and goes back to edit someone.
+fn gia_then_edit(tab: BrowserTab, name: Str) -> Text {
+  tab.click("Who’s who")
+  said = row(tab, "Gia")[1]
+  tab.click("My family")
+  select(tab, name)
+  said
+}
+
+test "a description follows its go-between's name, and not an adoption or who's coming" {
+  tab = flo_with_two_cousins()
+  expect gia_then_edit(tab, "Abe") == "mother of Abe, Flo’s first cousin"
+  tab.click("Adoptive link with Gia")
+  tab.click("Who’s who")
+  tab.click("Abe is coming")
+  expect gia_then_edit(tab, "Abe") == "mother of Abe, Flo’s first cousin"
+  tab.type("Name", "Zed")
+  tab.press("enter")
+  expect gia_then_edit(tab, "Zed") == "mother of Ed, Flo’s first cousin"
+  tab.click("Who’s who")
+  tab.type("Whose list", "Gia")
+  expect row(tab, "Bob")[1] == "grandfather of Ed, Gia’s son"
+}
+
+test "a description gives way to a term, and goes with the last go-between" {
+  tab = flo_with_two_cousins()
+  select(tab, "Cy")
+  add(tab, "partner", "Gia", "she")
+  expect gia_then_edit(tab, "Cy") == "aunt by marriage"
+  tab.click("Undo")
+  expect gia_then_edit(tab, "Abe") == "mother of Abe, Flo’s first cousin"
+  tab.click("Remove Abe")
+  expect gia_then_edit(tab, "Ed") == "mother of Ed, Flo’s first cousin"
+  tab.click("Remove Ed")
+  expect gia_then_edit(tab, "Gia") == "no word for it"
+}
+
+test "two descriptions show in full on a phone, a tablet and a sheet" {
+  tab = open_tab("/")
+  tab.click("Who’s who")
+  tab.type("Whose list", "Kim")
+  (width, is_printing) = each((360, false), (820, false), (700, true))
+  tab.resize(width, 1000)
+  tab.set_printing(is_printing)
+  cells = "tr:has([aria-label='Look up Dev']) td"
+  expect tab.texts(css(cells))[1..3].all(text => text.contains("; "))
+  expect tab.bounding_boxes(css(cells)).all(cell => cell.x + cell.width <= F64(width))
+  for column in 2..=3 {
+    expect not tab.overflows_horizontally(css("{cells}:nth-child({column})"))
+  }
 }
