@@ -5,7 +5,8 @@ import ./samples
 fn id_in(family: Family, name: Str) -> Id { family.named(name) else panic("they're in the family") }
 
 fn said(family: Family, subject: Str, other: Str) -> List<Text> {
-  of(family, id_in(family, subject), id_in(family, other)).map(each => each.words(family))
+  found = Describer(family).describe(id_in(family, subject), id_in(family, other))
+  found.map(each => each.words(family))
 }
 
 test "someone with no term is described through a go-between" {
@@ -67,6 +68,23 @@ test "when the reverse picks another go-between, that one comes second" {
     == ["partner of Nora, Kim’s sister-in-law", "brother-in-law of Theo, Kim’s partner"]
 }
 
+// A parent's own child is a lead too, having married into the same family as me.
+test "in a list of 300, nobody else is traced before the best go-between" {
+  family = samples.clan()
+  (describer, me) = (Describer(family), id_in(family, "Partner 74"))
+  var described = 0
+  for id in family.ids() {
+    best = describer.describe(id, me).first() else continue
+    name = family.name(best.go_between())
+    rank = (best.first.length(), best.second.length(), (text_order.sort_key(name), name))
+    in_vain = describer.leads(id, me).filter(lead => lead.at_best < rank)
+    expect in_vain.all(lead => family.tree.is_parent(id, lead.id))
+    described += 1
+  }
+
+  expect described > 130
+}
+
 // The rest of this file is a plain model, written from the ticket. It tries everyone, takes each
 // half from what the page lists first, and counts the links and couples from that term alone.
 data Listed { word: Text, away: Int }
@@ -102,7 +120,7 @@ fn plain_go_between(family: Family, terms: Terms, subject: Id, other: Id) -> Id?
 }
 
 fn check_against_the_model(family: Family) {
-  terms = all_terms(family)
+  (terms, describer) = (all_terms(family), Describer(family))
   for subject in family.ids() {
     for other in family.ids() {
       wanted = [(subject, other), (other, subject)].filter_map(
@@ -113,7 +131,7 @@ fn check_against_the_model(family: Family) {
         "{near.word} of {family.name(id)}, {family.name(other)}’s {far.word}"
       })
 
-      expect of(family, subject, other).map(each => each.words(family)) == expected
+      expect describer.describe(subject, other).map(each => each.words(family)) == expected
     }
   }
 }

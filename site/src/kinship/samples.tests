@@ -2,6 +2,7 @@
 // cousins, so these are grown a generation at a time.
 import random
 import ./family { Family }
+import ./roster { Entry, Roster }
 import ./tree { Id, Link }
 
 // Five generations of three. Most parents are from the generation above and most couples share one,
@@ -55,4 +56,20 @@ pub fn village() -> Family {
   }
 
   made
+}
+
+// 301 people: a founder, and 75 of their line who each have a partner and two children with them.
+// Each partner's parent is entered too, so most of them have no term to someone who married in.
+pub fn clan() -> Family {
+  var people: List<Entry> = [Entry { name: "Kin 0" }]
+  for at in 0..75 {
+    (kin, partner, in_law) = ("Kin {at}", "Partner {at}", "Parent {at}")
+    people.push(Entry { name: in_law })
+    people.push(Entry { name: partner, parents: [in_law], partners: [kin] })
+    for child in 1..=2 {
+      people.push(Entry { name: "Kin {2 * at + child}", parents: [kin, partner] })
+    }
+  }
+
+  Roster { people, me: "Partner 74" }.family()
 }

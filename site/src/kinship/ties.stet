@@ -107,7 +107,7 @@ pub spec fn is_tie(tree: Tree, subject: Id, other: Id, tie: Tie) -> Bool {
     and meet(tree, tie.subject, tie.other)
 }
 
-fn sides_of(tree: Tree, person: Id) -> List<Side> {
+pub fn sides_of(tree: Tree, person: Id) -> List<Side> {
   claim every side: Side { result.has(side) == is_side_of(tree, person, side) }
 
   var sides = List<Side>()

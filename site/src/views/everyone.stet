@@ -2,7 +2,7 @@
 import fields
 import icons { Icon }
 import extra/data_table
-import ../kinship/descriptions { Description }
+import ../kinship/descriptions { Describer, Description }
 import ../kinship/family { Family }
 import ../kinship/ties
 import ../kinship/tree { Id }
@@ -132,8 +132,9 @@ view Attendance(id: Id, name: Str, on.set: Bool) {
 
 // Everyone else, with the closest relatives first.
 fn relatives_of(family: Family, me: Id) -> List<Relative> {
+  describer = Describer(family)
   others = family.ids().filter(id => id != me)
-  others.sorted_by(id => distance(family, id, me)).map(id => relative(family, id, me))
+  others.sorted_by(id => distance(family, id, me)).map(id => relative(family, describer, id, me))
 }
 
 fn distance(family: Family, person: Id, me: Id) -> (Int, Int, Bool) {
@@ -141,11 +142,11 @@ fn distance(family: Family, person: Id, me: Id) -> (Int, Int, Bool) {
   (closest.longer().steps(), closest.shorter().steps(), closest.is_by_marriage())
 }
 
-fn relative(family: Family, id: Id, me: Id) -> Relative {
+fn relative(family: Family, describer: Describer, id: Id, me: Id) -> Relative {
   found = ties.distinct(family.tree, id, me)
   by_descent = found.filter(tie => not tie.is_by_marriage())
   (is_to_me, in_reverse) = if found.is_empty() {
-    described(family, descriptions.of(family, id, me))
+    described(family, describer.describe(id, me))
   } else {
     (family.words_for(id, me).join("; "), family.words_for(me, id).join("; "))
   }

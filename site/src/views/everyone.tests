@@ -3,6 +3,7 @@ import ../helpers {
   add, flo_knowing_all, flos_family, heading, open_file, open_with, press_all, select,
 }
 import ../kinship/roster { Entry, Roster }
+import ../kinship/samples
 
 with test_tabs
 
@@ -312,4 +313,19 @@ test "two descriptions show in full on a phone, a tablet and a sheet" {
   for column in 2..=3 {
     expect not tab.overflows_horizontally(css("{cells}:nth-child({column})"))
   }
+}
+
+test "a row far down a list of 300 has its descriptions, in a search and on paper" {
+  set_time_limit(120s)
+  tab = open_with(samples.clan())
+  tab.click("Who’s who")
+  wanted =
+    "partner of Kin 73, Partner 74’s sibling-in-law; sibling-in-law of Kin 74, Partner 74’s partner"
+  tab.type(css("input[type=search]"), "Kin 73")
+  wait(1s)
+  expect row(tab, "Partner 73")[1] == wanted
+  tab.type(css("input[type=search]"), "")
+  wait(1s)
+  tab.set_printing(true)
+  expect listed(tab).size == 300 and row(tab, "Partner 73")[1] == wanted
 }

@@ -1,6 +1,6 @@
 // The screen for looking up any two people.
 import icons { Icon }
-import ../kinship/descriptions
+import ../kinship/descriptions { Describer }
 import ../kinship/family { Family }
 import ../kinship/ties { Tie }
 import ../kinship/trace { Trace }
@@ -19,6 +19,7 @@ pub view Explore(family: Family, subject: Id, other: Id, on.ask: (Id, Id)) {
   live tie = copy @found.get(@chosen) else @found.first()
   live lit = @tie.map(each => trace.of(family.tree, each)) else Trace { subject, other }
   live captions = family.captions(other)
+  live describer = Describer(family)
 
   fn ask(new_subject: Id, new_other: Id) {
     @chosen = 0
@@ -72,7 +73,7 @@ pub view Explore(family: Family, subject: Id, other: Id, on.ask: (Id, Id)) {
         <h2 role="status">
           "There’s no word for what {family.name(subject)} is to {family.name(other)}."
         </h2>
-        for description in descriptions.of(family, subject, other) key description.go_between() {
+        for description in @describer.describe(subject, other) key description.go_between() {
           <p class="description">{description.sentence(family)}</p>
         }
         <p>
