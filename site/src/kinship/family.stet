@@ -92,8 +92,13 @@ pub fn Family.word_for(self, tie: Tie) -> Text {
 
 // All that the subject is to the other, closest first.
 pub fn Family.words_for(self, subject: Id, other: Id) -> List<Text> {
+  @words_for_each(ties.distinct(@tree, subject, other))
+}
+
+// What these ties make their subject, with no word twice.
+pub fn Family.words_for_each(self, ways: [Tie]) -> List<Text> {
   var found = List<Text>()
-  for tie in ties.distinct(@tree, subject, other) {
+  for tie in ways {
     word = @word_for(tie)
     if not found.has(word) { found.push(word) }
   }

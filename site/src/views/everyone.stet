@@ -4,7 +4,7 @@ import icons { Icon }
 import extra/data_table
 import ../kinship/descriptions { Describer, Description }
 import ../kinship/family { Family }
-import ../kinship/ties
+import ../kinship/ties { Tie }
 import ../kinship/tree { Id }
 import ../kinship/working
 import ../state/families
@@ -133,22 +133,24 @@ view Attendance(id: Id, name: Str, on.set: Bool) {
 // Everyone else, with the closest relatives first.
 fn relatives_of(family: Family, me: Id) -> List<Relative> {
   describer = Describer(family)
-  others = family.ids().filter(id => id != me)
-  others.sorted_by(id => distance(family, id, me)).map(id => relative(family, describer, id, me))
+  others = family.ids().filter(id => id != me).map(id => (id, ties.distinct(family.tree, id, me)))
+  others
+    .sorted_by(((_, found)) => distance(found))
+    .map(((id, found)) => relative(family, describer, id, me, found))
 }
 
-fn distance(family: Family, person: Id, me: Id) -> (Int, Int, Bool) {
-  closest = ties.distinct(family.tree, person, me).first() else return (Int.max_value(), 0, true)
+fn distance(found: [Tie]) -> (Int, Int, Bool) {
+  closest = found.first() else return (Int.max_value(), 0, true)
   (closest.longer().steps(), closest.shorter().steps(), closest.is_by_marriage())
 }
 
-fn relative(family: Family, describer: Describer, id: Id, me: Id) -> Relative {
-  found = ties.distinct(family.tree, id, me)
+fn relative(family: Family, describer: Describer, id: Id, me: Id, found: [Tie]) -> Relative {
   by_descent = found.filter(tie => not tie.is_by_marriage())
   (is_to_me, in_reverse) = if found.is_empty() {
     described(family, describer.describe(id, me))
   } else {
-    (family.words_for(id, me).join("; "), family.words_for(me, id).join("; "))
+    reversed = found.map(tie => tie.reversed())
+    (family.words_for_each(found).join("; "), family.words_for_each(reversed).join("; "))
   }
 
   Relative {
