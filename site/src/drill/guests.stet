@@ -1,7 +1,7 @@
 // Who's coming to the reunion, and what each of them is to "me".
 import ../kinship/family { Family }
 import ../kinship/terms { Term }
-import ../kinship/ties { Tie }
+import ../kinship/ties { has_a_term }
 import ../kinship/tree { Id, Tree }
 
 // `terms` is all that they are to "me".
@@ -15,10 +15,6 @@ pub spec fn is_guest(family: Family, id: Id) -> Bool {
     and family.is_coming(id)
     and family.me is some(me)
     and has_a_term(family.tree, id, me)
-}
-
-spec fn has_a_term(tree: Tree, id: Id, me: Id) -> Bool {
-  any tie: Tie { ties.is_tie(tree, id, me, tie) }
 }
 
 pub spec fn Guest.is_true_to(self, tree: Tree, me: Id) -> Bool {

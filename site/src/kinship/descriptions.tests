@@ -75,8 +75,7 @@ test "in a list of 300, nobody else is traced before the best go-between" {
   var described = 0
   for id in family.ids() {
     best = describer.describe(id, me).first() else continue
-    name = family.name(best.go_between())
-    rank = (best.first.length(), best.second.length(), (text_order.sort_key(name), name))
+    rank = (best.first.length(), best.second.length(), place_of(family.person(best.go_between())))
     in_vain = describer.leads(id, me).filter(lead => lead.at_best < rank)
     expect in_vain.all(lead => family.tree.is_parent(id, lead.id))
     described += 1

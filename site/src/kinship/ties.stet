@@ -107,6 +107,10 @@ pub spec fn is_tie(tree: Tree, subject: Id, other: Id, tie: Tie) -> Bool {
     and meet(tree, tie.subject, tie.other)
 }
 
+pub spec fn has_a_term(tree: Tree, subject: Id, other: Id) -> Bool {
+  any tie: Tie { is_tie(tree, subject, other, tie) }
+}
+
 pub fn sides_of(tree: Tree, person: Id) -> List<Side> {
   claim every side: Side { result.has(side) == is_side_of(tree, person, side) }
 
@@ -158,6 +162,15 @@ pub fn is_true(tree: Tree, subject: Id, other: Id, term: Term) -> Bool {
   between(tree, subject, other).any(tie => tie.term(tree) == term)
 }
 
+// Whether it's a tie, and no other is closer. Any by descent is closer than any by marriage.
+pub spec fn is_closest(tree: Tree, subject: Id, other: Id, tie: Tie) -> Bool {
+  is_tie(tree, subject, other, tie) and every rival: Tie {
+    if is_tie(tree, subject, other, rival) { tie.remoteness() <= rival.remoteness() }
+  }
+}
+
+fn Tie.remoteness(self) -> (Bool, Int) { (@is_by_marriage(), @subject.steps() + @other.steps()) }
+
 // The ties as a person would count them, closest first. Two that differ only in which parent they
 // end at are one.
 pub fn distinct(tree: Tree, subject: Id, other: Id) -> List<Tie> {
@@ -171,6 +184,8 @@ pub fn distinct(tree: Tree, subject: Id, other: Id) -> List<Tie> {
     if is_tie(tree, subject, other, tie) { result.any(kept => differ_only_at_the_top(kept, tie)) }
   }
 
+  claim if result.first() is some(first) { is_closest(tree, subject, other, first) }
+
   // Ties that are as close are in the order that they're found, so a pair is always traced from the
   // same end.
   if subject <= other { return closest_first(tree, subject, other) }
@@ -182,6 +197,12 @@ pub fn distinct(tree: Tree, subject: Id, other: Id) -> List<Tie> {
     a_tie_holds_in_reverse(tree, subject, other, tie)
   }
 
+  prove every tie: Tie {
+    if is_closest(tree, other, subject, tie) { is_closest(tree, subject, other, tie.reversed()) }
+  } by {
+    the_closest_is_so_in_reverse(tree, other, subject, tie)
+  }
+
   closest_first(tree, other, subject).map(tie => tie.reversed())
 }
 
@@ -191,12 +212,22 @@ fn closest_first(tree: Tree, subject: Id, other: Id) -> List<Tie> {
     if is_tie(tree, subject, other, tie) { result.any(kept => kept.route(tree) == tie.route(tree)) }
   }
 
+  claim if result.first() is some(first) { is_closest(tree, subject, other, first) }
+
   var kept = List<Tie>(), routes = Set<Route>()
   for tie in between(tree, subject, other) {
     if routes.add(tie.route(tree)) { kept.push(tie) }
   }
 
-  kept.sorted_by(tie => (tie.is_by_marriage(), tie.subject.steps() + tie.other.steps()))
+  prove every one: Tie, two: Tie {
+    if is_tie(tree, subject, other, one)
+        and is_tie(tree, subject, other, two)
+        and one.route(tree) == two.route(tree) {
+      one.remoteness() == two.remoteness()
+    }
+  }
+
+  kept.sorted_by(tie => tie.remoteness())
 }
 
 spec fn differ_only_at_the_top(one: Tie, other: Tie) -> Bool {
@@ -274,6 +305,36 @@ proof fn holds_in_reverse(tree: Tree, one: Id, other: Id, term: Term) {
 pub proof fn a_tie_holds_in_reverse(tree: Tree, one: Id, other: Id, tie: Tie) {
   claim is_tie(tree, one, other, tie) == is_tie(tree, other, one, tie.reversed())
   claim if is_tie(tree, one, other, tie) { tie.reversed().term(tree) == tie.term(tree).reversed() }
+}
+
+pub proof fn having_a_term_goes_both_ways(tree: Tree, one: Id, other: Id) {
+  claim has_a_term(tree, one, other) == has_a_term(tree, other, one)
+
+  prove every tie: Tie {
+    is_tie(tree, one, other, tie) == is_tie(tree, other, one, tie.reversed())
+      and is_tie(tree, other, one, tie) == is_tie(tree, one, other, tie.reversed())
+  }
+}
+
+pub proof fn the_closest_is_so_in_reverse(tree: Tree, one: Id, other: Id, tie: Tie) {
+  require is_closest(tree, one, other, tie)
+  claim is_closest(tree, other, one, tie.reversed())
+
+  a_tie_holds_in_reverse(tree, one, other, tie)
+  prove every rival: Tie {
+    if is_tie(tree, other, one, rival) { tie.reversed().remoteness() <= rival.remoteness() }
+  } by {
+    a_tie_holds_in_reverse(tree, other, one, rival)
+  }
+}
+
+// A tie is as long as the links on its two lines, and a couple just when its term has one.
+pub proof fn a_length_counts_links_and_couples(tree: Tree, one: Id, other: Id, tie: Tie) {
+  require is_tie(tree, one, other, tie)
+
+  term = tie.term(tree)
+  couples = if term.role == :partner or term.bond is :step | :in_law { 1 } else { 0 }
+  claim tie.length() == (tie.subject.line.size - 1) + (tie.other.line.size - 1) + couples
 }
 
 // This and the next are about the harm that a mistake in `meet` could do.
