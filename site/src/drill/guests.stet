@@ -1,8 +1,10 @@
 // Who's coming to the reunion, and what each of them is to "me".
+import ../kinship/descriptions { Describer }
 import ../kinship/family { Family }
 import ../kinship/terms { Term }
 import ../kinship/ties { has_a_term }
 import ../kinship/tree { Id, Tree }
+import ./round { Round }
 
 // `terms` is all that they are to "me".
 pub data Guest { id: Id, terms: List<Term> }
@@ -49,5 +51,17 @@ pub fn of(family: Family) -> GuestList {
   GuestList {
     guests: others.filter(each => not each.terms.is_empty()),
     strangers: others.filter(each => each.terms.is_empty()).map(each => each.id),
+  }
+}
+
+// Someone who's described is no guest. No question can be about the two, and no answer is right.
+pub proof fn a_description_stays_out_of_the_drill(describer: Describer, subject: Id, other: Id) {
+  family = describer.family
+  claim if describer.describe(subject, other) returns found and not found.is_empty() {
+    (family.me != other or not is_guest(family, subject))
+      and (every asked: Round {
+        not asked.fits(family.tree) or asked.subject != subject or asked.other != other
+      })
+      and every term: Term { not round.is_right_answer(family.tree, subject, other, term) }
   }
 }

@@ -81,9 +81,11 @@ pub fn Describer.describe(self, subject: Id, other: Id) -> List<Description> {
   leads = @leads(subject, other)
   first = @nearest(subject, other, leads) else return []
   proof leads_hold_in_reverse(self, subject, other, leads)
-  back = @nearest(other, subject, leads.map(lead => lead.reversed()))
-    else panic("a go-between is one from either side")
   proof a_description_holds_in_reverse(@family.tree, subject, first.go_between(), other, first)
+  prove has_a_go_between(@family, other, subject)
+
+  // A go-between is one from either side, so this always finds someone, as the first claim shows.
+  back = @nearest(other, subject, leads.map(lead => lead.reversed())) else return []
   proof a_description_holds_in_reverse(@family.tree, other, back.go_between(), subject, back)
   proof the_first_listed_is_so_in_reverse(@family.tree, first)
   proof the_first_listed_is_so_in_reverse(@family.tree, back)

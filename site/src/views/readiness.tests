@@ -55,6 +55,15 @@ test "the roll call asks about each of Maya's guests once, and only then is she 
   expect heading(tab).starts_with("What is ") and tab.count(css(".purpose")) == 0
 }
 
+test "being described makes Gail no guest" {
+  tab = open_tab("/")
+  tab.click("Look up")
+  tab.type("Who", "Gail")
+  expect tab.is_visible("Gail is the mother of Finn, Maya’s first cousin.")
+  expect_tally(tab, 0, 27)
+  expect not tab.screen().contains("mother of")
+}
+
 // Flo's drill, with the switch pressed until the roll call starts with Ed.
 fn calling_ed() -> BrowserTab {
   tab = open_with(roster.read(flos_family))
