@@ -82,7 +82,6 @@ pub fn Describer.describe(self, subject: Id, other: Id) -> List<Description> {
   first = @nearest(subject, other, leads) else return []
   proof leads_hold_in_reverse(self, subject, other, leads)
   proof a_description_holds_in_reverse(@family.tree, subject, first.go_between(), other, first)
-  prove has_a_go_between(@family, other, subject)
 
   // A go-between is one from either side, so this always finds someone, as the first claim shows.
   back = @nearest(other, subject, leads.map(lead => lead.reversed())) else return []
@@ -103,19 +102,7 @@ fn Describer.leads(self, subject: Id, other: Id) -> List<Lead> {
 
   (subjects, others) = (reach.of(@family.tree, subject), reach.of(@family.tree, other))
   var leads = List<Lead>()
-  for done, each in @candidates {
-    invariant every lead in leads {
-      any known in @candidates { lead.is_for(known) }
-    }
-
-    invariant every earlier in @candidates[..done] {
-      every found: Description {
-        if found.holds(@family.tree, subject, earlier.id, other) {
-          any lead in leads { lead.foresees(earlier, found) }
-        }
-      }
-    }
-
+  for each in @candidates {
     prove every found: Description {
       if found.holds(@family.tree, subject, each.id, other) {
         each.id != subject
@@ -296,9 +283,6 @@ proof fn a_description_holds_in_reverse(
 ) {
   require found.holds(tree, subject, id, other)
   claim found.reversed().holds(tree, other, id, subject)
-
-  ties.a_tie_holds_in_reverse(tree, subject, id, found.first)
-  ties.a_tie_holds_in_reverse(tree, id, other, found.second)
 }
 
 proof fn the_first_listed_is_so_in_reverse(tree: Tree, found: Description) {
@@ -308,6 +292,8 @@ proof fn the_first_listed_is_so_in_reverse(tree: Tree, found: Description) {
   ties.the_ways_are_in_the_same_order_in_reverse(
     tree, found.first.subject.person, found.first.other.person,
   )
+
+  // The same goes for the second half.
   ties.the_ways_are_in_the_same_order_in_reverse(
     tree, found.second.subject.person, found.second.other.person,
   )
@@ -326,7 +312,6 @@ proof fn leads_hold_in_reverse(describer: Describer, subject: Id, other: Id, lea
     }
   } by {
     a_description_holds_in_reverse(tree, other, each.id, subject, found)
-    prove any lead in leads { lead.foresees(each, found.reversed()) }
   }
 }
 
@@ -340,8 +325,6 @@ proof fn only_one_is_nearest(
   require describer.is_nearest(subject, other, one) and describer.is_nearest(subject, other, two)
   require one.is_listed_first(describer.family.tree) and two.is_listed_first(describer.family.tree)
   claim one == two
-
-  prove one.go_between() == two.go_between()
 }
 
 pub proof fn asking_in_reverse_gives_the_matching_descriptions(
@@ -359,13 +342,11 @@ pub proof fn asking_in_reverse_gives_the_matching_descriptions(
     ties.having_a_term_goes_both_ways(tree, a, b)
   }
 
-  prove has_a_go_between(describer.family, one, other)
-    == has_a_go_between(describer.family, other, one)
   if describer.describe(one, other) returns there
       and describer.describe(other, one) returns back
       and not there.is_empty() {
     the_first_listed_is_so_in_reverse(tree, there[there.size - 1])
-    the_first_listed_is_so_in_reverse(tree, back[back.size - 1])
+    the_first_listed_is_so_in_reverse(tree, back[back.size - 1])  // And the other way round.
     only_one_is_nearest(describer, one, other, there[0], back[back.size - 1].reversed())
     only_one_is_nearest(describer, other, one, back[0], there[there.size - 1].reversed())
   }

@@ -89,19 +89,9 @@ pub proof fn no_tie_is_ruled_out(tree: Tree, one: Reach, other: Reach, tie: Tie)
   require ties.is_tie(tree, tie.subject.person, tie.other.person, tie)
   claim one.meets(other, tie.length())
 
-  top = tie.other.top()
-  prove other.is_within(top, length_of(tie.other))
-  if tie.subject.top() == top {
-    prove one.is_within(top, length_of(tie.subject))
-  } else if tie.subject.steps() == 0 {
-    prove ties.is_side_of(tree, tie.subject.person, Side {
-      person: tie.subject.person,
-      line: [top],
-    })
-
-    prove one.is_within(top, 1)
-  } else {
-    prove tree.is_parent(tie.subject.top(), tie.subject.person)
-    prove one.is_within(top, 2)
+  // Partners' lines don't meet either, but each has a side that starts at the other.
+  (person, top) = (tie.subject.person, tie.other.top())
+  if tie.subject.top() != top and tie.subject.steps() == 0 {
+    prove ties.is_side_of(tree, person, Side { person, line: [top] })
   }
 }

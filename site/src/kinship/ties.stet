@@ -197,12 +197,6 @@ pub fn distinct(tree: Tree, subject: Id, other: Id) -> List<Tie> {
     a_tie_holds_in_reverse(tree, subject, other, tie)
   }
 
-  prove every tie: Tie {
-    if is_closest(tree, other, subject, tie) { is_closest(tree, subject, other, tie.reversed()) }
-  } by {
-    the_closest_is_so_in_reverse(tree, other, subject, tie)
-  }
-
   closest_first(tree, other, subject).map(tie => tie.reversed())
 }
 
@@ -217,14 +211,6 @@ fn closest_first(tree: Tree, subject: Id, other: Id) -> List<Tie> {
   var kept = List<Tie>(), routes = Set<Route>()
   for tie in between(tree, subject, other) {
     if routes.add(tie.route(tree)) { kept.push(tie) }
-  }
-
-  prove every one: Tie, two: Tie {
-    if is_tie(tree, subject, other, one)
-        and is_tie(tree, subject, other, two)
-        and one.route(tree) == two.route(tree) {
-      one.remoteness() == two.remoteness()
-    }
   }
 
   kept.sorted_by(tie => tie.remoteness())
@@ -313,18 +299,6 @@ pub proof fn having_a_term_goes_both_ways(tree: Tree, one: Id, other: Id) {
   prove every tie: Tie {
     is_tie(tree, one, other, tie) == is_tie(tree, other, one, tie.reversed())
       and is_tie(tree, other, one, tie) == is_tie(tree, one, other, tie.reversed())
-  }
-}
-
-pub proof fn the_closest_is_so_in_reverse(tree: Tree, one: Id, other: Id, tie: Tie) {
-  require is_closest(tree, one, other, tie)
-  claim is_closest(tree, other, one, tie.reversed())
-
-  a_tie_holds_in_reverse(tree, one, other, tie)
-  prove every rival: Tie {
-    if is_tie(tree, other, one, rival) { tie.reversed().remoteness() <= rival.remoteness() }
-  } by {
-    a_tie_holds_in_reverse(tree, other, one, rival)
   }
 }
 
