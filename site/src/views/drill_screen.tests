@@ -328,6 +328,101 @@ test "someone who knew both other parents and left out the half practices the sh
   expect tab.texts(css(".spot")) == ["Pairs like Finn and Lucy"]
 }
 
+// Gives this first answer, and knows every link that's asked for. Returns what was asked.
+fn asked_after(subject: Str, other: Str, buttons: [Str]) -> List<Text> {
+  tab = asking(subject, other)
+  press_all(tab, buttons)
+  var asked = List<Text>()
+  while tab.is_visible("I don’t remember") {
+    sought = heading(tab).replace("Which of these is ", "").replace("?", "")
+    from = lindqvists.named(sought.cut_text("’s").0) else panic("they're in it")
+    linked = if sought.ends_with("partner") {
+      lindqvists.tree.partners(from)
+    } else {
+      lindqvists.tree.parents(from)
+    }
+
+    known = linked.map(id => lindqvists.name(id))
+    name = tab.texts(css(".names button")).first_where(each => known.has(each))
+      else panic("one is right")
+    asked.push("{sought} {name}")
+    wait(1s)
+    press_all(tab, [name])
+  }
+
+  asked
+}
+
+test "someone who forgot a stepchild's mother practices that link, and not the shape" {
+  tab = asking("Kim", "Finn")
+  press_all(tab, ["mother", "Check"])
+  climb(tab, "Kim", "Theo", noun: "partner")
+  climb(tab, "Finn", "Theo")
+  climb(tab, "Finn", "I don’t remember", noun: "other parent")
+  expect ladder_tags(tab) == ["Finn", "Gail", "Kim", "Theo"]
+  press_all(tab, ["mother", "step", "Check"])
+  expect tab.texts(css(".finding")) == [
+    "The links. To remember: Gail is Finn’s mother.",
+    "The counting. You got it right with the lines in view.",
+  ]
+  expect tab.texts(css(".spot")) == ["Finn’s parent"]
+  tab.click("Practice that link")
+  climb(tab, "Finn", "Gail")
+}
+
+test "a step relationship's climb ends with the other parents that were entered" {
+  set_time_limit(120s)
+  expect asked_after("Omar", "Finn", ["brother", "half", "Check"])
+    == ["Omar’s parent Kim", "Finn’s parent Theo", "Theo’s partner Kim", "Finn’s other parent Gail"]
+  expect asked_after("Theo", "Omar", ["father", "Check"])
+    == ["Theo’s partner Kim", "Omar’s parent Kim"]
+}
+
+test "calling a brother half or step is blamed on the counting only if both parents were known" {
+  set_time_limit(120s)
+  (bond, for_nora) = each(("half", "I don’t remember"), ("step", "Nora"))
+  tab = asking("Ben", "Maya")
+  press_all(tab, ["brother", bond, "Check"])
+  climb(tab, "Ben", "Nora")
+  climb(tab, "Maya", "Dev")
+  climb(tab, "Ben", "Dev", noun: "other parent")
+  climb(tab, "Maya", for_nora, noun: "other parent")
+  press_all(tab, ["brother", "Check"])
+  expect ladder_tags(tab) == ["Ben", "Dev", "Maya", "Nora"]
+  expect tab.texts(css(".spot"))
+    == [if for_nora == "Nora" { "Pairs like Ben and Maya" } else { "Maya’s parent" }]
+}
+
+test "a plain relationship's climb asks for every parent only after “half” or “step”" {
+  set_time_limit(120s)
+  two_links: List<Text> = ["Ben’s parent Nora", "Maya’s parent Dev"]
+  expect asked_after("Ben", "Maya", ["cousin", "Check"]) == two_links
+  expect asked_after("Ben", "Maya", ["I’m not sure"]) == two_links
+  expect asked_after("Lucy", "Maya", ["cousin", "half", "Check"]) == [
+    "Lucy’s parent Theo",
+    "Theo’s parent Sam",
+    "Maya’s parent Nora",
+    "Nora’s parent June",
+    "Theo’s other parent June",
+    "Nora’s other parent Sam",
+  ]
+}
+
+test "in my own family, the picture doesn't show that a parent is shared until both are asked" {
+  tab = asking("Cy", "Di", own: roster.read(flos_family))
+  press_all(tab, ["brother", "half", "Check"])
+  climb(tab, "Cy", "Ann")
+  climb(tab, "Di", "Bob")
+  for (child, parent) in [("Cy", "Bob"), ("Di", "Ann")] {
+    expect ladder_tags(tab) == ["?", "Ann", "Bob", "Cy", "Di"]
+    expect tab.count(css(`.tree, .crown, [data-part="shared"]`)) == 0
+    climb(tab, child, parent, noun: "other parent")
+  }
+
+  expect ladder_tags(tab) == ["Ann", "Bob", "Cy", "Di"]
+  expect tab.count(css(`.crown, [data-part="shared"]`)) == 3
+}
+
 test "in my own family, the climb is from memory, and the tree is back at the recount" {
   tab = asking("Cy", "Ed", own: roster.read(anns_family))
   expect tab.count(css(".tree")) == 1 and not tab.is_checked("Hide the tree")
