@@ -4,7 +4,7 @@
 // round goes on to try the two apart. It asks for each link on the way up, which takes no counting,
 // and then for the term again with both lines in view, which takes no memory.
 import ../kinship/terms { Term }
-import ../kinship/ties { Tie }
+import ../kinship/ties { Side, Tie }
 import ../kinship/trace { Hop }
 import ../kinship/tree { Id, Tree }
 import ./slips { Slip }
@@ -229,6 +229,12 @@ pub fn Round.recount(edit self, tree: Tree, given: Term?) {
     not is_right_answer(tree, @subject, @other, term)
   }
 
+  // Nobody's counting is judged on a "half" or a "step" until they've been asked for the parents
+  // that settle it.
+  claim if is_due and (old self).fits(tree) and @turns_on_parents(tree) {
+    @has_asked_every_parent(tree, @tie.subject) and @has_asked_every_parent(tree, @tie.other)
+  }
+
   if @stage != :counting { return }
   is_right = @accepts(tree, given)
   first = if @forgotten.is_empty() { @first_answer } else { none }
@@ -240,6 +246,24 @@ pub fn Round.recount(edit self, tree: Tree, given: Term?) {
     @miscount = :wrong(term, slip)
   } else if not is_right {
     @miscount = :stuck
+  }
+}
+
+// Whether the two are half or step, or were called so though they're related through plain
+// siblings.
+spec fn Round.turns_on_parents(self, tree: Tree) -> Bool {
+  truth = @tie.term(tree)
+  truth.bond is :half | :step
+    or (truth.bond == :full
+      and truth.role is :sibling | :aunt(_) | :niece(_) | :cousin(_, _)
+      and @first_answer?.bond is some(:half | :step))
+}
+
+// That's every parent of the child at the top of this side's line, if it has one.
+spec fn Round.has_asked_every_parent(self, tree: Tree, side: Side) -> Bool {
+  from = side.line.get(side.steps() - 1) else return true
+  every to: Id {
+    if tree.is_parent(to, from) { @hops[..@climbed].has(Hop { from, way: :parent, to }) }
   }
 }
 
