@@ -14,6 +14,9 @@ pub const step_height = 122.0
 const reach = 122.0
 const beside = card_width + 16.0
 
+// From the middle of the outermost tag to the picture's edge.
+const room_outside = card_width / 2.0 + 28.0
+
 // A stop with no person is the one that's being asked for.
 pub data Stop { at: Point, person: Id?, part: Part }
 
@@ -32,15 +35,13 @@ pub data Ladder {
   crown_width: F64? = none,
 }
 
-// The ladder after `known` hops, with a blank tag for the next. The labels give away the term.
-pub fn of(family: Family, tie: Tie, known: Size, has_labels: Bool) -> Ladder {
-  whole = trace.of(family.tree, tie)
+// The ladder after `known` hops of the `whole` trace, with a blank tag for the next. The labels
+// give away the term.
+pub fn of(family: Family, tie: Tie, whole: Trace, known: Size, has_labels: Bool) -> Ladder {
   shown = whole.up_to(known)
   is_married = tie.subject.is_by_marriage() or tie.other.is_by_marriage()
-  other_parents = max(whole.subject_half_hops.size, whole.other_half_hops.size)
-  tags_outside = if is_married { 1 } else { max(other_parents - 1, 0) }
   var ladder = Ladder {
-    half_width: reach + card_width / 2.0 + 28.0 + F64(tags_outside) * beside,
+    half_width: reach + room_outside + if is_married { beside } else { 0.0 },
     rows: max(tie.subject.steps(), tie.other.steps()) + 1,
   }
 
@@ -48,11 +49,12 @@ pub fn of(family: Family, tie: Tie, known: Size, has_labels: Bool) -> Ladder {
   ladder.add_line(tie, shown, whole.other_hops, known - whole.subject_hops.size, is_subjects: false)
   if not shown.shared.is_empty() { ladder.add_crown(shown) }
   past_the_top = known - whole.subject_hops.size - whole.other_hops.size
-  ladder.add_other_parents(shown, whole.subject_half_hops, past_the_top, is_subjects: true)
+  ladder.add_other_parents(tie, shown, whole.subject_extra_hops, past_the_top, is_subjects: true)
   ladder.add_other_parents(
+    tie,
     shown,
-    whole.other_half_hops,
-    past_the_top - whole.subject_half_hops.size,
+    whole.other_extra_hops,
+    past_the_top - whole.subject_extra_hops.size,
     is_subjects: false,
   )
   if has_labels { ladder.labels = labels(family, tie) }
@@ -101,31 +103,37 @@ fn Ladder.add_line(
   }
 }
 
-// A half sibling's other parents stand in the top row, outward from the one who's shared.
+// Other parents stand in the top row, outward from those at whom the lines end.
 fn Ladder.add_other_parents(
   edit self,
+  tie: Tie,
   shown: Trace,
   hops: [Hop],
   known: Int,
   is_subjects: Bool = true,
 ) {
   sign = if is_subjects { -1.0 } else { 1.0 }
-  sibling = Point { x: sign * reach, y: step_height }
+  child = point_on(tie, shown, sign, 1)
+  var out = reach
+    + beside * if shown.shared.is_empty() { 1.0 } else { F64(shown.shared.size - 1) / 2.0 }
   for i, hop in hops {
     if i > known { return }
-    is_known = i < known
-    parent = Point { x: sign * (reach + F64(i) * beside), y: 0.0 }
-    middle = sibling.halfway_to(parent)
-    @rails.push(Rail {
-      path: path(sibling, parent),
-      hop,
-      is_subjects,
-      is_known,
-      middle,
-      step: none,
-    })
 
-    @add_stop(shown, parent, if is_known { hop.to } else { none })
+    // The child's own line already leads to everyone in the crown.
+    if shown.shared.has(hop.to) { continue }
+    is_known = i < known
+    var parent = Point { x: sign * out, y: 0.0 }
+    if is_known
+        and @stops.first_where(stop => stop.person == hop.to and stop.at.y == 0.0) is some(drawn) {
+      parent = drawn.at
+    } else {
+      @add_stop(shown, parent, if is_known { hop.to } else { none })
+      @half_width = max(@half_width, out + room_outside)
+      out += beside
+    }
+
+    middle = child.halfway_to(parent)
+    @rails.push(Rail { path: path(child, parent), hop, is_subjects, is_known, middle, step: none })
   }
 }
 

@@ -1,9 +1,18 @@
 import ../kinship/invented { id, lindqvists }
 import ../kinship/samples
+import ../kinship/terms { Term }
+
+const half_sibling = Term { role: :sibling, bond: :half }
 
 fn ladder_for(subject: Str, other: Str, known: Size = 99) -> Ladder {
   tie = ties.distinct(lindqvists.tree, id(subject), id(other))[0]
-  of(lindqvists, tie, known, known == 99)
+  of(lindqvists, tie, trace.of(lindqvists.tree, tie), known, known == 99)
+}
+
+// The ladder of someone who called them half siblings.
+fn climbing(subject: Str, other: Str, known: Size = 99) -> Ladder {
+  tie = ties.distinct(lindqvists.tree, id(subject), id(other))[0]
+  of(lindqvists, tie, trace.climb_after(lindqvists.tree, tie, half_sibling), known, false)
 }
 
 // Each tag's name and row, from left to right.
@@ -57,15 +66,53 @@ test "in any family, a ladder draws the links that were climbed, and any other l
 ) {
   family = samples.grown(seed)
   for tie in family.ids().flat_map(other => ties.distinct(family.tree, 1, other)) {
-    hops = trace.of(family.tree, tie).hops()
+    whole = trace.of(family.tree, tie)
+    hops = whole.hops()
     for known in 0..=hops.size {
-      ladder = of(family, tie, known, false)
+      ladder = of(family, tie, whole, known, false)
       expect ladder.rails.filter(rail => rail.is_known).map(rail => rail.hop) == hops[..known]
       expect ladder.rails.size - known == ladder.stops.count(stop => stop.person is none)
 
       told = [tie.subject.person, tie.other.person] + hops[..known].map(hop => hop.to)
       if known < hops.size {
         expect ladder.stops.filter_map(stop => stop.person).all(person => told.has(person))
+      }
+    }
+  }
+}
+
+test "a stepchild's other parent, and a plain sibling's, appear as they're asked for" {
+  expect climbing("Kim", "Finn", known: 2).tags() == "Kim0 Theo0 Finn1 ?0"
+  expect climbing("Finn", "Kim").tags() == "Gail0 Theo0 Finn1 Kim0"
+  expect climbing("Omar", "Finn").tags() == "Kim0 Omar1 Theo0 Finn1 Gail0"
+  expect climbing("Ben", "Maya", known: 2).tags() == "?0 Nora0 Ben1 Dev0 Maya1"
+  expect climbing("Ben", "Maya", known: 3).tags() == "Nora0 Ben1 Dev0 Maya1 ?0"
+  expect climbing("Ben", "Maya") == ladder_for("Ben", "Maya", known: 2)
+}
+
+test "in any family, a ladder gives away no parent that's still to be asked for, and has room for all" (
+  seed: Int,
+) {
+  family = samples.grown(seed)
+  for tie in family.ids().flat_map(other => ties.distinct(family.tree, 1, other)) {
+    whole = trace.climb_after(family.tree, tie, half_sibling)
+    hops = whole.hops()
+    for known in 0..=hops.size {
+      ladder = of(family, tie, whole, known, false)
+      people = ladder.stops.filter_map(stop => stop.person)
+      told = [tie.subject.person, tie.other.person] + hops[..known].map(hop => hop.to)
+      expect told.all(person => people.has(person))
+      expect known == hops.size or people.all(person => told.has(person))
+      expect ladder.rails.all(rail => rail.is_known == hops[..known].has(rail.hop))
+      if hops[known..].any(hop => whole.shared.has(hop.to)) {
+        expect ladder.crown_width is none and ladder.stops.all(stop => stop.part != :shared)
+      }
+
+      for stop in ladder.stops {
+        expect stop.at.x.abs() + card_width / 2.0 < ladder.half_width
+        expect ladder.stops.count(
+          each => each.at.y == stop.at.y and (each.at.x - stop.at.x).abs() < card_width
+        ) == 1
       }
     }
   }

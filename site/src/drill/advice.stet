@@ -70,7 +70,7 @@ fn on_bond(truth: Term) -> Text {
 pub fn sought(family: Family, hop: Hop) -> Text { "{family.name(hop.from)}’s {hop.way.name}" }
 
 // The same for the link that a climb has come to. It asks for a second parent of the same person
-// only if they're a half sibling.
+// only to settle a "half" or a "step".
 pub fn sought_in_climb(family: Family, hop: Hop, climbed: [Hop]) -> Text {
   is_repeat = climbed.any(earlier => earlier.from == hop.from and earlier.way == hop.way)
   if is_repeat { "{family.name(hop.from)}’s other {hop.way.name}" } else { sought(family, hop) }

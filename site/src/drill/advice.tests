@@ -58,12 +58,12 @@ test headline_after {
   1, 3    => "One link slipped, and so did the counting"
 }
 
-test "in any family, a climb says “other parent” just for the half siblings' other parents" (
+test "in any family, a climb says “other parent” just for those that come after both lines" (
   seed: Int,
 ) {
   family = samples.grown(seed)
   for tie in family.ids().flat_map(other => ties.distinct(family.tree, 1, other)) {
-    traced = trace.of(family.tree, tie)
+    traced = trace.climb_after(family.tree, tie, Term { role: :sibling, bond: :half })
     (hops, lines) = (traced.hops(), traced.subject_hops.size + traced.other_hops.size)
     for at, hop in hops {
       noun = if at < lines { hop.way.name } else { "other parent" }

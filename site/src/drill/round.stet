@@ -5,7 +5,7 @@
 // and then for the term again with both lines in view, which takes no memory.
 import ../kinship/terms { Term }
 import ../kinship/ties { Side, Tie }
-import ../kinship/trace { Hop }
+import ../kinship/trace { Hop, Trace }
 import ../kinship/tree { Id, Tree }
 import ./slips { Slip }
 
@@ -58,11 +58,12 @@ pub proof fn an_answer_is_right_in_reverse_too(tree: Tree, one: Id, other: Id, t
 }
 
 // Whether the round is true to this tree: its tie is a real one, and once there has been a first
-// answer, its links are that tie's, and it's being traced only if that answer was false.
+// answer, its links are the ones to ask for after it, and it's being traced only if that answer was
+// false.
 pub spec fn Round.fits(self, tree: Tree) -> Bool {
   if not ties.is_tie(tree, @subject, @other, @tie) { return false }
   if @stage == :asking { return true }
-  trace.is_climb_of(tree, @tie, @hops)
+  trace.is_climb_after(tree, @tie, @first_answer, @hops)
     and if @stage == :right {
       @first_answer_names(@tie.term(tree))
     } else {
@@ -111,12 +112,12 @@ pub fn Round.answer(edit self, tree: Tree, given: Term?) {
   // An answer is judged by the tie that it came nearest to.
   claim @tie == old @tie or (given is some(term) and not is_nearest(tree, old @tie, term))
   claim if old @stage == :asking and given is some(term) { is_nearest(tree, @tie, term) }
-  claim if old @stage == :asking { @hops == trace.of(tree, @tie).hops() }
+  claim if old @stage == :asking { @hops == trace.climb_after(tree, @tie, given).hops() }
 
   if @stage != :asking { return }
   if given is some(term) { @tie = nearest(tree, @tie, term) }
   @first_answer = given
-  @hops = trace.of(tree, @tie).hops()
+  @hops = trace.climb_after(tree, @tie, given).hops()
   @stage = if @accepts(tree, given) { :right } else { :climbing }
 }
 
@@ -148,6 +149,11 @@ spec fn is_nearest(tree: Tree, chosen: Tie, given: Term) -> Bool {
       slips.in_answer(given, tie.term(tree)) is some(other) and slip.distance <= other.distance
     }
   }
+}
+
+// All that the round's pictures will have shown by its end.
+pub fn Round.lines(self, tree: Tree) -> Trace {
+  if @stage == :right { trace.of(tree, @tie) } else { trace.climb_after(tree, @tie, @first_answer) }
 }
 
 // The link that's being asked for.
@@ -236,6 +242,12 @@ pub fn Round.recount(edit self, tree: Tree, given: Term?) {
   }
 
   if @stage != :counting { return }
+  proof {
+    if @fits(tree) and @turns_on_parents(tree) {
+      trace.a_climb_settles_a_half_or_a_step(tree, @tie, @first_answer, @hops)
+    }
+  }
+
   is_right = @accepts(tree, given)
   first = if @forgotten.is_empty() { @first_answer } else { none }
   blamed = if is_right or given is none { first } else { given }

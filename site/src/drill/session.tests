@@ -286,7 +286,8 @@ fn Session.check_screen(self) {
 
   :relation(played) = @exercise else return
   expect not working.steps(@family, played.tie).is_empty()
-  expect ladder.of(@family, played.tie, played.climbed, true).stops.size >= 2
+  expect ladder.of(@family, played.tie, played.lines(@family.tree), played.climbed, true).stops.size
+    >= 2
   if played.miscount is some(miscount) {
     expect advice.on_miscount(@family, played.tie, miscount) != ""
   }

@@ -17,7 +17,7 @@ pub fn Side.top(self) -> Id { @line[@steps()] }
 pub fn Side.is_by_marriage(self) -> Bool { @line[0] != @person }
 
 // The child through whom the line reaches its top, if it climbs at all.
-fn Side.below_top(self) -> Id? { @line.get(@steps() - 1) }
+pub fn Side.below_top(self) -> Id? { @line.get(@steps() - 1) }
 
 pub fn Tie.reversed(self) -> Tie { Tie { subject: @other, other: @subject } }
 

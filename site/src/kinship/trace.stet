@@ -1,5 +1,7 @@
 // A tie, taken one link at a time.
 import json { Json }
+import ./glossary
+import ./terms { Term }
 import ./ties { Side, Tie }
 import ./tree { Id, Link, Tree, each_step_of_a_line_is_a_link }
 
@@ -53,9 +55,10 @@ pub data Trace {
   other: Id,
   subject_hops: List<Hop> = [],
   other_hops: List<Hop> = [],
-  // If the lines part at half siblings, these go from each of them to their other parents.
-  subject_half_hops: List<Hop> = [],
-  other_half_hops: List<Hop> = [],
+  // Where a "half" or a "step" has to be settled, these go from the child at the top of each line
+  // to their other parents.
+  subject_extra_hops: List<Hop> = [],
+  other_extra_hops: List<Hop> = [],
   shared: List<Id> = [],
 }
 
@@ -82,22 +85,120 @@ pub fn of(tree: Tree, tie: Tie) -> Trace {
   }
 
   subject_hops = hops_up(tie.subject)
-  (subject_half_hops, other_half_hops) = half_hops(tree, tie)
+  (subject_extra_hops, other_extra_hops) = half_hops(tree, tie)
   Trace {
     subject: tie.subject.person,
     other: tie.other.person,
     subject_hops,
     other_hops,
-    subject_half_hops,
-    other_half_hops,
+    subject_extra_hops,
+    other_extra_hops,
     shared,
   }
 }
 
-// Whether these are the links to ask for: the subject's way up, then the other's, and last the
+// What to ask of someone who gave this first answer.
+pub fn climb_after(tree: Tree, tie: Tie, given: Term?) -> Trace {
+  claim if ties.is_tie(tree, tie.subject.person, tie.other.person, tie)
+      and result.hops() returns hops {
+    is_climb_after(tree, tie, given, hops)
+  }
+
+  var climb = of(tree, tie)
+  asked = climb.hops()
+  if needs_every_parent(tree, tie, given) {
+    climb.subject_extra_hops = unasked_parents(tree, tie.subject, asked)
+    climb.other_extra_hops = unasked_parents(tree, tie.other, asked)
+  }
+
+  climb
+}
+
+// A half relationship isn't among these, since its own trace has every parent.
+fn needs_every_parent(tree: Tree, tie: Tie, given: Term?) -> Bool {
+  match tie.term(tree).bond {
+    :step => true
+    :full => tie.shorter().steps() > 0 and given?.bond is some(:half | :step)
+    :half | :in_law => false
+  }
+}
+
+fn unasked_parents(tree: Tree, side: Side, asked: [Hop]) -> List<Hop> {
+  claim every hop: Hop {
+    result.has(hop) == (goes_to_a_parent(tree, side, hop) and not asked.has(hop))
+  }
+
+  from = side.below_top() else return []
+  tree.parents(from).map(to => Hop { from, way: :parent, to }).filter(hop => not asked.has(hop))
+}
+
+// Whether it goes from the child at the top of this line to one of their parents.
+spec fn goes_to_a_parent(tree: Tree, side: Side, hop: Hop) -> Bool {
+  side.steps() > 0
+    and hop.from == side.line[side.steps() - 1]
+    and hop.way == :parent
+    and hop.holds(tree)
+}
+
+// Whether these are the tie's own links, and then, if they're needed, the parents that those left
+// out at the top of each line, the subject's side first.
+pub spec fn is_climb_after(tree: Tree, tie: Tie, given: Term?, hops: [Hop]) -> Bool {
+  if not needs_every_parent(tree, tie, given) { return is_climb_of(tree, tie, hops) }
+  couples = if tie.subject.top() != tie.other.top() { 1 } else { 0 }
+  own = way_up(tie.subject).size + way_up(tie.other).size + couples
+  if hops.size < own { return false }
+  (lines, rest) = (hops[..own], hops[own..])
+  is_climb_of(tree, tie, lines)
+    and (every hop: Hop {
+      rest.has(hop)
+        == ((goes_to_a_parent(tree, tie.subject, hop) or goes_to_a_parent(tree, tie.other, hop))
+          and not lines.has(hop))
+    })
+    and every at in 1..rest.size {
+      goes_to_a_parent(tree, tie.subject, rest[at - 1])
+        or goes_to_a_parent(tree, tie.other, rest[at])
+    }
+}
+
+pub proof fn a_climb_settles_a_half_or_a_step(tree: Tree, tie: Tie, given: Term?, hops: [Hop]) {
+  require ties.is_tie(tree, tie.subject.person, tie.other.person, tie)
+  require is_climb_after(tree, tie, given, hops)
+  require tie.term(tree).bond == :half or needs_every_parent(tree, tie, given)
+  claim every hop: Hop {
+    if goes_to_a_parent(tree, tie.subject, hop) or goes_to_a_parent(tree, tie.other, hop) {
+      hops.has(hop)
+    }
+  }
+
+  glossary.tops_are_parents(tree, tie)
+  ways = way_up(tie.subject) + way_up(tie.other)
+  if tie.term(tree).bond == :half {
+    (one, two) = (way_up(tie.subject), way_up(tie.other))
+    prove one[one.size - 1] == Hop {
+      from: tie.subject.line[tie.subject.steps() - 1],
+      way: :parent,
+      to: tie.subject.top(),
+    }
+
+    prove two[two.size - 1]
+      == Hop { from: tie.other.line[tie.other.steps() - 1], way: :parent, to: tie.subject.top() }
+    prove hops[one.size - 1] == one[one.size - 1]
+    prove hops[ways.size - 1] == two[two.size - 1]
+    prove every hop: Hop {
+      if hops[ways.size..].has(hop) { hops.has(hop) }
+    }
+  } else {
+    own = ways.size + if tie.subject.top() != tie.other.top() { 1 } else { 0 }
+    prove every hop: Hop {
+      if hops[..own].has(hop) or hops[own..].has(hop) { hops.has(hop) }
+    }
+  }
+}
+
+// Whether these are a tie's own links: the subject's way up, then the other's, and last the
 // couple at the top if the lines end at one, or the other parents if they part at half siblings.
 // Otherwise the very last may go to another parent of both.
-pub spec fn is_climb_of(tree: Tree, tie: Tie, hops: [Hop]) -> Bool {
+spec fn is_climb_of(tree: Tree, tie: Tie, hops: [Hop]) -> Bool {
   if hops.is_empty() or not every hop in hops { hop.holds(tree) } { return false }
   (ways, last) = (way_up(tie.subject) + way_up(tie.other), hops[hops.size - 1])
   if tie.subject.top() != tie.other.top() {
@@ -186,28 +287,31 @@ fn to_other_parents(tree: Tree, side: Side) -> List<Hop> {
 
 // The subject climbs first, and other parents come after both lines.
 pub fn Trace.hops(self) -> List<Hop> {
-  @subject_hops + @other_hops + @subject_half_hops + @other_half_hops
+  @subject_hops + @other_hops + @subject_extra_hops + @other_extra_hops
 }
 
-// The trace as it stands after this many hops.
+// The trace as it stands after this many hops. Showing who's shared would give away any hop to them
+// that's still to come.
 pub fn Trace.up_to(self, count: Size) -> Trace {
   past_the_top = count - @subject_hops.size - @other_hops.size
+  hops = @hops()
+  is_shared_known = hops[min(count, hops.size)..].all(hop => not @shared.has(hop.to))
   Trace {
     subject: @subject,
     other: @other,
     subject_hops: first(count, @subject_hops),
     other_hops: first(count - @subject_hops.size, @other_hops),
-    subject_half_hops: first(past_the_top, @subject_half_hops),
-    other_half_hops: first(past_the_top - @subject_half_hops.size, @other_half_hops),
-    shared: if past_the_top >= 0 { @shared } else { [] },
+    subject_extra_hops: first(past_the_top, @subject_extra_hops),
+    other_extra_hops: first(past_the_top - @subject_extra_hops.size, @other_extra_hops),
+    shared: if is_shared_known { @shared } else { [] },
   }
 }
 
 fn first(count: Int, hops: [Hop]) -> List<Hop> { hops[..count.clamp(0, hops.size)] }
 
-pub fn Trace.on_subjects_side(self) -> List<Hop> { @subject_hops + @subject_half_hops }
+pub fn Trace.on_subjects_side(self) -> List<Hop> { @subject_hops + @subject_extra_hops }
 
-pub fn Trace.on_others_side(self) -> List<Hop> { @other_hops + @other_half_hops }
+pub fn Trace.on_others_side(self) -> List<Hop> { @other_hops + @other_extra_hops }
 
 // What someone is in a trace, which gives their tag its color.
 pub type Part = plain | subject | other | subject_line | other_line | shared

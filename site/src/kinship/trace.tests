@@ -1,5 +1,6 @@
 import ./invented { id, lindqvists }
 import ./samples
+import ./terms { Bond }
 
 fn traced(subject: Str, other: Str) -> Trace {
   of(lindqvists.tree, ties.distinct(lindqvists.tree, id(subject), id(other))[0])
@@ -24,7 +25,7 @@ fn climb(subject: Str, other: Str) -> List<Text> {
   traced(subject, other).hops().map(hop => "{lindqvists.name(hop.from)}>{lindqvists.name(hop.to)}")
 }
 
-test "a climb ends with each other parent of two half siblings, and of nobody else" {
+test "a tie's own links end with each other parent of two half siblings, and of nobody else" {
   expect climb("Finn", "Lucy") == ["Finn>Theo", "Lucy>Theo", "Finn>Gail", "Lucy>Kim"]
   expect climb("Lucy", "Finn") == ["Lucy>Theo", "Finn>Theo", "Lucy>Kim", "Finn>Gail"]
   expect climb("Omar", "Lucy") == ["Omar>Kim", "Lucy>Kim", "Lucy>Theo"]
@@ -67,6 +68,29 @@ test "in any family, a climb asks for enough to tell the term from, and for noth
       whole = of(family.tree, tie)
       expect ties.is_true(known_from(tie, whole), one, whole.other, tie.term(family.tree))
       expect Set.of(whole.hops()).keys() == whole.hops()
+    }
+  }
+}
+
+test "in any family, a climb ends with just the parents that settle a half or a step" (seed: Int) {
+  family = samples.grown(seed)
+  for tie in family.ids().flat_map(other => ties.distinct(family.tree, 1, other)) {
+    truth = tie.term(family.tree)
+    is_through_siblings = truth.role is :sibling | :aunt(_) | :niece(_) | :cousin(_, _)
+    for given in Bond.all.map(bond => some(Term { role: :sibling, bond })) + [none] {
+      says_so = given?.bond is some(:half | :step)
+      var expected = of(family.tree, tie).hops()
+      if truth.bond == :step or (truth.bond == :full and is_through_siblings and says_so) {
+        for line in [tie.subject.line, tie.other.line] {
+          from = line.get(line.size - 2) else continue
+          for to in family.tree.parents(from) {
+            hop = Hop { from, way: :parent, to }
+            if not expected.has(hop) { expected.push(hop) }
+          }
+        }
+      }
+
+      expect climb_after(family.tree, tie, given).hops() == expected
     }
   }
 }

@@ -30,6 +30,7 @@ pub view RoundStage(family: Family, played: Round) {
     ties.distinct(family.tree, played.subject, played.other)
       .flat_map(tie => trace.of(family.tree, tie).hops()),
   )
+  live lines = played.lines(family.tree)
   live known: Size = if played.is_over() { played.hops.size } else { played.climbed }
 
   <header>
@@ -63,12 +64,18 @@ pub view RoundStage(family: Family, played: Round) {
     }
   </header>
   if @picture == :tree {
-    <TreeChart family={@drawn} lit={trace.of(family.tree, played.tie).up_to(@known)}/>
+    <TreeChart family={@drawn} lit={@lines.up_to(@known)}/>
   } else if played.stage == :asking {
     <NameTags subject={family.name(played.subject)} other={family.name(played.other)}/>
   } else {
     <div class="lines">
-      <LadderChart family={family} tie={played.tie} known={@known} has_labels={played.is_over()}/>
+      <LadderChart
+        family={family}
+        tie={played.tie}
+        lines={@lines}
+        known={@known}
+        has_labels={played.is_over()}
+      />
       if played.is_over() { <WorkingList family={family} tie={played.tie}/> }
     </div>
   }

@@ -63,7 +63,7 @@ pub view Explore(family: Family, subject: Id, other: Id, on.ask: (Id, Id)) {
       }
       if @tie is some(tie) {
         <h2 role="status">{working.sentence(family, tie)}</h2>
-        <LadderChart family={family} tie={tie}/>
+        <LadderChart family={family} tie={tie} lines={@lit}/>
         <WorkingList family={family} tie={tie}/>
       } else if subject == other {
         <p role="status">

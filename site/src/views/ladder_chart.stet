@@ -3,13 +3,20 @@ import ../chart/drawing { card_height }
 import ../chart/ladder { step_height }
 import ../kinship/family { Family }
 import ../kinship/ties { Tie }
+import ../kinship/trace { Trace }
 import ./card { Card }
 
 const padding = 14.0
 
-// `known` is how many of the hops to show, which is all of them unless it's given.
-pub view LadderChart(family: Family, tie: Tie, known: Size = 1000, has_labels: Bool = true) {
-  live shape = ladder.of(family, tie, known, has_labels)
+// `known` is how many of the hops in `lines` to show, which is all of them unless it's given.
+pub view LadderChart(
+  family: Family,
+  tie: Tie,
+  lines: Trace,
+  known: Size = 1000,
+  has_labels: Bool = true,
+) {
+  live shape = ladder.of(family, tie, lines, known, has_labels)
 
   top = -card_height / 2.0 - padding
   height = F64(@shape.rows - 1) * step_height - 2.0 * top
