@@ -1,8 +1,11 @@
 import json
 import random
-import test_tabs { BrowserTab, css, open_tab, role }
-import ../helpers { add, heading, open_file, press_all, select, start_family }
+import test_tabs { BrowserTab, css, open_tab, role, wait }
+import ../helpers {
+  add, flos_family, heading, open_file, open_with, press_all, select, start_family,
+}
 import ../kinship/family { Family }
+import ../kinship/roster
 
 with test_tabs
 
@@ -61,6 +64,43 @@ test "mistakes are explained, and add nothing" {
   expect tab.is_visible("There’s already a Mom. Add a last name or a nickname to tell them apart.")
   expect tab.value("Name") == "Ada"
   expect tags(tab) == ["Ada", "Mom"]
+}
+
+const ed_is_taken = "Ed is in the family already, and will be linked. For a different Ed, add a last name or a nickname."
+
+// Expects the whole warning to be in the window and in the dialog, with no suggestions over it.
+fn expect_warning(tab: BrowserTab, width: Int, height: Int) {
+  wait(1s)
+  expect tab.texts(css("dialog .alert")) == [ed_is_taken]
+  (warning, frame) = (tab.bounding_box(css("dialog .alert")), tab.bounding_box(css("dialog")))
+  expect max(frame.x, 0.0) <= warning.x and warning.x + warning.width <= F64(width)
+  expect max(frame.y, 0.0) <= warning.y
+  expect warning.y + warning.height <= min(frame.y + frame.height, F64(height))
+  expect not tab.bounding_box(css(".floating-panel")).overlaps(warning)
+}
+
+test "the suggestions leave the warning that Ed will be linked in view, and can still be picked" {
+  set_time_limit(120s)
+  (width, height) = each((1280, 800), (390, 800))
+  var own = roster.read(flos_family.replace("Gia", "Edna"))
+  _ = own.add_person("Edith", :female)
+  tab = open_with(own)
+  tab.resize(width, height)
+  tab.click("My family")
+  tab.click("Add a sibling")
+  for name in ["Edith", "Edna"] {
+    tab.type("Their name", "Ed")
+    expect_warning(tab, width, height)
+    tab.click(role(:option, name))
+    expect tab.value("Their name") == name and tab.is_visible(role(:button, "Link"))
+  }
+
+  tab.type("Their name", "Ed Jr")
+  tab.press("enter")
+  select(tab, "Ed Jr")
+  expect links(tab) == ["Di mother"]
+  select(tab, "Ed")
+  expect links(tab) == ["Cy father", "Edna mother"]
 }
 
 test "leaving a bad name for a button still presses the button" {
