@@ -103,6 +103,30 @@ test "the suggestions leave the warning that Ed will be linked in view, and can 
   expect links(tab) == ["Cy father", "Edna mother"]
 }
 
+test "the warning can be read with any number of suggestions, in any window, for any relative" {
+  set_time_limit(120s)
+  var own = roster.read(flos_family)
+  for n in 0..each(0, 1, 5, 40) { _ = own.add_person("Ed {n}", :neutral) }
+  tab = open_with(own)
+  tab.click("My family")
+  for (width, height, kind) in [
+    (1280, 800, "sibling"),
+    (390, 800, "parent"),
+    (320, 480, "child"),
+    (740, 360, "partner"),
+  ] {
+    tab.resize(width, height)
+    tab.click("Add a {kind}")
+
+    // The suggestions are open already when the warning comes.
+    tab.type("Their name", "E")
+    tab.press("d")
+    expect_warning(tab, width, height)
+    tab.press("escape")
+    tab.click("Cancel")
+  }
+}
+
 test "leaving a bad name for a button still presses the button" {
   tab = start_family()
   add(tab, "parent", "Mom", "she")
