@@ -2,6 +2,7 @@
 import unicode
 import widgets/combobox
 import widgets/dialog
+import widgets/floating { Placement }
 import ../kinship/additions { Addition, Attachment, Kind }
 import ../kinship/family { BadName, Family }
 import ../kinship/tree { Id, Refusal }
@@ -64,24 +65,8 @@ pub view AddRelative(family: Family, kind: Kind, person: Id, on.close) {
   <dialog.Dialog aria-label={title} on.close={on.close()}>
     <form on.submit={submit()} on.input={@problem = none}>
       <h2>{title}</h2>
-      <label>
-        "Their name"
-        <combobox.Combobox
-          text={@name}
-          options={@matches}
-          no_options=""
-          autofocus
-          on.input={@name = value}
-          on.pick={@name = value}
-        >
-          view row(option) { {option} }
-        </combobox.Combobox>
-      </label>
-      if @existing is some(id) {
-        <p class="alert">
-          "{family.name(id)} is in the family already, and will be linked. For a different {family.name(id)}, add a last name or a nickname."
-        </p>
-      } else {
+      <NameField name={edit @name} matches={@matches} taken={@existing.map(id => family.name(id))}/>
+      if @existing is none {
         <GenderChips chosen={@gender} on.choose={@gender = value}/>
       }
       for (offer, is_ticked) in @offers key offer {
@@ -102,6 +87,49 @@ pub view AddRelative(family: Family, kind: Kind, person: Id, on.close) {
       </footer>
     </form>
   </dialog.Dialog>
+}
+
+// The suggestions float beside the field and its warning together, so they cover neither. A plain
+// Combobox would hang them off the field alone.
+view NameField(edit name: Text, matches: [Text], taken: Text?) {
+  live list = combobox.choices(matches, on.pick: @name = value)
+
+  <div id="name-field" class="stack">
+    <label>
+      "Their name"
+      <input
+        type="text"
+        role="combobox"
+        autocomplete="off"
+        autofocus
+        aria-autocomplete="list"
+        aria-expanded={@list.is_showing}
+        aria-controls={@list.id}
+        aria-activedescendant={@list.active_id}
+        value={edit @name}
+        on.input={@list.start_over()}
+        on.keydown={_ = @list.press(event)}
+        on.click={@list.open()}
+        on.blur={@list.close()}
+      />
+    </label>
+    if taken is some(namesake) {
+      <p class="alert">
+        "{namesake} is in the family already, and will be linked. For a different {namesake}, add a last name or a nickname."
+      </p>
+    }
+  </div>
+
+  // Below the warning, they'd cover the links that are about to be made. An open list keeps its
+  // side, so it starts over when the warning comes or goes.
+  <combobox.Listbox
+    key={taken is none}
+    list={@list}
+    anchor={:element("#name-field")}
+    placement={Placement { side: if taken is none { :bottom } else { :top } }}
+  >
+    view row(option) { {option} }
+  </combobox.Listbox>
 }
 
 // The list of names covers the rest of the form, so it opens only for a likely match.

@@ -91,9 +91,21 @@ test "the suggestions leave the warning that Ed will be linked in view, and can 
   for name in ["Edith", "Edna"] {
     tab.type("Their name", "Ed")
     expect_warning(tab, width, height)
+    suggestions = tab.bounding_box(css(".floating-panel"))
+    expect not tab.bounding_box("Di’s child").overlaps(suggestions)
     tab.click(role(:option, name))
     expect tab.value("Their name") == name and tab.is_visible(role(:button, "Link"))
   }
+
+  // Enter picks a suggestion only after an arrow, and Escape closes just the list.
+  tab.type("Their name", "Edi")
+  tab.press("down")
+  tab.press("enter")
+  expect tab.value("Their name") == "Edith" and tab.count(role(:option)) == 0
+  tab.type("Their name", "Ed")
+  expect tab.count(role(:option)) == 3
+  tab.press("escape")
+  expect tab.count(role(:option)) == 0 and tab.is_visible(ed_is_taken)
 
   tab.type("Their name", "Ed Jr")
   tab.press("enter")
