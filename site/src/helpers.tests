@@ -28,6 +28,22 @@ pub const flos_family = `
   ]}
   `
 
+// Cy's partner, Zoe, is his niece Flo's cousin.
+pub const cys_marriage = `
+  {"me": "Flo", "people": [
+    {"name": "Flo", "gender": "female", "parents": ["Di", "Max"]},
+    {"name": "Di", "gender": "female", "parents": ["Ann", "Bob"], "partners": ["Max"]},
+    {"name": "Max", "gender": "male", "parents": ["Pam"]},
+    {"name": "Pam", "gender": "female"},
+    {"name": "Ann", "gender": "female", "partners": ["Bob"]},
+    {"name": "Bob", "gender": "male"},
+    {"name": "Cy", "gender": "male", "parents": ["Ann", "Bob"], "partners": ["Zoe"]},
+    {"name": "Sue", "gender": "female", "parents": ["Pam"]},
+    {"name": "Zoe", "gender": "female", "parents": ["Sue"]},
+    {"name": "Ed", "gender": "male", "parents": ["Cy", "Zoe"]}
+  ]}
+  `
+
 // Presses each of these buttons in turn.
 pub fn press_all(tab: BrowserTab, labels: [Str]) {
   for label in labels { tab.click(role(:button, label)) }
