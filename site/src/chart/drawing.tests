@@ -1,3 +1,11 @@
+import json
+import random
+import ../helpers { cys_marriage }
+import ../kinship/roster { Roster }
+import ../kinship/samples
+import ../kinship/tree { Couple }
+import ./paths
+
 test "text wraps at spaces and hyphens, and is cut short if it must be" {
   expect wrapped("second cousin once removed", 14, 3) == ["second cousin", "once removed"]
   expect wrapped("great-great-grandmother", 14, 3) == ["great-great-", "grandmother"]
@@ -17,4 +25,62 @@ test "a couple's child hangs between them, but an adoption by one of them has it
   expect of(family).link_path(link).ends_with("360.0 196.0")
   family.set_adoptive(link, true)
   expect of(family).link_path(link).starts_with("M 306.0 78.0 L")
+}
+
+// Expects a line to run from one tag to the other, inside the picture, and to touch no third.
+fn Drawing.expect_joins(self, path: Str, from: Id, to: Id) {
+  points = paths.points_along(path)
+  ends = [points[0], points[points.size - 1]]
+  expect points.all(point => 3.0 < point.x < @width() - 3.0 and 3.0 < point.y < @height() - 3.0)
+  for id in @family.ids() {
+    tag = @point(id)
+    tested = if id == from or id == to { ends[..] } else { points[..] }
+    expect tested.any(point => paths.touches(point, tag)) == (id == from or id == to)
+  }
+}
+
+fn expect_true_lines(family: Family) {
+  picture = of(family)
+  for link in family.tree.links {
+    // A lit line covers the plain one, and goes on to the parent's own tag.
+    lit = picture.link_path(link, is_whole: true)
+    expect lit.ends_with(picture.link_path(link).replace("M", "L"))
+    picture.expect_joins(lit, link.parent, link.child)
+  }
+
+  for Couple { first, second } in family.tree.couples {
+    picture.expect_joins(picture.couple_path(first, second), first, second)
+    picture.expect_joins(picture.couple_path(second, first), first, second)
+  }
+}
+
+test "in any family, and any part of one, a line touches just the two whom it joins" (seed: Int) {
+  family = samples.grown(seed)
+  expect_true_lines(family)
+  expect_true_lines(family.around([1, 2]))
+}
+
+type Few = Int where 1 <= it <= 9
+
+test "that holds however tangled the family is" (
+  links: List<(Few, Few)>,
+  couples: List<(Few, Few)>,
+) {
+  var family = Family()
+  for number in 1..=9 { _ = family.add_person("Person {number}", :neutral) }
+  for (child, parent) in links {
+    _ = family.add_parent(Link { child, parent }) catch _ {}
+  }
+
+  for (one, other) in couples {
+    _ = family.add_couple(one, other) catch _ {}
+  }
+
+  expect_true_lines(family)
+}
+
+test "and in whatever order a file lists Cy's family" (seed: Int) {
+  var listed = json.decode<Roster>(cys_marriage), rng = random.new(seed)
+  rng.shuffle(edit listed.people)
+  expect_true_lines(listed.family())
 }
