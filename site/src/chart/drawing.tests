@@ -1,7 +1,8 @@
 import json
 import random
 import ../helpers { cys_marriage }
-import ../kinship/roster { Roster }
+import ../kinship/invented { lindqvists }
+import ../kinship/roster { Entry, Roster }
 import ../kinship/samples
 import ../kinship/tree { Couple }
 import ./paths
@@ -27,11 +28,11 @@ test "a couple's child hangs between them, but an adoption by one of them has it
   expect of(family).link_path(link).starts_with("M 306.0 78.0 L")
 }
 
-// Expects a line to run from one tag to the other, inside the picture, and to touch no third.
+// Expects a line to run between these two tags, inside the picture, and to touch no third.
 fn Drawing.expect_joins(self, path: Str, from: Id, to: Id) {
   points = paths.points_along(path)
   ends = [points[0], points[points.size - 1]]
-  expect points.all(point => 3.0 < point.x < @width() - 3.0 and 3.0 < point.y < @height() - 3.0)
+  expect points.all(point => 3.0 < point.x < @width - 3.0 and 3.0 < point.y < @height() - 3.0)
   for id in @family.ids() {
     tag = @point(id)
     tested = if id == from or id == to { ends[..] } else { points[..] }
@@ -83,4 +84,57 @@ test "and in whatever order a file lists Cy's family" (seed: Int) {
   var listed = json.decode<Roster>(cys_marriage), rng = random.new(seed)
   rng.shuffle(edit listed.people)
   expect_true_lines(listed.family())
+}
+
+// Each line's path, with the two whom it joins.
+fn Drawing.lines(self) -> List<(Text, Id, Id)> {
+  @family.tree.links.map(link => (@link_path(link), link.parent, link.child))
+    + @family.tree.couples.map(
+      each => (@couple_path(each.first, each.second), each.first, each.second)
+    )
+}
+
+test "in any family, lines go the direct way unless one would touch someone else" (seed: Int) {
+  family = samples.grown(seed)
+  for part in [family, family.around([1]), family.around([2, 3])] {
+    picture = of(part)
+    if picture.detours is none { continue }
+    direct = Drawing { ..picture, detours: none }
+    expect direct.lines().any(((path, from, to)) => {
+      others = part.ids().filter(id => id != from and id != to).map(id => direct.point(id))
+      paths.points_along(path)
+        .any(point => others.any(tag => paths.touches(point, tag, slack: 1.0)))
+    })
+  }
+}
+
+test "the invented family has no detours, and nor has an arch over one partner to another" {
+  expect of(lindqvists).detours is none
+  people = [
+    Entry { name: "Al", partners: ["Bo", "Cy", "Di"] },
+    Entry { name: "Bo" },
+    Entry { name: "Cy" },
+    Entry { name: "Di" },
+  ]
+
+  expect of(Roster { people }.family()).couple_path(1, 4)
+    == "M 306.0 78.0 C 306.0 -5.6 522.0 -5.6 522.0 78.0"
+}
+
+test "in any family, detours from different people keep apart, and none parts a couple" (
+  seed: Int,
+) {
+  picture = of(samples.grown(seed))
+  detours = picture.detours else return
+  for key, lane in detours {
+    for other_key, other in detours {
+      expect key == other_key or key.1 != other_key.1 or (lane - other).abs() > 11.9
+    }
+
+    for Couple { first, second } in picture.family.tree.couples {
+      if picture.row(first) == key.1 and picture.are_side_by_side(first, second) {
+        expect (picture.offset(first) < lane) == (picture.offset(second) < lane)
+      }
+    }
+  }
 }

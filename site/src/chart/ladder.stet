@@ -6,6 +6,7 @@ import ../kinship/ties { Side, Tie }
 import ../kinship/trace { Hop, Part, Trace }
 import ../kinship/tree { Id }
 import ../kinship/words
+import ./curves
 import ./drawing { Point, card_height, card_width }
 
 pub const step_height = 122.0
@@ -157,7 +158,7 @@ fn Ladder.add_crown(edit self, shown: Trace) {
 fn path(from: Point, to: Point) -> Text {
   if from.y == to.y { return "M {from.written()} L {to.written()}" }
   start = from.moved(0.0, -card_height / 2.0)
-  "M {start.written()} {drawing.curve(start, to.moved(0.0, card_height / 2.0))}"
+  "M {start.written()} {curves.slope(start, to.moved(0.0, card_height / 2.0)).written()}"
 }
 
 fn labels(family: Family, tie: Tie) -> List<Label> {

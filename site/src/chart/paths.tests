@@ -28,8 +28,8 @@ fn point_at(controls: [Point], share: F64) -> Point {
 }
 
 // A tag is 92 by 76, with corners of radius 9, and a lit line is 5.5 wide.
-pub fn touches(point: Point, tag: Point) -> Bool {
+pub fn touches(point: Point, tag: Point, slack: F64 = 0.0) -> Bool {
   across = max((point.x - tag.x).abs() - 37.0, 0.0)
   down = max((point.y - tag.y).abs() - 29.0, 0.0)
-  across * across + down * down <= 11.75 * 11.75
+  (across * across + down * down).sqrt() <= 11.75 + slack
 }

@@ -1,5 +1,5 @@
 // A person's name tag, as it's drawn in the charts.
-import ../chart/drawing { Point, card_height, card_width }
+import ../chart/drawing { Point, card_corner, card_height, card_width }
 import ../kinship/trace { Part }
 
 const stripe_height = 9.0
@@ -20,7 +20,7 @@ pub view Card(name: Str, at: Point, part: Part = :plain, caption: Str = "", ...g
     <title>
       if caption.is_empty() { {name} } else { "{name}: {caption}" }
     </title>
-    <rect class="backing" x={left} y={edge} width={card_width} height={card_height} rx="9"/>
+    <rect class="backing" x={left} y={edge} width={card_width} height={card_height} rx={card_corner}/>
     <rect
       class="face"
       x={left + 2.0}

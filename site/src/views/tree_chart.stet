@@ -19,20 +19,20 @@ pub view TreeChart(
 
   // A tree to pick from opens close enough to read, and then keeps its subject in view.
   task open_close_up {
-    if is_pickable { look_at(lit.subject, @picture.width() / readable_width()) }
+    if is_pickable { look_at(lit.subject, @picture.width / readable_width()) }
   }
 
   task follow_subject {
     restart on lit.subject
 
-    across = @picture.point(lit.subject).x / @picture.width()
+    across = @picture.point(lit.subject).x / @picture.width
     if (across - @zoom.x).abs() * @zoom.scale > 0.5 { look_at(lit.subject, @zoom.scale) }
   }
 
   // The view stops at the drawing's edge, so someone near it is off center.
   fn look_at(person: Id, wanted_scale: F64) {
     scale = max(wanted_scale, 1.0)
-    across = @picture.point(person).x / @picture.width()
+    across = @picture.point(person).x / @picture.width
     @zoom = zoom_rules.Zoom.new(scale, across.clamp(0.5 / scale, 1.0 - 0.5 / scale))
   }
 
@@ -40,10 +40,10 @@ pub view TreeChart(
     label="Family tree"
     fills={true}
     zoom={edit @zoom}
-    most={@picture.width() / 200.0}
+    most={@picture.width / 200.0}
     class="tree"
   >
-    <svg viewBox="0 0 {@picture.width()} {@picture.height()}">
+    <svg viewBox="0 0 {@picture.width} {@picture.height()}">
       <Branches family={family} picture={@picture}/>
       for hop in lit.on_subjects_side() key hop {
         <LitHop family={family} picture={@picture} hop={hop}/>
