@@ -246,3 +246,29 @@ test "on a phone, the tree opens close up and follows whoever is looked up" {
     expect tag.width > 55.0 and 0.0 < tag.x < 390.0 - tag.width
   }
 }
+
+// Cy and Di share only Ann.
+const half_uncle = `
+  {"me": "Flo", "people": [
+    {"name": "Ann"}, {"name": "Hal"}, {"name": "Bob"},
+    {"name": "Cy", "gender": "male", "parents": ["Ann", "Hal"], "partners": ["Gia"]},
+    {"name": "Di", "gender": "female", "parents": ["Ann", "Bob"]},
+    {"name": "Flo", "gender": "female", "parents": ["Di"]},
+    {"name": "Gia", "gender": "female"},
+    {"name": "Ed", "gender": "male", "parents": ["Cy"], "partners": ["Jo"]},
+    {"name": "Jo"}
+  ]}
+  `
+
+test "the working and the ladder say so when a relative by marriage is counted through a half" {
+  tab = open_with(roster.read(half_uncle))
+  expect look_up(tab, "Gia", "Flo") == "Gia is Flo’s aunt by marriage."
+  expect tab.texts(css(".working dd"))[2..4] == [
+    "Cy is a half sibling of Flo’s mother Di, and so Flo’s half-uncle.",
+    "Cy and Di share just one parent.",
+  ]
+  expect tab.texts(css(".ladder .note")) == ["half siblings", "half-niece"]
+  expect look_up(tab, "Jo", "Flo") == "Jo is Flo’s first cousin by marriage."
+  expect tab.texts(css(".working dd")).has("Cy and Di share just one parent.")
+  expect tab.texts(css(".ladder .note")) == ["half siblings", "half first cousins"]
+}
