@@ -117,3 +117,17 @@ test "in any family, a ladder gives away no parent that's still to be asked for,
     }
   }
 }
+
+test "in any family, a label is a true term for those whom it's beside" (seed: Int) {
+  family = samples.grown(seed)
+  for tie in family.ids().flat_map(other => ties.distinct(family.tree, 1, other)) {
+    (shorter, longer) = (tie.shorter(), tie.longer())
+    for i, label in labels(family, tie) {
+      if label.text.ends_with("removed") { continue }
+      beside_it = longer.line[longer.steps() - (i + 1)]
+      across = shorter.line[max(shorter.steps() - (i + 1), 0)]
+      said = if label.is_rung { label.text.strip_suffix("s") else "" } else { label.text }
+      expect family.words_for(beside_it, across).has(said.replace("half sibling", "half-sibling"))
+    }
+  }
+}

@@ -1,4 +1,5 @@
 import ./invented { id, lindqvists }
+import ./samples
 
 fn shown(subject: Str, other: Str) -> List<Text> {
   tie = ties.distinct(lindqvists.tree, id(subject), id(other))[0]
@@ -32,4 +33,24 @@ test "adoptions, halves and steps are explained" {
   expect shown("Finn", "Lucy").last() == "Finn and Lucy share just one parent."
   expect shown("Omar", "Finn")[1]
     == "They share no parent, but their parents Kim and Theo are a couple."
+}
+
+test "in any family, the working says when it counts through half siblings, and teaches true terms" (
+  seed: Int,
+) {
+  family = samples.grown(seed)
+  for tie in family.ids().flat_map(other => ties.distinct(family.tree, 1, other)) {
+    working = steps(family, tie)
+    is_half = tie.subject.below_top() is some(one)
+      and tie.other.below_top() is some(other)
+      and family.words_for(one, other).has("half-sibling")
+      and tie.subject.top() == tie.other.top()
+    expect working.any(step => step.text.ends_with("share just one parent.")) == is_half
+
+    (elder, younger) = (tie.shorter().line[0], tie.longer().line[0])
+    for step in working {
+      taught = step.text.cut_text("and so {family.name(younger)}’s ").1 else continue
+      expect family.words_for(elder, younger).has(taught.replace(".", ""))
+    }
+  }
 }
