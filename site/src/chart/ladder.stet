@@ -1,7 +1,7 @@
 // The ladder: two people's lines side by side, rising to their shared ancestors. Its rungs join
 // those of one generation, which is where a degree comes from, and what hangs below is the removal.
 import ../kinship/family { Family }
-import ../kinship/terms
+import ../kinship/terms { Bond, Term }
 import ../kinship/ties { Side, Tie }
 import ../kinship/trace { Hop, Part, Trace }
 import ../kinship/tree { Id }
@@ -166,7 +166,8 @@ fn labels(family: Family, tie: Tie) -> List<Label> {
   shorter = tie.shorter().steps()
   longer = tie.longer()
   sign = if tie.subject.steps() > shorter { 1.0 } else { -1.0 }
-  half = if tie.term(family.tree).bond == :half { "half " } else { "" }
+  bond = tie.bond_of_lines(family.tree)
+  half = if bond == :half { "half " } else { "" }
   var found = List<Label>()
   for row in 1..=longer.steps() {
     y = F64(row) * step_height
@@ -174,10 +175,12 @@ fn labels(family: Family, tie: Tie) -> List<Label> {
       level = if row == 1 { "siblings" } else { "{words.ordinal(row - 1)} cousins" }
       found.push(Label { at: Point { x: 0.0, y }, text: half + level, is_rung: true })
     } else {
-      x = if shorter == 0 { reach } else { sign * 10.0 }
+      // "Half-niece" is longer than "niece", so it stands further from its tag.
+      aside = if shorter == 1 and bond == :half { 30.0 } else { 10.0 }
+      x = if shorter == 0 { reach } else { sign * aside }
       found.push(Label {
         at: Point { x, y },
-        text: overhang(family, longer, row, shorter),
+        text: overhang(family, longer, row, shorter, bond),
         is_rung: false,
       })
     }
@@ -187,8 +190,8 @@ fn labels(family: Family, tie: Tie) -> List<Label> {
 }
 
 // What the person in this row of the longer line is to the one at the foot of the shorter.
-fn overhang(family: Family, longer: Side, row: Size, shorter: Size) -> Text {
+fn overhang(family: Family, longer: Side, row: Size, shorter: Size, bond: Bond) -> Text {
   if shorter >= 2 { return "{words.times(row - shorter)} removed" }
   person = family.person(longer.line[longer.steps() - row])
-  words.for_role(terms.role_for(row, shorter), person.gender)
+  words.for_term(Term { role: terms.role_for(row, shorter), bond }, person.gender)
 }

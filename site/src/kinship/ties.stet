@@ -40,6 +40,13 @@ fn Tie.bond(self, tree: Tree) -> Bond {
 
   if is_step_ancestor(@subject) or is_step_ancestor(@other) { return :step }
   if @subject.is_by_marriage() or @other.is_by_marriage() { return :in_law }
+  @bond_of_lines(tree)
+}
+
+// This is half if the two lines part at half siblings, and otherwise full. An in-law's may be half,
+// though their term never says so.
+pub fn Tie.bond_of_lines(self, tree: Tree) -> Bond {
+  if @subject.top() != @other.top() { return :full }
   if @subject.below_top() is some(one) and @other.below_top() is some(other) {
     if are_half_siblings(tree, one, other, @subject.top()) { return :half }
   }

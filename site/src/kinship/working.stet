@@ -1,5 +1,6 @@
 // Shows the working: how a tie's counts lead to its term, a step at a time.
 import ./family { Family }
+import ./terms { Term }
 import ./ties { Side, Tie }
 import ./trace { Hop }
 import ./tree { Id }
@@ -32,7 +33,7 @@ pub fn steps(family: Family, tie: Tie) -> List<Step> {
   found.push(Step { title: "Climb", text: climb(family, tie) })
   found.append(adoption_steps(family, tie))
   found.append(naming_steps(family, tie))
-  if tie.term(family.tree).bond == :half { found.push(half_step(family, tie)) }
+  if tie.bond_of_lines(family.tree) == :half { found.push(half_step(family, tie)) }
   found
 }
 
@@ -91,8 +92,10 @@ fn naming_steps(family: Family, tie: Tie) -> List<Step> {
   (elder, younger) = (family.name(nearer.line[0]), family.name(further.line[0]))
   sibling = family.person(further.line[gap])
   ancestor = words.for_role(:ancestor(gap), sibling.gender)
-  aunt = words.for_role(:aunt(gap), family.person(nearer.line[0]).gender)
-  text = "{elder} is a sibling of {younger}’s {ancestor} {sibling.name}, and so {younger}’s {aunt}."
+  bond = tie.bond_of_lines(family.tree)
+  aunt = words.for_term(Term { role: :aunt(gap), bond }, family.person(nearer.line[0]).gender)
+  half = if bond == :half { "half " } else { "" }
+  text = "{elder} is a {half}sibling of {younger}’s {ancestor} {sibling.name}, and so {younger}’s {aunt}."
   [Step { title: "Name", text }]
 }
 
