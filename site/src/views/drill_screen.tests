@@ -2,7 +2,7 @@ import json
 import test_tabs { BrowserTab, css, open_tab, role, wait }
 import ../drill/advice
 import ../drill/progress { Pair, Progress, Spot }
-import ../helpers { anns_family, flos_family, heading, open_file, open_with, press_all }
+import ../helpers { anns_family, answer, flos_family, heading, open_file, open_with, press_all }
 import ../kinship/family { Family }
 import ../kinship/invented { lindqvists }
 import ../kinship/roster
@@ -10,6 +10,7 @@ import ../kinship/samples
 import ../kinship/terms { Term }
 import ../kinship/ties
 import ../kinship/trace
+import ../kinship/words
 
 with test_tabs
 
@@ -535,4 +536,80 @@ test "in my own family, a roll call question has no tree until its recount" {
 
   tab.click("The tree")
   expect tab.count(css(".tree")) == 1
+}
+
+// Answers whatever is asked rightly, and returns "r" if it was a review, or else "o".
+fn finish_question(tab: BrowserTab) -> Text {
+  kind = if tab.has_text(css(".exercise"), "Practice: ") { "r" } else { "o" }
+  family = roster.read(flos_family)
+  (subject, other) = heading(tab).replace("What is ", "").replace("?", "").cut_text(" to ")
+  [one, two] = [subject, other else ""].map(name => family.named(name) else panic("they're in it"))
+    else panic("there are two")
+  role = ties.distinct(family.tree, one, two)[0].term(family.tree).role
+  gender = family.person(one).gender
+  buttons: List<Text> = match role {
+    :cousin(_, _) => ["cousin"]
+    :ancestor(2) => [gender.parent, "grand{gender.parent}"]
+    :descendant(2) => [gender.child, "grand{gender.child}"]
+    else => [words.for_role(role, gender)]
+  }
+
+  wait(1s)
+  answer(tab, buttons)
+  expect heading(tab) == "That’s right!"
+  kind
+}
+
+// Flo's drill, just after a review of the grandparents whom she miscounted.
+fn after_a_review() -> BrowserTab {
+  tab = asking("Bob", "Flo", own: roster.read(flos_family))
+  press_all(tab, ["father", "Check"])
+  climb(tab, "Flo", "Di")
+  climb(tab, "Di", "Bob")
+  press_all(tab, ["father", "grandfather", "Check"])
+  expect tab.texts(css(".spot")) == ["Pairs like Bob and Flo"]
+  for _ in 0..3 {
+    tab.click("Next question")
+    if finish_question(tab) == "r" { return tab }
+  }
+
+  panic("no review came")
+}
+
+fn toggle_gia(tab: BrowserTab) {
+  tab.click("Who’s who")
+  tab.click("Gia is coming")
+  tab.click("Drill")
+}
+
+test "the review that's due comes after saying who's coming, and after Undo and Redo too" {
+  set_time_limit(120s)
+  tab = after_a_review()
+  for _ in 0..2 {
+    tab.click("Next question")
+    expect finish_question(tab) == "o"
+  }
+
+  toggle_gia(tab)
+  expect tab.texts(css(".purpose")) == ["Practice: a shape that tripped you up"]
+  for button in ["Undo", "Redo"] {
+    tab.click("My family")
+    tab.click(button)
+    tab.click("Drill")
+    expect tab.texts(css(".purpose")) == ["Practice: a shape that tripped you up"]
+  }
+}
+
+test "with an edit after every question, every third is still a review" {
+  set_time_limit(120s)
+  tab = after_a_review()
+  goes_on_first = each(false, true)
+  var kinds = ""
+  for _ in 0..6 {
+    if goes_on_first { tab.click("Next question") }
+    toggle_gia(tab)
+    kinds.add(finish_question(tab))
+  }
+
+  expect kinds == "ooroor"
 }
