@@ -254,6 +254,50 @@ test "a review keeps its turn in the roll call, and comes just after a question 
   expect session.focus is not none
 }
 
+type Press = finish | go_on | change_family | practice | switch
+
+test "whatever is edited or left unfinished, every third question that's finished is a review" (
+  presses: List<Press>,
+) {
+  var scores = Progress {}
+  var session = slip_up(edit scores)
+
+  // The list is kept as it is, so that there's always a weak spot.
+  spots = copy scores.spots
+
+  // The ordinary questions since the last practice. Each use of the switch may add one.
+  var in_a_row = 1, allowed = 2, is_undisturbed = false
+  for press in presses {
+    is_over = session.outcome() is not none
+    match press {
+      :finish => if not is_over {
+        session.answer_well(edit scores)
+        if session.focus is none {
+          in_a_row += 1
+          expect in_a_row <= allowed
+        } else {
+          // Nor does an edit bring a review early.
+          expect not is_undisturbed or in_a_row == 2
+          (in_a_row, allowed, is_undisturbed) = (0, 2, true)
+        }
+      }
+      :go_on => if is_over { session.next(spots) }
+      :change_family => {
+        session.change_family(lindqvists)
+        session.next(spots)
+      }
+      :practice => {
+        session.practice(spots[0])
+        is_undisturbed = false
+      }
+      :switch => {
+        session.interrupt(none)
+        (allowed, is_undisturbed) = (allowed + 1, false)
+      }
+    }
+  }
+}
+
 test "a family with no links has nothing to ask" {
   var session = Session(Family(), 1)
   session.next([])
