@@ -16,6 +16,11 @@ const pairs_remembered = 12
 // Every third question goes back to a weak spot, if there is one.
 const review_every = 3
 
+// A question's place among those three. The review's is 0.
+pub type Turn = Int where 0 <= it < review_every
+
+pub const last_turn = review_every - 1
+
 // A question about one link by itself. `was_right` is none until it's answered.
 pub data Quiz { hop: Hop, was_right: Bool? = none }
 
@@ -30,6 +35,7 @@ pub type Session {
   pub readonly exercise: Exercise = :nothing,
   // This goes up with each exercise.
   pub readonly number: Int = 0,
+  turn: Turn,
   // The weak spot that the exercise is for, if any.
   pub readonly focus: Focus? = none,
   pub readonly is_roll_call: Bool = false,
@@ -47,37 +53,47 @@ pub type Session {
     }
   }
 
-pub fn Session.new(family: Family, seed: Int) -> Session {
-  Session { family, rng: random.new(seed) }
+pub fn Session.new(family: Family, seed: Int, turn: Turn = 0) -> Session {
+  Session { family, turn, rng: random.new(seed) }
 }
 
 // Goes on with another family, or with this one after an edit.
 pub fn Session.change_family(edit self, take family: Family) {
+  // This takes no turn, and a question that it cuts short leaves its own to the next.
+  claim @next_turn() == if old @outcome() is none { old @turn } else { old @next_turn() }
+
+  turn = if @outcome() is none { (@turn + last_turn) % review_every } else { @turn }
   @start(:nothing)
+  @turn = turn
   @family = family
   @recent.clear()
 }
 
 // Moves on to a new question or a review. `called` is the guest whom the roll call has come to.
 pub fn Session.next(edit self, spots: [Spot], called: Id? = none) {
-  claim @number == old @number + 1
-  claim @focus == if @number % 3 == 0 { spots.first()?.focus } else { none }
+  claim @number == old @number + 1 and @turn == (old @turn + 1) % 3
+  claim @focus == if @turn == 0 { spots.first()?.focus } else { none }
   claim if @focus is none { @asks_new(called) } else { not @is_roll_call }
 
-  if @is_review_next() and spots.first() is some(spot) { return @practice(spot) }
+  if @next_turn() == 0 and spots.first() is some(spot) { return @practice(spot) }
   @ask_new(called)
 }
 
-// Starts a new question at once. If that takes a review's turn, the review comes just after it.
+// Starts a new question at once. If that takes a review's turn, or cuts one short, the review comes
+// just after it.
 pub fn Session.interrupt(edit self, called: Id?) {
   claim @focus is none and @asks_new(called) and @number > old @number
-  claim if (old @number + 1) % 3 == 0 { (@number + 1) % 3 == 0 }
+  claim @turn == if old @turn == 2 or old @is_in_review() { 2 } else { old @turn + 1 }
 
-  if @is_review_next() { @number += review_every - 1 }
+  is_review_owed = @next_turn() == 0 or @is_in_review()
   @ask_new(called)
+  if is_review_owed { @turn = last_turn }
 }
 
-fn Session.is_review_next(self) -> Bool { (@number + 1) % review_every == 0 }
+fn Session.next_turn(self) -> Turn { (@turn + 1) % review_every }
+
+// Whether a review is up, and hasn't been finished.
+fn Session.is_in_review(self) -> Bool { @turn == 0 and @focus is not none and @outcome() is none }
 
 // Half of the ordinary questions are about the family's "me".
 fn Session.ask_new(edit self, called: Id?) {
@@ -113,6 +129,9 @@ pub fn Session.practice(edit self, spot: Spot) {
   spec tree = old @family.tree
   claim @focus == spot.focus and not @is_roll_call and identical(@family, old @family)
 
+  // It takes over the turn of a review that it cuts short.
+  claim @turn == if old @is_in_review() { 0 } else { old @next_turn() }
+
   // A shape's question has that shape, and there is one if the shape is listed for practice.
   claim if spot.focus is :shape(term) {
     if @exercise is :relation(played) {
@@ -145,6 +164,7 @@ pub fn Session.practice(edit self, spot: Spot) {
     }
   }
 
+  was_in_review = @is_in_review()
   match spot.focus {
     :shape(term) =>
       @ask_for(spot.focus, questions.of_shape(@family, term, spot.origin, @recent, edit @rng))
@@ -156,6 +176,7 @@ pub fn Session.practice(edit self, spot: Spot) {
   }
 
   @focus = spot.focus
+  if was_in_review { @turn = 0 }
 }
 
 pub fn Session.ask(edit self, pair: Pair?) {
@@ -181,6 +202,7 @@ fn Session.open(edit self, take opened: Round) {
 fn Session.start(edit self, take exercise: Exercise) {
   proved require if exercise is :relation(played) { played.fits(@family.tree) }
 
+  @turn = @next_turn()
   @exercise = exercise
   @number += 1
   @focus = none
@@ -241,6 +263,7 @@ pub fn Session.play(edit self, move: Move) -> Outcome? {
   claim if old @outcome() is not none { result is none }
   claim if old @outcome() is none { result == @outcome() }
   claim @focus == old @focus and @number == old @number and identical(@family, old @family)
+  claim @turn == old @turn
 
   // A first answer is scored as right just when it's true, and so is a link that's asked by itself.
   claim if old @exercise is :relation(played) and played.stage == :asking and move is :name(given) {

@@ -266,7 +266,7 @@ test "whatever is edited or left unfinished, every third question that's finishe
   spots = copy scores.spots
 
   // The ordinary questions since the last practice. Each use of the switch may add one.
-  var in_a_row = 1, allowed = 2, is_undisturbed = false
+  var in_a_row = 1, allowed = 2, is_undisturbed = false, asked_for = 0
   for press in presses {
     is_over = session.outcome() is not none
     match press {
@@ -276,9 +276,9 @@ test "whatever is edited or left unfinished, every third question that's finishe
           in_a_row += 1
           expect in_a_row <= allowed
         } else {
-          // Nor does an edit bring a review early.
+          // Nor does an edit bring a review early. Practice that's asked for is extra.
           expect not is_undisturbed or in_a_row == 2
-          (in_a_row, allowed, is_undisturbed) = (0, 2, true)
+          (in_a_row, allowed, is_undisturbed) = (0, 2, session.number != asked_for)
         }
       }
       :go_on => if is_over { session.next(spots) }
@@ -288,7 +288,7 @@ test "whatever is edited or left unfinished, every third question that's finishe
       }
       :practice => {
         session.practice(spots[0])
-        is_undisturbed = false
+        (is_undisturbed, asked_for) = (false, session.number)
       }
       :switch => {
         session.interrupt(none)

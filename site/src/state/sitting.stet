@@ -20,7 +20,8 @@ Settings is Json { is_calling_roll as "is_about_me" }
 live scores = storage.slot("scores", Scores {})
 live settings = storage.slot("settings", Settings {})
 
-pub var current = Session(families.current, Random.below(1 << 48))
+// A visit's first question has the last turn before a review, so a saved weak spot comes second.
+pub var current = Session(families.current, Random.below(1 << 48), turn: session.last_turn)
 
 pub live score = if families.is_own { @scores.value.own } else { @scores.value.invented }
 pub live spots = @score.spots.filter(spot => questions.can_practice(@current.family, spot.focus))
