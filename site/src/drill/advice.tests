@@ -23,6 +23,15 @@ test "the advice quotes the answer" {
   expect advice_for("Finn", "Lucy", :sibling).ends_with("which makes it “half”.")
 }
 
+test "an answer that's the wrong way round isn't called the other's word if its tie is wrong too" {
+  tie = ties.distinct(lindqvists.tree, id("Kim"), id("Finn"))[0]
+  given = Term { role: :descendant(1), bond: :in_law }
+  slip = slips.in_answer(given, tie.term(lindqvists.tree)) else panic("it's wrong")
+  expect slip.title == "Wrong way round, and the tie went wrong too"
+  expect on_miscount(lindqvists, tie, :wrong(given, slip))
+    == "You said “daughter-in-law”. That counts from Finn’s end, and the question was about Kim. It goes through the partner of a parent or other ancestor, which makes it “step”."
+}
+
 test "the advice on a cousin's numbers is about the one that went wrong" {
   expect advice_for("Rosa", "Ben", :cousin(2, 0)).contains("The degree is right.")
   expect advice_for("Rosa", "Ben", :cousin(3, 0)).contains("That mixes up two counts.")

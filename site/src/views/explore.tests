@@ -1,5 +1,5 @@
 import test_tabs { BrowserTab, css, open_tab, wait }
-import ../helpers { add, anns_family, heading, open_file, open_with, select }
+import ../helpers { add, anns_family, flos_family, heading, open_file, open_with, select }
 import ../kinship/roster
 import ../kinship/samples
 
@@ -86,6 +86,21 @@ test "with no go-between either, a lookup just says why there's no word" {
   tab = open_tab("/")
   expect look_up(tab, "Asha", "Gail") == "There’s no word for what Asha is to Gail."
   expect tab.texts(css(".panel h2 ~ p")) == [why_no_word]
+}
+
+test "the reason that there's no word doesn't deny that someone is an in-law's partner" {
+  tab = open_tab("/")
+  (subject, other) = each(("Dev", "Kim"), ("Sam", "Lena"))
+  _ = look_up(tab, subject, other)
+  expect tab.texts(css(".panel h2 ~ p")).last()
+    == why_no_word.replace("relatives.", "relatives by descent.")
+}
+
+test "a description keeps apart two names that are written right to left" {
+  tab = open_with(roster.read(flos_family.replace("Flo", "ليلى").replace("Ed", "عمر")))
+  _ = look_up(tab, "Gia", "ليلى")
+  expect tab.texts(css(".description"))
+    == ["Gia is the mother of عمر,\u{200e} ليلى’s first cousin."]
 }
 
 test "asking in reverse goes through the same go-betweens, with the nearest first" {
