@@ -66,6 +66,9 @@ pub proof fn other_slips_are_named_truly(given: Term, truth: Term) {
     else => false
   }
 
+  // "The right pair of words" means that it would have been right for the question in reverse.
+  claim if slip == :direction { given.names(truth.reversed()) }
+
   claim (slip == :generations) == match (given.role, truth.role) {
     (:ancestor(a), :ancestor(b))
       | (:descendant(a), :descendant(b))
