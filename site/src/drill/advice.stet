@@ -28,6 +28,7 @@ pub fn on_miscount(family: Family, tie: Tie, miscount: Miscount) -> Text {
     :removed => "The degree is right. “Removed” is just the difference between the two climbs."
     :both_counts => "The degree is the shorter climb less one, and “removed” is the difference between the climbs."
     :direction => "That’s the word for {family.name(tie.other.person)}’s end of it, and the question was about {family.name(tie.subject.person)}."
+    :direction_and_bond => "That counts from {family.name(tie.other.person)}’s end, and the question was about {family.name(tie.subject.person)}. {on_bond(tie.term(family.tree))}"
     :generations => "It’s the right kind of word, but they’re {tie.term(family.tree).role.gap().with_noun("generation", "generations")} apart."
     :kind => on_kind(family, tie)
     :bond => on_bond(tie.term(family.tree))

@@ -5,6 +5,7 @@ import ../kinship/terms { Role, Term }
 pub table Slip | distance: Int | title: Str {
   bond         | 0             | "The count was right, but not the tie"
   direction    | 1             | "Right pair of words, wrong way round"
+  direction_and_bond | 1 | "Wrong way round, and the tie went wrong too"
   mixed_up     | 1             | "Degree and “removed” got mixed up"
   degree       | 2             | "The degree went wrong"
   removed      | 2             | "The “removed” went wrong"
@@ -33,7 +34,7 @@ pub fn in_answer(given: Term, truth: Term) -> Slip? {
       }
     }
     else => if given.role == truth.role.reversed() {
-      :direction
+      if given.names(truth.reversed()) { :direction } else { :direction_and_bond }
     } else if given.role.is_like(truth.role) {
       :generations
     } else {
@@ -58,7 +59,7 @@ pub proof fn confusing_degree_with_removed_is_noticed(degree: u16, removed: u16)
 // The advice for these slips says that the answer was the other's word, or the right kind of word.
 pub proof fn other_slips_are_named_truly(given: Term, truth: Term) {
   slip = in_answer(given, truth)
-  claim (slip == :direction) == match (given.role, truth.role) {
+  claim (slip is some(:direction | :direction_and_bond)) == match (given.role, truth.role) {
     (:ancestor(a), :descendant(b))
       | (:descendant(a), :ancestor(b))
       | (:aunt(a), :niece(b))
@@ -68,6 +69,7 @@ pub proof fn other_slips_are_named_truly(given: Term, truth: Term) {
 
   // "The right pair of words" means that it would have been right for the question in reverse.
   claim if slip == :direction { given.names(truth.reversed()) }
+  claim if slip == :direction_and_bond { not given.names(truth.reversed()) }
 
   claim (slip == :generations) == match (given.role, truth.role) {
     (:ancestor(a), :ancestor(b))
