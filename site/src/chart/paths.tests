@@ -6,7 +6,8 @@ pub fn points_along(path: Str) -> List<Point> {
   var points = List<Point>()
   for command in path.replace(" L", ";").replace(" C", ";").replace("M", "").split(';') {
     numbers = command.trim().split(' ').list().map(word => word.to_float() else panic("a number"))
-    given = List.filled_by(numbers.size / 2, i => Point { x: numbers[2 * i], y: numbers[2 * i + 1] })
+    given =
+      List.filled_by(numbers.size / 2, i => Point { x: numbers[2 * i], y: numbers[2 * i + 1] })
     from = copy points.last() else given[0]
     controls = [from] + given
     length = controls.sum(each => (each.x - from.x).abs() + (each.y - from.y).abs())

@@ -2,16 +2,16 @@
 import ../kinship/terms { Role, Term }
 
 // `distance` says how far from the truth such an answer is, and `title` is for a heading.
-pub table Slip | distance: Int | title: Str {
-  bond         | 0             | "The count was right, but not the tie"
-  direction    | 1             | "Right pair of words, wrong way round"
-  direction_and_bond | 1 | "Wrong way round, and the tie went wrong too"
-  mixed_up     | 1             | "Degree and “removed” got mixed up"
-  degree       | 2             | "The degree went wrong"
-  removed      | 2             | "The “removed” went wrong"
-  generations  | 2             | "The generations were miscounted"
-  both_counts  | 3             | "The degree and the “removed” both went wrong"
-  kind         | 4             | "The two climbs got the wrong name"
+pub table Slip       | distance: Int | title: Str {
+  bond               | 0             | "The count was right, but not the tie"
+  direction          | 1             | "Right pair of words, wrong way round"
+  direction_and_bond | 1             | "Wrong way round, and the tie went wrong too"
+  mixed_up           | 1             | "Degree and “removed” got mixed up"
+  degree             | 2             | "The degree went wrong"
+  removed            | 2             | "The “removed” went wrong"
+  generations        | 2             | "The generations were miscounted"
+  both_counts        | 3             | "The degree and the “removed” both went wrong"
+  kind               | 4             | "The two climbs got the wrong name"
 }
 
 // Returns none for a right answer.

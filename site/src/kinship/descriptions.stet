@@ -17,7 +17,16 @@ fn Description.reversed(self) -> Description {
 // Such as "mother of Finn, Maya's first cousin".
 pub fn Description.words(self, family: Family) -> Text {
   (go_between, other) = (family.name(@go_between()), family.name(@second.other.person))
-  "{family.word_for(@first)} of {go_between}, {other}’s {family.word_for(@second)}"
+
+  // Without this left-to-right mark, two Arabic or Hebrew names would change places on the screen.
+  mark = if go_between.chars.any(is_right_to_left) { "\u{200e}" } else { "" }
+  "{family.word_for(@first)} of {go_between},{mark} {other}’s {family.word_for(@second)}"
+}
+
+// These are the blocks that Unicode keeps for such scripts.
+fn is_right_to_left(char: Char) -> Bool {
+  Int(char) is 0x590..=0x8ff | 0xfb1d..=0xfdff | 0xfe70..=0xfefc | 0x10800..=0x10fff
+    | 0x1e800..=0x1efff
 }
 
 // Such as "Gail is the mother of Finn, Maya's first cousin."

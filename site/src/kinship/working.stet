@@ -13,6 +13,17 @@ pub fn sentence(family: Family, tie: Tie) -> Text {
   "{family.name(tie.subject.person)} is {family.name(tie.other.person)}’s {family.word_for(tie)}."
 }
 
+// An in-law is a relative too, but their partner has no term.
+pub fn why_no_term(family: Family, one: Id, other: Id) -> Text {
+  is_in_laws_partner = [(one, other), (other, one)].any(((person, relative)) => {
+    family.tree.partners(person)
+      .any(partner => not ties.between(family.tree, partner, relative).is_empty())
+  })
+
+  relatives = if is_in_laws_partner { "relatives by descent" } else { "relatives" }
+  "By the links entered, they share no ancestor, and neither is the partner of one of the other’s {relatives}."
+}
+
 // Such as "Carmen is Rosa's mother."
 pub fn fact(family: Family, hop: Hop) -> Text {
   "{family.name(hop.to)} is {family.name(hop.from)}’s {noun(family, hop)}."

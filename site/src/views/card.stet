@@ -20,7 +20,14 @@ pub view Card(name: Str, at: Point, part: Part = :plain, caption: Str = "", ...g
     <title>
       if caption.is_empty() { {name} } else { "{name}: {caption}" }
     </title>
-    <rect class="backing" x={left} y={edge} width={card_width} height={card_height} rx={card_corner}/>
+    <rect
+      class="backing"
+      x={left}
+      y={edge}
+      width={card_width}
+      height={card_height}
+      rx={card_corner}
+    />
     <rect
       class="face"
       x={left + 2.0}

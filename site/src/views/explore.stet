@@ -76,9 +76,7 @@ pub view Explore(family: Family, subject: Id, other: Id, on.ask: (Id, Id)) {
         for description in @describer.describe(subject, other) key description.go_between() {
           <p class="description">{description.sentence(family)}</p>
         }
-        <p>
-          "By the links entered, they share no ancestor, and neither is the partner of one of the other’s relatives."
-        </p>
+        <p>{working.why_no_term(family, subject, other)}</p>
       }
     </section>
     <section class="stage">
