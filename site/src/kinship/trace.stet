@@ -1,6 +1,5 @@
 // A tie, taken one link at a time.
 import json { Json }
-import ./glossary
 import ./terms { Term }
 import ./ties { Side, Tie }
 import ./tree { Id, Link, Tree, each_step_of_a_line_is_a_link }
@@ -170,8 +169,7 @@ pub proof fn a_climb_settles_a_half_or_a_step(tree: Tree, tie: Tie, given: Term?
     }
   }
 
-  glossary.tops_are_parents(tree, tie)
-  ways = way_up(tie.subject) + way_up(tie.other)
+  // The parent whom half siblings share is the last link of each one's way up.
   if tie.term(tree).bond == :half {
     (one, two) = (way_up(tie.subject), way_up(tie.other))
     prove one[one.size - 1] == Hop {
@@ -182,16 +180,6 @@ pub proof fn a_climb_settles_a_half_or_a_step(tree: Tree, tie: Tie, given: Term?
 
     prove two[two.size - 1]
       == Hop { from: tie.other.line[tie.other.steps() - 1], way: :parent, to: tie.subject.top() }
-    prove hops[one.size - 1] == one[one.size - 1]
-    prove hops[ways.size - 1] == two[two.size - 1]
-    prove every hop: Hop {
-      if hops[ways.size..].has(hop) { hops.has(hop) }
-    }
-  } else {
-    own = ways.size + if tie.subject.top() != tie.other.top() { 1 } else { 0 }
-    prove every hop: Hop {
-      if hops[..own].has(hop) or hops[own..].has(hop) { hops.has(hop) }
-    }
   }
 }
 
