@@ -61,23 +61,11 @@ test "in any family, and any part of one, a line touches just the two whom it jo
   expect_true_lines(family.around([1, 2]))
 }
 
-type Few = Int where 1 <= it <= 9
-
 test "that holds however tangled the family is" (
-  links: List<(Few, Few)>,
-  couples: List<(Few, Few)>,
+  links: List<samples.Drawn>,
+  couples: List<samples.Drawn>,
 ) {
-  var family = Family()
-  for number in 1..=9 { _ = family.add_person("Person {number}", :neutral) }
-  for (child, parent) in links {
-    _ = family.add_parent(Link { child, parent }) catch _ {}
-  }
-
-  for (one, other) in couples {
-    _ = family.add_couple(one, other) catch _ {}
-  }
-
-  expect_true_lines(family)
+  expect_true_lines(samples.tangled(9, links, couples))
 }
 
 test "and in whatever order a file lists Cy's family" (seed: Int) {

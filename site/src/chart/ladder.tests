@@ -1,3 +1,4 @@
+import ../kinship/finders { first_tie, ties_of_person_1 }
 import ../kinship/invented { id, lindqvists }
 import ../kinship/samples
 import ../kinship/terms { Term }
@@ -5,13 +6,13 @@ import ../kinship/terms { Term }
 const half_sibling = Term { role: :sibling, bond: :half }
 
 fn ladder_for(subject: Str, other: Str, known: Size = 99) -> Ladder {
-  tie = ties.distinct(lindqvists.tree, id(subject), id(other))[0]
+  tie = first_tie(lindqvists, subject, other)
   of(lindqvists, tie, trace.of(lindqvists.tree, tie), known, known == 99)
 }
 
 // The ladder of someone who called them half siblings.
 fn climbing(subject: Str, other: Str, known: Size = 99) -> Ladder {
-  tie = ties.distinct(lindqvists.tree, id(subject), id(other))[0]
+  tie = first_tie(lindqvists, subject, other)
   of(lindqvists, tie, trace.climb_after(lindqvists.tree, tie, half_sibling), known, false)
 }
 
@@ -65,7 +66,7 @@ test "in any family, a ladder draws the links that were climbed, and any other l
   seed: Int,
 ) {
   family = samples.grown(seed)
-  for tie in family.ids().flat_map(other => ties.distinct(family.tree, 1, other)) {
+  for tie in ties_of_person_1(family) {
     whole = trace.of(family.tree, tie)
     hops = whole.hops()
     for known in 0..=hops.size {
@@ -94,7 +95,7 @@ test "in any family, a ladder gives away no parent that's still to be asked for,
   seed: Int,
 ) {
   family = samples.grown(seed)
-  for tie in family.ids().flat_map(other => ties.distinct(family.tree, 1, other)) {
+  for tie in ties_of_person_1(family) {
     whole = trace.climb_after(family.tree, tie, half_sibling)
     hops = whole.hops()
     for known in 0..=hops.size {
@@ -120,7 +121,7 @@ test "in any family, a ladder gives away no parent that's still to be asked for,
 
 test "in any family, a label is a true term for those whom it's beside" (seed: Int) {
   family = samples.grown(seed)
-  for tie in family.ids().flat_map(other => ties.distinct(family.tree, 1, other)) {
+  for tie in ties_of_person_1(family) {
     (shorter, longer) = (tie.shorter(), tie.longer())
     for i, label in labels(family, tie) {
       if label.text.ends_with("removed") { continue }

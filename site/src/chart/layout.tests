@@ -1,4 +1,5 @@
 import ../kinship/invented { lindqvists }
+import ../kinship/samples
 import ../kinship/tree { Link }
 
 fn row_of(layout: Layout, row: Int) -> Text {
@@ -41,30 +42,20 @@ test "a great-aunt's family goes to the outside, and not between the two sides" 
 
 expect of(Tree(), []) == Layout {}
 
-type Few = Int where 0 <= it < 9
-
 test "nobody overlaps, and parents are above their children" (
-  links: List<(Few, Few)>,
-  couples: List<(Few, Few)>,
+  links: List<samples.Drawn>,
+  couples: List<samples.Drawn>,
 ) {
-  var made = Tree()
-  for (child, parent) in links {
-    _ = made.add_link(Link { child, parent }) catch _ {}
-  }
-
-  for (one, other) in couples {
-    _ = made.add_couple(one, other) catch _ {}
-  }
-
-  layout = of(made, List.filled_by(9, id => id))
-  for link in made.links {
+  family = samples.tangled(9, links, couples)
+  layout = of(family.tree, family.ids())
+  for link in family.tree.links {
     expect layout.place(link.parent).row < layout.place(link.child).row
   }
 
-  for one in 0..9 {
+  for one in 1..=9 {
     place = layout.place(one)
     expect -0.001 < place.column < layout.columns - 0.999 and 0 <= place.row < layout.rows
-    for other in 0..one {
+    for other in 1..one {
       beside = layout.place(other)
       expect place.row != beside.row or (place.column - beside.column).abs() > 0.999
     }

@@ -1,10 +1,11 @@
+import ../kinship/finders { first_tie, ties_of_person_1 }
 import ../kinship/invented { id, lindqvists }
 import ../kinship/samples
 import ./round
 import ./slips
 
 fn advice_for(subject: Str, other: Str, role: Role) -> Text {
-  tie = ties.distinct(lindqvists.tree, id(subject), id(other))[0]
+  tie = first_tie(lindqvists, subject, other)
   slip = slips.in_answer(Term { role }, tie.term(lindqvists.tree)) else panic("it's wrong")
   on_miscount(lindqvists, tie, :wrong(Term { role }, slip))
 }
@@ -24,7 +25,7 @@ test "the advice quotes the answer" {
 }
 
 test "an answer that's the wrong way round isn't called the other's word if its tie is wrong too" {
-  tie = ties.distinct(lindqvists.tree, id("Kim"), id("Finn"))[0]
+  tie = first_tie(lindqvists, "Kim", "Finn")
   given = Term { role: :descendant(1), bond: :in_law }
   slip = slips.in_answer(given, tie.term(lindqvists.tree)) else panic("it's wrong")
   expect slip.title == "Wrong way round, and the tie went wrong too"
@@ -71,7 +72,7 @@ test "in any family, a climb says “other parent” just for those that come af
   seed: Int,
 ) {
   family = samples.grown(seed)
-  for tie in family.ids().flat_map(other => ties.distinct(family.tree, 1, other)) {
+  for tie in ties_of_person_1(family) {
     traced = trace.climb_after(family.tree, tie, Term { role: :sibling, bond: :half })
     (hops, lines) = (traced.hops(), traced.subject_hops.size + traced.other_hops.size)
     for at, hop in hops {

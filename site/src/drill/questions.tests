@@ -1,6 +1,5 @@
 import ../kinship/invented { id, lindqvists }
 import ../kinship/samples
-import ../kinship/tree { Link }
 
 fn pair_of(subject: Str, other: Str) -> Pair { Pair { subject: id(subject), other: id(other) } }
 
@@ -65,22 +64,11 @@ test "every link has a question through it, and choices of which one is right" {
   }
 }
 
-type Few = Int where 1 <= it <= 6
-
 test "any relationship that can be got wrong can be practiced" (
-  links: List<(Few, Few)>,
-  couples: List<(Few, Few)>,
+  links: List<samples.Drawn>,
+  couples: List<samples.Drawn>,
 ) {
-  var made = Family()
-  for name in ["A", "B", "C", "D", "E", "F"] { _ = made.add_person(name, :neutral) }
-  for (child, parent) in links {
-    _ = made.add_parent(Link { child, parent }) catch _ {}
-  }
-
-  for (one, other) in couples {
-    _ = made.add_couple(one, other) catch _ {}
-  }
-
+  made = samples.tangled(6, links, couples)
   for tie in ties.distinct(made.tree, 1, 2) {
     expect can_practice(made, progress.on_shape(tie.term(made.tree)))
   }

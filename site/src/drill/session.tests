@@ -1,3 +1,4 @@
+import ../kinship/finders { ties_of_person_1 }
 import ../kinship/invented { id, lindqvists }
 import ../chart/ladder
 import ../kinship/roster { Entry, Roster }
@@ -164,7 +165,7 @@ test "in any family, just what a family would say is accepted, and it mends the 
 ) {
   family = samples.grown(seed)
   var session = Session(family, seed)
-  found = family.ids().flat_map(other => ties.distinct(family.tree, 1, other))
+  found = ties_of_person_1(family)
   for focus in Set.of(found.map(tie => progress.on_shape(tie.term(family.tree)))) {
     session.practice(Spot { focus, origin: Pair { subject: 1, other: 1 } })
     opened = copy session.opened()
@@ -308,20 +309,6 @@ type Few = Int where 1 <= it <= 7
 type Small = Int where 0 <= it <= 3
 type Deed = answer_well | give_up | guess(Small, Small) | pick(Few) | next | practice
 
-fn tangled(links: [(Few, Few)], couples: [(Few, Few)]) -> Family {
-  var made = Family()
-  for name in ["A", "B", "C", "D", "E", "F", "G"] { _ = made.add_person(name, :neutral) }
-  for (child, parent) in links {
-    _ = made.add_parent(Link { child, parent }) catch _ {}
-  }
-
-  for (one, other) in couples {
-    _ = made.add_couple(one, other) catch _ {}
-  }
-
-  made
-}
-
 // Whatever is on screen can be worded and drawn, and the choices have just one right answer.
 fn Session.check_screen(self) {
   if @hop() is some(hop) {
@@ -338,11 +325,11 @@ fn Session.check_screen(self) {
 }
 
 test "any family can be drilled in any way" (
-  links: List<(Few, Few)>,
-  couples: List<(Few, Few)>,
+  links: List<samples.Drawn>,
+  couples: List<samples.Drawn>,
   deeds: List<Deed>,
 ) {
-  var session = Session(tangled(links, couples), deeds.size), scores = Progress {}
+  var session = Session(samples.tangled(7, links, couples), deeds.size), scores = Progress {}
   session.next([])
   for deed in deeds {
     match deed {

@@ -1,15 +1,16 @@
+import ./finders { id_in }
 import ./samples
 
 // Adds a relative with the links that start out ticked.
 fn add(edit made: Family, kind: Kind, to: Str, name: Str) {
-  person = made.named(to) else panic("they were added")
+  person = id_in(made, to)
   likely = suggested(made.tree, kind, person).filter(each => each.1).map(each => each.0)
   made =
     added(made, Addition { name, gender: :female, attachments: required(kind, person) + likely })
 }
 
 fn said(made: Family, subject: Str, other: Str) -> List<Text> {
-  made.words_for(made.named(subject) else -1, made.named(other) else -1)
+  made.words_for(id_in(made, subject), id_in(made, other))
 }
 
 fn with_a_mother() -> Family {

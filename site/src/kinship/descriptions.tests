@@ -1,8 +1,7 @@
+import ./finders { id_in }
 import ./invented { lindqvists }
 import ./roster { Entry, Roster }
 import ./samples
-
-fn id_in(family: Family, name: Str) -> Id { family.named(name) else panic("they're in the family") }
 
 fn said(family: Family, subject: Str, other: Str) -> List<Text> {
   found = Describer(family).describe(id_in(family, subject), id_in(family, other))

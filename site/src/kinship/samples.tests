@@ -38,6 +38,29 @@ pub fn grown(seed: Int) -> Family {
   made
 }
 
+// Two people, as a test draws them. Any number stands for someone in the family.
+pub type Drawn = (Int, Int)
+
+// People numbered from 1 to `size`, with each (child, parent) link and each couple that isn't
+// refused. These families are odder than grown ones, and shrink to the smallest that fails.
+pub fn tangled(size: Int, links: [Drawn], couples: [Drawn]) -> Family {
+  var made = Family()
+  for number in 1..=size { _ = made.add_person("Person {number}", :neutral) }
+  for (child, parent) in links.map(drawn => ids_for(drawn, size)) {
+    _ = made.add_parent(Link { child, parent }) catch _ {}
+  }
+
+  for (one, other) in couples.map(drawn => ids_for(drawn, size)) {
+    _ = made.add_couple(one, other) catch _ {}
+  }
+
+  made
+}
+
+fn ids_for(drawn: Drawn, size: Int) -> (Id, Id) {
+  (drawn.0.floor_mod(size) + 1, drawn.1.floor_mod(size) + 1)
+}
+
 // Eight generations of twelve, who all have both parents from the generation above.
 pub fn village() -> Family {
   var rng = random.new(1), made = Family(), above = List<Id>()

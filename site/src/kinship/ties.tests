@@ -115,8 +115,6 @@ test "a tie's length counts its parent links and its couple" {
   expect lengths(made, 'c', 'p') == [3]  // Sister-in-law
 }
 
-type Few = Int where 0 <= it < 7
-
 // The pairs of counts that are left when the two climb the raw links, each avoiding the people whom
 // either has passed. The subject climbs first, and then the other.
 fn counts_by_climbing(links: [Link], passed: [Id], at: Id, other: Id) -> List<(Int, Int)> {
@@ -138,20 +136,15 @@ fn climbs_to(links: [Link], avoided: [Id], from: Id, goal: Id) -> List<Int> {
     .flat_map(link => climbs_to(links, avoided, link.parent, goal).map(steps => steps + 1))
 }
 
-test "blood ties agree with plain climbing" (links: List<(Few, Few)>, couples: List<(Few, Few)>) {
-  var made = Tree()
-  for (child, parent) in links {
-    _ = made.add_link(Link { child, parent }) catch _ {}
-  }
-
-  for (one, other) in couples {
-    _ = made.add_couple(one, other) catch _ {}
-  }
-
-  for other in 1..4 {
-    found = between(made, 0, other).filter(tie => not tie.is_by_marriage())
+test "blood ties agree with plain climbing" (
+  links: List<samples.Drawn>,
+  couples: List<samples.Drawn>,
+) {
+  made = samples.tangled(7, links, couples).tree
+  for other in 2..=4 {
+    found = between(made, 1, other).filter(tie => not tie.is_by_marriage())
     counts = found.map(tie => (Int(tie.subject.steps()), Int(tie.other.steps())))
-    expect counts.sorted() == counts_by_climbing(made.links, [], 0, other).sorted()
+    expect counts.sorted() == counts_by_climbing(made.links, [], 1, other).sorted()
   }
 }
 

@@ -1,9 +1,10 @@
+import ./finders { first_tie, ties_of_person_1 }
 import ./invented { id, lindqvists }
 import ./samples
 import ./terms { Bond }
 
 fn traced(subject: Str, other: Str) -> Trace {
-  of(lindqvists.tree, ties.distinct(lindqvists.tree, id(subject), id(other))[0])
+  of(lindqvists.tree, first_tie(lindqvists, subject, other))
 }
 
 fn told(hops: [Hop]) -> List<Text> { hops.map(hop => "{hop.way.name} {lindqvists.name(hop.to)}") }
@@ -74,7 +75,7 @@ test "in any family, a climb asks for enough to tell the term from, and for noth
 
 test "in any family, a climb ends with just the parents that settle a half or a step" (seed: Int) {
   family = samples.grown(seed)
-  for tie in family.ids().flat_map(other => ties.distinct(family.tree, 1, other)) {
+  for tie in ties_of_person_1(family) {
     truth = tie.term(family.tree)
     is_through_siblings = truth.role is :sibling | :aunt(_) | :niece(_) | :cousin(_, _)
     for given in Bond.all.map(bond => some(Term { role: :sibling, bond })) + [none] {

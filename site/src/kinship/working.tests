@@ -1,8 +1,9 @@
+import ./finders { first_tie, ties_of_person_1 }
 import ./invented { id, lindqvists }
 import ./samples
 
 fn shown(subject: Str, other: Str) -> List<Text> {
-  tie = ties.distinct(lindqvists.tree, id(subject), id(other))[0]
+  tie = first_tie(lindqvists, subject, other)
   [sentence(lindqvists, tie)] + steps(lindqvists, tie).map(step => step.text.replace("\u{a0}", " "))
 }
 
@@ -39,7 +40,7 @@ test "in any family, the working says when it counts through half siblings, and 
   seed: Int,
 ) {
   family = samples.grown(seed)
-  for tie in family.ids().flat_map(other => ties.distinct(family.tree, 1, other)) {
+  for tie in ties_of_person_1(family) {
     working = steps(family, tie)
     is_half = tie.subject.below_top() is some(one)
       and tie.other.below_top() is some(other)
