@@ -22,7 +22,6 @@ test "every screen fits a phone, even with the longest names" {
   for button in ["I’m not sure", "I don’t remember", "Show me"] {
     tab.click(role(:button, button))
     expect not tab.overflows_horizontally(css("html"))
-    wait(1s)
   }
 }
 

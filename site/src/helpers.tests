@@ -1,8 +1,11 @@
-// Steps that several files of page tests take.
+// Families and steps that several files of page tests share. The drill's steps are in
+// views/drill_steps.tests.
 import json
-import test_tabs { BrowserTab, css, open_tab, role }
+import test_tabs { BrowserTab, css, open_tab, role, wait }
 import ./kinship/family { Family }
+import ./kinship/finders { id_in }
 import ./kinship/roster
+import ./kinship/tree { Link }
 
 // Ann and Bob aren't a couple, and only Ann is entered for Di.
 pub const anns_family = `
@@ -27,6 +30,17 @@ pub const flos_family = `
     {"name": "Ed", "gender": "male", "parents": ["Cy", "Gia"]}
   ]}
   `
+
+// Flo's family once everyone is coming, and Cy and Gia have a second son.
+pub fn flos_family_with_abe() -> Family {
+  var family = roster.read(flos_family).with_everyone_coming()
+  abe = family.add_person("Abe", :male)
+  for parent in ["Cy", "Gia"] {
+    family.add_parent(Link { child: abe, parent: id_in(family, parent) })
+  }
+
+  family
+}
 
 // Cy's partner, Zoe, is his niece Flo's cousin.
 pub const cys_marriage = `
@@ -84,33 +98,6 @@ pub fn open_file(tab: BrowserTab, text: Str) {
   tab.type(css("input[type=file]"), "family.json")
 }
 
-// The buttons that say what each of Flo's guests is to her.
-pub table for_flo(guest: Str) -> List<Text> {
-  "Bob" => ["father", "grandfather"]
-  "Cy"  => ["uncle"]
-  "Di"  => ["mother"]
-  "Ed"  => ["cousin"]
-  else  => panic("they aren't one of Flo's guests")
-}
-
-// The guest whom the roll call is asking about.
-pub fn called(tab: BrowserTab, me: Str = "Flo") -> Text {
-  expect tab.texts(css(".purpose")) == ["Roll call"]
-  heading(tab).strip_prefix("What is ")?.strip_suffix(" to {me}?") else panic("it's about me")
-}
-
-pub fn answer(tab: BrowserTab, buttons: [Text]) {
-  for label in buttons + ["Check"] { tab.click(role(:button, label)) }
-}
-
-// Flo's drill, once the roll call has found that she knows all four of her guests.
-pub fn flo_knowing_all() -> BrowserTab {
-  tab = open_with(roster.read(flos_family))
-  tab.click("Roll call")
-  for _ in 0..4 {
-    answer(tab, for_flo(called(tab)))
-    tab.click("Next question")
-  }
-
-  tab
-}
+// Lets the page finish what a step set going, such as a search, a scroll or a list that's opening,
+// so that it can be read or measured. A press needs no such wait.
+pub fn settle() { wait(1s) }

@@ -1,24 +1,21 @@
-import json
 import test_tabs { BrowserTab, css, open_tab, role, wait }
 import ../drill/advice
 import ../drill/progress { Pair, Progress, Spot }
-import ../helpers { anns_family, answer, flos_family, heading, open_file, open_with, press_all }
+import ../helpers { anns_family, flos_family, heading, open_file, open_with, press_all }
 import ../kinship/family { Family }
 import ../kinship/invented { lindqvists }
 import ../kinship/roster
 import ../kinship/samples
 import ../kinship/terms { Term }
-import ../kinship/ties
 import ../kinship/trace
-import ../kinship/words
+import ../kinship/finders { id_in }
+import ./drill_steps { answer_rightly, asking, climb, ladder_tags, practicing, score, with_spot }
 
 with test_tabs
 
 const whole_climb: List<Str> = ["Carmen", "Hugo", "Alma", "Nora", "June", "Pearl", "Otto"]
 const right_answer: List<Str> = ["cousin", "second", "once", "Check"]
 const swapped_answer: List<Str> = ["cousin", "twice", "Check"]
-
-fn score(tab: BrowserTab) -> List<Text> { tab.texts(css(".scoreboard dd")) }
 
 test "a right answer is scored, and shown on the ladder" {
   tab = open_tab("/")
@@ -178,20 +175,12 @@ test "the less obvious of two relationships is accepted, and the other is mentio
     == ["They’re related in more than one way, so “{also}” would be right too."]
 }
 
-// Opens a family with one spot to practice, which this many right answers have moved on.
-fn with_spot(own: Family, focus: Focus, streak: Int = 0) -> BrowserTab {
-  tab = open_with(own)
-  spots: List<Spot> = [Spot { focus, origin: Pair { subject: 1, other: 1 }, streak }]
-  tab.store(:local, "scores", "\{\"own\": {json.encode(Progress { spots })}}")
-  tab
-}
-
 test "a link's place on the practice list never names the person who's being asked for" {
   family = roster.read(
     `{"people": [{"name": "Al", "partners": ["Bo"]}, {"name": "Bo"}, {"name": "Cy", "parents": ["Al"]}]}`
   )
   focus = progress.on_link(trace.hops_from(family.tree, 1)[each(0, 1)])
-  tab = with_spot(family, focus, streak: each(0..3))
+  tab = with_spot(focus, own: family, streak: each(0..3))
   tab.click(css(".scoreboard li button"))
   if tab.is_visible("I’m not sure") { tab.click("I’m not sure") }
 
@@ -205,7 +194,6 @@ test "a link's place on the practice list never names the person who's being ask
       times_asked += 1
     }
 
-    wait(1s)
     tab.click("I don’t remember")
   }
 
@@ -213,7 +201,7 @@ test "a link's place on the practice list never names the person who's being ask
 }
 
 test "naming another of a pair's relationships is right, but doesn't mend the one in practice" {
-  tab = with_spot(roster.read(raised_by_gran), :shape(Term { role: :ancestor(2) }), streak: 2)
+  tab = with_spot(:shape(Term { role: :ancestor(2) }), own: roster.read(raised_by_gran), streak: 2)
   tab.click(css(".scoreboard li button"))
   is_about_gran = heading(tab) == "What is Gran to Cy?"
   press_all(tab, [if is_about_gran { "mother" } else { "daughter" }, "Check"])
@@ -253,40 +241,6 @@ test "the form reaches as far as the family's longest line" {
   expect tab.texts(css(".draft strong")) == ["5× great-grandparent"]
   press_all(tab, ["cousin", "sixth", "5 times"])
   expect tab.texts(css(".draft strong")) == ["sixth cousin 5 times removed"]
-}
-
-// Opens the drill on these two, as the practice of their shape. The family is the invented one,
-// unless another is given.
-fn practicing(subject: Str, other: Str, own: Family? = none) -> BrowserTab {
-  (family, slot) = if own is some(given) { (given, "own") } else { (lindqvists, "invented") }
-  [one, two] = [subject, other].map(name => family.named(name) else panic("they're in it"))
-    else panic("there are two")
-  focus = progress.on_shape(ties.distinct(family.tree, one, two)[0].term(family.tree))
-  spots: List<Spot> = [Spot { focus, origin: Pair { subject: 1, other: 1 } }]
-  tab = if own is none { open_tab("/") } else { open_with(family) }
-  tab.store(:local, "scores", "\{\"{slot}\": {json.encode(Progress { spots })}}")
-  for _ in 0..200 {
-    tab.click(css(".scoreboard li button"))
-    if heading(tab) == "What is {subject} to {other}?" { return tab }
-  }
-
-  panic("the practice never came to these two")
-}
-
-// The same question, with nothing on the practice list.
-fn asking(subject: Str, other: Str, own: Family? = none) -> BrowserTab {
-  tab = practicing(subject, other, own: own)
-  tab.store(:local, "scores", none)
-  tab
-}
-
-fn ladder_tags(tab: BrowserTab) -> List<Text> { tab.texts(css(".ladder .name")).sorted() }
-
-// Expects to be asked for this person's parent, and presses a button.
-fn climb(tab: BrowserTab, child: Str, button: Str, noun: Str = "parent") {
-  expect heading(tab) == "Which of these is {child}’s {noun}?"
-  wait(1s)
-  press_all(tab, [button])
 }
 
 // Calls Finn Lucy's brother, and gets all the rest right but for this answer about his mother.
@@ -336,7 +290,7 @@ fn asked_after(subject: Str, other: Str, buttons: [Str]) -> List<Text> {
   var asked = List<Text>()
   while tab.is_visible("I don’t remember") {
     sought = heading(tab).replace("Which of these is ", "").replace("?", "")
-    from = lindqvists.named(sought.cut_text("’s").0) else panic("they're in it")
+    from = id_in(lindqvists, sought.cut_text("’s").0)
     linked = if sought.ends_with("partner") {
       lindqvists.tree.partners(from)
     } else {
@@ -347,7 +301,6 @@ fn asked_after(subject: Str, other: Str, buttons: [Str]) -> List<Text> {
     name = tab.texts(css(".names button")).first_where(each => known.has(each))
       else panic("one is right")
     asked.push("{sought} {name}")
-    wait(1s)
     press_all(tab, [name])
   }
 
@@ -452,7 +405,6 @@ test "in any family of my own, the climb's picture has only what has been told, 
     names = tab.texts(css(".stage .name"))
     expect names.size >= 2 and names.all(name => name == "?" or told.contains("{name} "))
     expect tab.count(css(".stage :is(button, input)")) == 0
-    wait(1s)
     tab.click("I don’t remember")
   }
 }
@@ -480,9 +432,7 @@ test "“uncle” is still wrong for a half-uncle" {
 // Flo's family, with these people marked as not coming too.
 fn without(names: [Str]) -> Family {
   var family = roster.read(flos_family)
-  for name in names {
-    family.set_coming(family.named(name) else panic("they're in it"), false)
-  }
+  for name in names { family.set_coming(id_in(family, name), false) }
 
   family
 }
@@ -529,7 +479,6 @@ test "in my own family, a roll call question has no tree until its recount" {
   var button = "I’m not sure"
   while not tab.is_visible("Show me") {
     expect tab.count(css(".tree")) == 0 and tab.count(css(".stage :is(button, input)")) == 0
-    wait(1s)
     tab.click(button)
     button = "I don’t remember"
   }
@@ -541,22 +490,7 @@ test "in my own family, a roll call question has no tree until its recount" {
 // Answers whatever is asked rightly, and returns "r" if it was a review, or else "o".
 fn finish_question(tab: BrowserTab) -> Text {
   kind = if tab.has_text(css(".exercise"), "Practice: ") { "r" } else { "o" }
-  family = roster.read(flos_family)
-  (subject, other) = heading(tab).replace("What is ", "").replace("?", "").cut_text(" to ")
-  [one, two] = [subject, other else ""].map(name => family.named(name) else panic("they're in it"))
-    else panic("there are two")
-  role = ties.distinct(family.tree, one, two)[0].term(family.tree).role
-  gender = family.person(one).gender
-  buttons: List<Text> = match role {
-    :cousin(_, _) => ["cousin"]
-    :ancestor(2) => [gender.parent, "grand{gender.parent}"]
-    :descendant(2) => [gender.child, "grand{gender.child}"]
-    else => [words.for_role(role, gender)]
-  }
-
-  wait(1s)
-  answer(tab, buttons)
-  expect heading(tab) == "That’s right!"
+  answer_rightly(tab, roster.read(flos_family))
   kind
 }
 

@@ -2,10 +2,11 @@ import json
 import random
 import test_tabs { BrowserTab, css, open_tab, role, wait }
 import ../helpers {
-  add, flos_family, heading, open_file, open_with, press_all, select, start_family,
+  add, flos_family, heading, open_file, open_with, press_all, select, settle, start_family,
 }
 import ../kinship/family { Family }
 import ../kinship/roster
+import ./drill_steps { score }
 
 with test_tabs
 
@@ -30,6 +31,15 @@ test "a family is entered a relative at a time, and the terms follow" {
   expect heading(tab) == "Lou is Ada’s uncle."
   tab.click("Invented")
   expect heading(tab) == "Eli is Maya’s third cousin."
+}
+
+test "a sibling has both parents, even if they aren't a couple" {
+  tab = open_with(roster.read(flos_family))
+  tab.click("My family")
+  select(tab, "Ed")
+  add(tab, "sibling", "Abe", "he")
+  select(tab, "Abe")
+  expect links(tab) == ["Cy father", "Gia mother"]
 }
 
 test "unticking a parent makes a half sibling" {
@@ -70,7 +80,7 @@ const ed_is_taken = "Ed is in the family already, and will be linked. For a diff
 
 // Expects the whole warning to be in the window and in the dialog, with no suggestions over it.
 fn expect_warning(tab: BrowserTab, width: Int, height: Int) {
-  wait(1s)
+  settle()
   expect tab.texts(css("dialog .alert")) == [ed_is_taken]
   (warning, frame) = (tab.bounding_box(css("dialog .alert")), tab.bounding_box(css("dialog")))
   expect max(frame.x, 0.0) <= warning.x and warning.x + warning.width <= F64(width)
@@ -204,12 +214,12 @@ test "the drill follows the family, and keeps a score for each" {
   press_all(tab, ["I’m not sure", "I don’t remember", "partner", "Check"])
   expect tab.texts(css(".spot")) == ["Ada’s partner"]
   tab.click("Invented")
-  expect heading(tab) == "What is Rosa to Ben?" and tab.texts(css(".scoreboard dd"))[0] == "0 of 0"
+  expect heading(tab) == "What is Rosa to Ben?" and score(tab)[0] == "0 of 0"
 
   tab.click("My family")
   tab.click("Unlink Bo")
   tab.click("Drill")
-  expect tab.texts(css(".scoreboard dd"))[0] == "0 of 1" and tab.count(css(".spot")) == 0
+  expect score(tab)[0] == "0 of 1" and tab.count(css(".spot")) == 0
 }
 
 test "a link that has been taken out of the family doesn't come back for review" {

@@ -1,9 +1,10 @@
 import test_tabs { BrowserTab, css, open_tab, wait }
 import ../helpers {
-  add, flo_knowing_all, flos_family, heading, open_file, open_with, press_all, select,
+  add, flos_family, flos_family_with_abe, heading, open_file, open_with, press_all, select, settle,
 }
 import ../kinship/roster { Entry, Roster }
 import ../kinship/samples
+import ./drill_steps { flo_knowing_all, switch_roll_call_until }
 
 with test_tabs
 
@@ -147,13 +148,13 @@ test "saying who's coming keeps the list, its search, the focus and the place on
   (whose, term) = each(("Ma", "child"), ("Kid 0", "sibling"))
   tab.type("Whose list", whose)
   tab.type(css("input[type=search]"), "Kid 1")
-  wait(1s)
+  settle()
   box = "Kid 19 is coming"
   tab.focus(box)
-  wait(1s)
+  settle()
   before = tab.bounding_box(box)
   tab.click(box)
-  wait(1s)
+  settle()
   expect not tab.is_checked(box) and tab.is_focused(box) and tab.bounding_box(box) == before
   expect row(tab, "Kid 19")[1] == term and tab.value(css("input[type=search]")) == "Kid 1"
 }
@@ -161,11 +162,7 @@ test "saying who's coming keeps the list, its search, the focus and the place on
 test "my list has each guest's standing, and can be narrowed and printed" {
   set_time_limit(120s)
   tab = flo_knowing_all()
-  tab.click("Roll call")
-  while heading(tab) != "What is Flo to Cy?" {
-    for _ in 0..2 { tab.click("Roll call") }
-  }
-
+  switch_roll_call_until(tab, "What is Flo to Cy?")
   press_all(tab, ["daughter", "Check"])
   tab.reload()
   tab.click("Who’s who")
@@ -200,13 +197,13 @@ test "a row that leaves a narrowed list makes way for the next, and the rest all
   tab.click("Who’s who")
   tab.click("Guests not yet known")
   tab.scroll_by(css("html"), 0.0, 2000.0)
-  wait(1s)
+  settle()
   name = listed(tab).first_where(each => tab.bounding_box("{each} is coming").y > 300.0)
     else panic("some are in view")
   next = listed(tab)[(listed(tab).find(name) else 0) + 1]
   before = tab.bounding_box("{name} is coming")
   tab.click("{name} is coming")
-  wait(1s)
+  settle()
   expect (tab.bounding_box("{next} is coming").y - before.y).abs() < 2.0
   expect tab.is_focused("{next} is coming")
   expect not tab.overflows_horizontally(css("html"))
@@ -235,7 +232,7 @@ test "the search finds a description, with either kind of apostrophe" {
     ("mother of Finn, Maya's first cousin", "Gail"),
   )
   tab.type(css("input[type=search]"), search)
-  wait(1s)
+  settle()
   expect listed(tab).join(" and ") == found
 }
 
@@ -252,17 +249,6 @@ test "anyone's list has descriptions, wherever there's a go-between" {
   expect row(tab, "Asha") == ["Asha", "no word for it", "", "", "coming"]
 }
 
-// Flo's editor, once everyone is coming, and Cy and Gia have a second son.
-fn flo_with_two_cousins() -> BrowserTab {
-  tab = open_with(roster.read(flos_family))
-  tab.click("Who’s who")
-  tab.click("Ann is coming")
-  tab.click("My family")
-  select(tab, "Ed")
-  add(tab, "sibling", "Abe", "he")
-  tab
-}
-
 // Reads Gia's row in Flo's list, and goes back to edit someone.
 fn gia_then_edit(tab: BrowserTab, name: Str) -> Text {
   tab.click("Who’s who")
@@ -273,7 +259,7 @@ fn gia_then_edit(tab: BrowserTab, name: Str) -> Text {
 }
 
 test "a description follows its go-between's name, and not an adoption or who's coming" {
-  tab = flo_with_two_cousins()
+  tab = open_with(flos_family_with_abe())
   expect gia_then_edit(tab, "Abe") == "mother of Abe, Flo’s first cousin"
   tab.click("Adoptive link with Gia")
   tab.click("Who’s who")
@@ -288,7 +274,8 @@ test "a description follows its go-between's name, and not an adoption or who's 
 }
 
 test "a description gives way to a term, and goes with the last go-between" {
-  tab = flo_with_two_cousins()
+  tab = open_with(flos_family_with_abe())
+  tab.click("My family")
   select(tab, "Cy")
   add(tab, "partner", "Gia", "she")
   expect gia_then_edit(tab, "Cy") == "aunt by marriage"
@@ -322,10 +309,10 @@ test "a row far down a list of 300 has its descriptions, in a search and on pape
   wanted =
     "partner of Kin 73, Partner 74’s sibling-in-law; sibling-in-law of Kin 74, Partner 74’s partner"
   tab.type(css("input[type=search]"), "Kin 73")
-  wait(1s)
+  settle()
   expect row(tab, "Partner 73")[1] == wanted
   tab.type(css("input[type=search]"), "")
-  wait(1s)
+  settle()
   tab.set_printing(true)
   expect listed(tab).size == 300 and row(tab, "Partner 73")[1] == wanted
 }

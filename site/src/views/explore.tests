@@ -1,5 +1,5 @@
 import test_tabs { BrowserTab, css, open_tab, wait }
-import ../helpers { add, anns_family, flos_family, heading, open_file, open_with, select }
+import ../helpers { add, anns_family, flos_family, heading, open_file, open_with, select, settle }
 import ../kinship/roster
 import ../kinship/samples
 
@@ -256,7 +256,7 @@ test "on a phone, the tree opens close up and follows whoever is looked up" {
   tab.click("Look up")
   for name in ["Tess", "Finn"] {
     tab.type("Who", name)
-    wait(1s)
+    settle()
     tag = tab.bounding_box("Pick {name}")
     expect tag.width > 55.0 and 0.0 < tag.x < 390.0 - tag.width
   }

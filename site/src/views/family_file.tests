@@ -1,5 +1,6 @@
 import test_tabs { BrowserTab, css, open_tab }
 import ../helpers { add, heading, open_file, press_all, start_family }
+import ./drill_steps { score }
 
 with test_tabs
 
@@ -49,7 +50,7 @@ test "opening a file asks first, clears the score, and can be undone" {
   tab.click("Undo")
   expect captions(tab) == ["partner"]
   tab.click("Drill")
-  expect tab.texts(css(".scoreboard dd"))[0] == "0 of 0"
+  expect score(tab)[0] == "0 of 0"
 }
 
 test "a link that was missed in a file's family isn't held against the one that Undo brings back" {

@@ -1,12 +1,10 @@
-import test_tabs { BrowserTab, css, open_tab, role, wait }
-import ../drill/answers
-import ../helpers {
-  add, answer, called, flo_knowing_all, flos_family, for_flo, heading, open_file, open_with,
-  press_all, select,
-}
+import test_tabs { BrowserTab, css, open_tab }
+import ../helpers { add, flos_family, heading, open_file, open_with, press_all, select }
 import ../kinship/invented { id, lindqvists }
 import ../kinship/roster
-import ../kinship/ties
+import ./drill_steps {
+  answer, answer_rightly, called, flo_knowing_all, score, switch_roll_call_until,
+}
 
 with test_tabs
 
@@ -20,23 +18,6 @@ fn expect_tally(tab: BrowserTab, known: Int, guests: Int) {
   expect tab.screen().contains("ready") == (known == guests)
 }
 
-fn score(tab: BrowserTab) -> Text { tab.texts(css(".scoreboard dd"))[0] }
-
-// Presses each row's button that leads to what this guest is to Maya.
-fn answer_for_maya(tab: BrowserTab, guest: Str) {
-  truth = ties.distinct(lindqvists.tree, id(guest), id("Maya"))[0].term(lindqvists.tree)
-  for at, row in answers.rows(truth, lindqvists.person(id(guest)).gender, 5) {
-    choice = row.choices.first_where(each => each.term == truth) else panic("it's on offer")
-    tab.click(
-      css(
-        ".choices:nth-of-type({at + 1}) button:nth-child({(row.choices.find(choice) else 0) + 1})"
-      )
-    )
-  }
-
-  tab.click("Check")
-}
-
 test "the roll call asks about each of Maya's guests once, and only then is she ready" {
   set_time_limit(120s)
   tab = open_tab("/")
@@ -47,7 +28,7 @@ test "the roll call asks about each of Maya's guests once, and only then is she 
   for count in 1..=27 {
     guest = called(tab, me: "Maya")
     expect asked.add(id(guest)) and tab.count(css(".tree")) == 1
-    answer_for_maya(tab, guest)
+    answer_rightly(tab, lindqvists)
     expect_tally(tab, count, 27)
     if count == 10 { tab.reload() } else { tab.click("Next question") }
   }
@@ -64,14 +45,30 @@ test "being described makes Gail no guest" {
   expect not tab.screen().contains("mother of")
 }
 
-// Flo's drill, with the switch pressed until the roll call starts with Ed.
-fn calling_ed() -> BrowserTab {
-  tab = open_with(roster.read(flos_family))
+test "Flo's guests are her grandfather, her uncle, her mother and her cousin" {
+  family = roster.read(flos_family)
+  tab = open_with(family)
   tab.click("Roll call")
-  while called(tab) != "Ed" {
-    for _ in 0..2 { tab.click("Roll call") }
+  var verdicts = List<Text>()
+  for _ in 0..4 {
+    answer_rightly(tab, family)
+    verdicts.append(tab.texts(css(".answer")))
+    tab.click("Next question")
   }
 
+  expect verdicts.sorted() == [
+    "Bob is Flo’s grandfather.",
+    "Cy is Flo’s uncle.",
+    "Di is Flo’s mother.",
+    "Ed is Flo’s first cousin.",
+  ]
+}
+
+// Flo's drill, with a roll call that starts with Ed.
+fn calling_ed() -> BrowserTab {
+  tab = open_with(roster.read(flos_family))
+  switch_roll_call_until(tab, "What is Ed to Flo?")
+  expect called(tab) == "Ed"
   tab
 }
 
@@ -83,7 +80,7 @@ fn answer_next(tab: BrowserTab) -> Text {
   }
 
   guest = called(tab)
-  answer(tab, for_flo(guest))
+  answer_rightly(tab, roster.read(flos_family))
   guest
 }
 
@@ -106,16 +103,12 @@ test "a guest who was missed waits for the others, and needs two right answers i
 test "a wrong answer outside the roll call counts at once, either way round" {
   set_time_limit(120s)
   tab = flo_knowing_all()
-  tab.click("Roll call")
-  while heading(tab) != "What is Flo to Cy?" {
-    for _ in 0..2 { tab.click("Roll call") }
-  }
-
+  switch_roll_call_until(tab, "What is Flo to Cy?")
   expect_tally(tab, 4, 4)
   answer(tab, ["daughter"])
   tab.reload()
   expect_tally(tab, 3, 4)
-  expect score(tab) == "4 of 4"
+  expect score(tab)[0] == "4 of 4"
   tab.click("Roll call")
   expect called(tab) == "Cy"
 }
@@ -218,10 +211,13 @@ test "with no guests or no “me”, the drill says what's missing, and not that
 }
 
 test "two tabs add to the same roll call" {
-  one = open_with(roster.read(flos_family))
+  family = roster.read(flos_family)
+  one = open_with(family)
   one.click("Roll call")
-  answer(one, for_flo(called(one)))
+  first = called(one)
+  answer_rightly(one, family)
   other = open_tab("/")
-  answer(other, for_flo(called(other)))
+  expect called(other) != first
+  answer_rightly(other, family)
   for tab in [one, other] { expect_tally(tab, 2, 4) }
 }

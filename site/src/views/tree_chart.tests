@@ -1,8 +1,9 @@
 import test_tabs { BrowserTab, css, open_tab }
 import ../chart/drawing { Point }
 import ../chart/paths
-import ../helpers { cys_marriage, flos_family, open_file, open_with }
-import ../kinship/roster
+import ../helpers { cys_marriage, flos_family_with_abe, open_file, open_with }
+import ../kinship/finders { id_in }
+import ../kinship/tree { Link }
 
 with test_tabs
 
@@ -46,10 +47,12 @@ test "after a marriage across generations, no screen's tree has a line behind so
 }
 
 test "the dotted line from Flo's adoptive grandparents goes round Di" {
-  adopted = `"parents": ["Di"], "adoptive_parents": ["Ann", "Bob"]`
-  abe = `{"name": "Abe", "parents": ["Cy", "Gia"]}, {"name": "Ed"`
-  tab = open_with(
-    roster.read(flos_family.replace(`"parents": ["Di"]`, adopted).replace(`{"name": "Ed"`, abe))
-  )
+  var family = flos_family_with_abe()
+  for name in ["Ann", "Bob"] {
+    link = Link { child: id_in(family, "Flo"), parent: id_in(family, name) }
+    family.add_parent(link, is_adoptive: true)
+  }
+
+  tab = open_with(family)
   expect tab.count(css(".tree .adoptive")) == 2 and run_over(tab) == []
 }
