@@ -58,6 +58,15 @@ pub const cys_marriage = `
   ]}
   `
 
+// Cy's grandmother has adopted her, so Cy is related to each of the others in two ways.
+pub const raised_by_gran = `
+  {"me": "Cy", "people": [
+    {"name": "Gran", "gender": "female"},
+    {"name": "Bea", "gender": "female", "parents": ["Gran"]},
+    {"name": "Cy", "gender": "female", "parents": ["Bea"], "adoptive_parents": ["Gran"]}
+  ]}
+  `
+
 // Presses each of these buttons in turn.
 pub fn press_all(tab: BrowserTab, labels: [Str]) {
   for label in labels { tab.click(role(:button, label)) }

@@ -9,6 +9,11 @@ import ../kinship/finders { first_tie, id_in }
 import ../kinship/invented { lindqvists }
 import ../kinship/roster
 
+// The buttons for a first visit's first question, "What is Rosa to Ben?"
+pub const whole_climb: List<Str> = ["Carmen", "Hugo", "Alma", "Nora", "June", "Pearl", "Otto"]
+pub const right_answer: List<Str> = ["cousin", "second", "once", "Check"]
+pub const swapped_answer: List<Str> = ["cousin", "twice", "Check"]
+
 // The right answers out of those asked, the right answers in a row, and the spots mended.
 pub fn score(tab: BrowserTab) -> List<Text> { tab.texts(css(".scoreboard dd")) }
 
