@@ -3,7 +3,7 @@ import test_tabs { BrowserTab, css, open_tab, role }
 import ../helpers { heading, press_all }
 import ../kinship/finders { id_in }
 import ../kinship/invented { lindqvists }
-import ./drill_steps { asking, climb, ladder_tags }
+import ./drill_steps { answer, asking, climb, ladder_tags }
 
 with test_tabs
 
@@ -131,4 +131,14 @@ test "a plain relationship's climb asks for every parent only after “half” o
     "Theo’s other parent June",
     "Nora’s other parent Sam",
   ]
+}
+
+test "a “half” that's first said at the recount is the counting, and no more links are asked for" {
+  tab = asking("Ben", "Maya")
+  tab.click("I’m not sure")
+  climb(tab, "Ben", "Nora")
+  climb(tab, "Maya", "Dev")
+  answer(tab, ["brother", "half"])
+  expect heading(tab) == "The count was right, but not the tie"
+  expect tab.texts(css(".spot")) == ["Pairs like Ben and Maya"]
 }

@@ -27,6 +27,15 @@ test "a question outlasts a look at another screen, and the score outlasts a rel
   expect heading(tab) == "That’s right!"
 }
 
+test "a question that's left halfway isn't scored, and adds nothing to practice" {
+  tab = open_tab("/")
+  press_all(tab, swapped_answer + ["I don’t remember"])
+  expect tab.is_visible("Here’s one to learn. Carmen is Rosa’s mother.")
+  tab.reload()
+  expect score(tab) == ["0 of 0", "0", "0"] and tab.count(css(".spot")) == 0
+  expect heading(tab) == "What is Rosa to Ben?"
+}
+
 test "two tabs add to the same score" {
   (one, other) = (open_tab("/"), open_tab("/"))
   press_all(one, right_answer[..3])

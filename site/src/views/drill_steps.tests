@@ -3,7 +3,7 @@ import json
 import test_tabs { BrowserTab, css, open_tab, role }
 import ../drill/answers
 import ../drill/progress { Focus, Pair, Progress, Spot }
-import ../helpers { flos_family, heading, open_with, press_all }
+import ../helpers { flos_family, flos_family_with_abe, heading, open_with, press_all }
 import ../kinship/family { Family }
 import ../kinship/finders { first_tie, id_in }
 import ../kinship/invented { lindqvists }
@@ -73,6 +73,19 @@ pub fn climb(tab: BrowserTab, child: Str, button: Str, noun: Str = "parent") {
 }
 
 pub fn ladder_tags(tab: BrowserTab) -> List<Text> { tab.texts(css(".ladder .name")).sorted() }
+
+// Flo's drill at the verdict, after she called Ed a second cousin and then got all the rest right.
+pub fn flo_having_miscounted_ed() -> BrowserTab {
+  tab = asking("Ed", "Flo", own: flos_family_with_abe())
+  answer(tab, ["cousin", "second"])
+  for (child, parent) in [("Ed", "Cy"), ("Cy", "Ann"), ("Flo", "Di"), ("Di", "Bob")] {
+    climb(tab, child, parent)
+  }
+
+  answer(tab, ["cousin"])
+  expect tab.texts(css(".spot")) == ["Pairs like Ed and Flo"]
+  tab
+}
 
 // The guest whom the roll call is asking about.
 pub fn called(tab: BrowserTab, me: Str = "Flo") -> Text {

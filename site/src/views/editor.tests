@@ -2,7 +2,8 @@ import json
 import random
 import test_tabs { BrowserTab, css, open_tab, role, wait }
 import ../helpers {
-  add, flos_family, heading, open_file, open_with, press_all, select, settle, start_family,
+  add, flos_family, flos_family_with_abe, heading, open_file, open_with, press_all, select, settle,
+  start_family,
 }
 import ../kinship/family { Family }
 import ../kinship/roster
@@ -74,6 +75,19 @@ test "mistakes are explained, and add nothing" {
   expect tab.is_visible("There’s already a Mom. Add a last name or a nickname to tell them apart.")
   expect tab.value("Name") == "Ada"
   expect tags(tab) == ["Ada", "Mom"]
+}
+
+test "the form refuses a name of over 40 characters, and a fifth parent" {
+  tab = open_with(flos_family_with_abe())
+  tab.click("My family")
+  add(tab, "parent", "a".repeat(41), "they")
+  expect tab.texts(role(:alert)) == ["A name can have up to 40 characters."]
+  tab.click("Cancel")
+  for name in ["Hal", "Ivy", "Jo", "Kit"] { add(tab, "parent", name, "they") }
+  expect tab.texts(role(:alert)) == ["Someone can have up to 4 parents."]
+  tab.click("Cancel")
+  expect links(tab) == ["Di mother", "Hal parent", "Ivy parent", "Jo parent"]
+  expect tags(tab) == ["Ann", "Bob", "Cy", "Di", "Flo", "Gia", "Ed", "Abe", "Hal", "Ivy", "Jo"]
 }
 
 const ed_is_taken = "Ed is in the family already, and will be linked. For a different Ed, add a last name or a nickname."

@@ -48,6 +48,27 @@ test "the list can be for anyone, and leads to a lookup" {
   expect heading(tab) == "Omar is Finn’s stepbrother."
 }
 
+test "a lookup and the list outlast saying who's coming, but not another edit" {
+  tab = open_with(flos_family_with_abe())
+  tab.click("Who’s who")
+  tab.type("Whose list", "Ed")
+  tab.click("Look up Di")
+  expect heading(tab) == "Di is Ed’s aunt."
+  tab.click("Who’s who")
+  tab.click("Gia is coming")
+  expect row(tab, "Gia") == ["Gia", "mother", "son", "", "not coming"]
+  tab.click("Look up")
+  expect heading(tab) == "Di is Ed’s aunt."
+
+  tab.click("My family")
+  select(tab, "Gia")
+  tab.click("they")
+  tab.click("Look up")
+  expect heading(tab) == "Ed is Flo’s first cousin."
+  tab.click("Who’s who")
+  expect row(tab, "Di")[1] == "mother" and not tab.is_visible("Look up Flo")
+}
+
 test "the printed list has every row, and none of the controls" {
   tab = open_tab("/")
   tab.click("Who’s who")

@@ -2,6 +2,7 @@ import test_tabs { BrowserTab, css, open_tab, wait }
 import ../helpers { add, anns_family, flos_family, heading, open_file, open_with, select, settle }
 import ../kinship/roster
 import ../kinship/samples
+import ./drill_steps { ladder_tags }
 
 with test_tabs
 
@@ -67,6 +68,12 @@ fn look_up(tab: BrowserTab, subject: Str, other: Str) -> Text {
   tab.type("To whom", other)
   tab.type("Who", subject)
   heading(tab)
+}
+
+test "a stepmother's picture leaves out the child's other parent" {
+  tab = open_tab("/")
+  expect look_up(tab, "Kim", "Finn") == "Kim is Finn’s stepmother."
+  expect ladder_tags(tab) == ["Finn", "Kim", "Theo"]
 }
 
 const why_no_word = "By the links entered, they share no ancestor, and neither is the partner of one of the other’s relatives."

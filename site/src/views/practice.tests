@@ -1,12 +1,15 @@
 // How the drill lists a weak spot, practices it and mends it.
-import test_tabs { css, open_tab, role }
+import test_tabs { BrowserTab, css, open_tab, role }
 import ../drill/advice
 import ../drill/progress
 import ../helpers { heading, press_all, raised_by_gran }
 import ../kinship/roster
 import ../kinship/terms { Term }
 import ../kinship/trace
-import ./drill_steps { right_answer, score, swapped_answer, whole_climb, with_spot }
+import ./drill_steps {
+  answer, asking, climb, flo_having_miscounted_ed, right_answer, score, swapped_answer, whole_climb,
+  with_spot,
+}
 
 with test_tabs
 
@@ -89,4 +92,51 @@ test "naming another of a pair's relationships is right, but doesn't mend the on
   press_all(tab, buttons + ["Check"])
   expect tab.texts(css(".finding")) == ["That makes three, so this shape is mended."]
   expect score(tab) == ["2 of 2", "2", "1"]
+}
+
+// Al and Cy aren't a couple, and Di is Bo's stepmother.
+const bos_family = `
+  {"people": [
+    {"name": "Al", "gender": "male", "partners": ["Di"]},
+    {"name": "Bo", "gender": "male", "parents": ["Al", "Cy"]},
+    {"name": "Cy", "gender": "female"},
+    {"name": "Di", "gender": "female"}
+  ]}
+  `
+
+test "a stepchild's other parent is practiced without the stepparent" {
+  tab = asking("Di", "Bo", own: roster.read(bos_family))
+  answer(tab, ["mother"])
+  climb(tab, "Di", "Al", noun: "partner")
+  climb(tab, "Bo", "Al")
+  climb(tab, "Bo", "I don’t remember", noun: "other parent")
+  answer(tab, ["mother", "step"])
+  expect tab.texts(css(".spot")) == ["Bo’s parent"]
+
+  tab.click("Practice that link")
+  climb(tab, "Bo", "Cy")
+  tab.click("Keep practicing")
+  climb(tab, "Cy", "Bo", noun: "child")
+  tab.click("Keep practicing")
+  expect heading(tab) == "What is Cy to Bo?"
+  answer(tab, ["mother"])
+  expect tab.is_visible("That makes three, so this link is mended.")
+  expect tab.count(css(".spot")) == 0
+}
+
+// Presses these buttons in My family, and returns the practice list that's left.
+fn spots_after(tab: BrowserTab, labels: [Str]) -> List<Text> {
+  tab.click("My family")
+  press_all(tab, labels)
+  tab.click("Drill")
+  tab.texts(css(".spot"))
+}
+
+test "a shape outlasts its pair while others have it, and Undo brings back its name" {
+  tab = flo_having_miscounted_ed()
+  expect spots_after(tab, ["Pick Ed", "Remove Ed"]) == ["A shape from before"]
+  tab.click("Practice: A shape from before")
+  expect heading(tab) is "What is Abe to Flo?" | "What is Flo to Abe?"
+  expect spots_after(tab, ["Pick Abe", "Remove Abe"]) == []
+  expect spots_after(tab, ["Undo", "Undo"]) == ["Pairs like Ed and Flo"]
 }

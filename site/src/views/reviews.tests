@@ -1,8 +1,8 @@
 // When a weak spot comes back unasked.
 import test_tabs { BrowserTab, css }
-import ../helpers { flos_family, press_all }
+import ../helpers { flos_family, flos_family_with_abe, press_all }
 import ../kinship/roster
-import ./drill_steps { answer_rightly, asking, climb }
+import ./drill_steps { answer_rightly, asking, climb, flo_having_miscounted_ed }
 
 with test_tabs
 
@@ -65,4 +65,19 @@ test "with an edit after every question, every third is still a review" {
   }
 
   expect kinds == "ooroor"
+}
+
+test "a visit's second question is a review, which comes again just after the switch cuts it short" {
+  family = flos_family_with_abe()
+  tab = flo_having_miscounted_ed()
+  tab.reload()
+  expect tab.count(css(".purpose")) == 0
+  answer_rightly(tab, family)
+  tab.click("Next question")
+  expect tab.texts(css(".purpose")) == ["Practice: a shape that tripped you up"]
+  tab.click("Roll call")
+  expect tab.texts(css(".purpose")) == ["Roll call"]
+  answer_rightly(tab, family)
+  tab.click("Next question")
+  expect tab.texts(css(".purpose")) == ["Practice: a shape that tripped you up"]
 }

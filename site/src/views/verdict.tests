@@ -1,7 +1,9 @@
 import test_tabs { css, open_tab }
 import ../helpers { anns_family, heading, open_file, press_all, raised_by_gran }
 import ../kinship/roster
-import ./drill_steps { asking, practicing, right_answer, score, swapped_answer, whole_climb }
+import ./drill_steps {
+  answer, asking, ladder_tags, practicing, right_answer, score, swapped_answer, whole_climb,
+}
 
 with test_tabs
 
@@ -71,4 +73,15 @@ test "“uncle” is still wrong for a half-uncle" {
   tab = asking("Cy", "Ed", own: roster.read(anns_family))
   press_all(tab, ["uncle", "Check"])
   expect heading(tab) == "Which of these is Cy’s parent?"
+}
+
+test "a right answer's picture has the other parents of half siblings, but not a stepchild's" {
+  step = asking("Kim", "Finn")
+  answer(step, ["mother", "step"])
+  expect heading(step) == "That’s right!" and ladder_tags(step) == ["Finn", "Kim", "Theo"]
+
+  half = asking("Finn", "Lucy")
+  answer(half, ["brother", "half"])
+  expect heading(half) == "That’s right!"
+  expect ladder_tags(half) == ["Finn", "Gail", "Kim", "Lucy", "Theo"]
 }
