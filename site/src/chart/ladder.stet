@@ -36,28 +36,22 @@ pub data Ladder {
   crown_width: F64? = none,
 }
 
-// The ladder after `known` hops of the `whole` trace, with a blank tag for the next. The labels
-// give away the term.
-pub fn of(family: Family, tie: Tie, whole: Trace, known: Size, has_labels: Bool) -> Ladder {
-  shown = whole.up_to(known)
+// The ladder after `known` hops of the `whole` trace, with a blank tag for the next, or else with
+// all of them. The labels give away the term.
+pub fn of(family: Family, tie: Tie, whole: Trace, known: Size?, has_labels: Bool) -> Ladder {
+  count = known else whole.hops().size
+  (shown, drawn) = (whole.up_to(count), whole.up_to(count + 1))
   is_married = tie.subject.is_by_marriage() or tie.other.is_by_marriage()
   var ladder = Ladder {
     half_width: reach + room_outside + if is_married { beside } else { 0.0 },
     rows: max(tie.subject.steps(), tie.other.steps()) + 1,
   }
 
-  ladder.add_line(tie, shown, whole.subject_hops, known, is_subjects: true)
-  ladder.add_line(tie, shown, whole.other_hops, known - whole.subject_hops.size, is_subjects: false)
+  ladder.add_line(tie, shown, drawn, is_subjects: true)
+  ladder.add_line(tie, shown, drawn, is_subjects: false)
   if not shown.shared.is_empty() { ladder.add_crown(shown) }
-  past_the_top = known - whole.subject_hops.size - whole.other_hops.size
-  ladder.add_other_parents(tie, shown, whole.subject_extra_hops, past_the_top, is_subjects: true)
-  ladder.add_other_parents(
-    tie,
-    shown,
-    whole.other_extra_hops,
-    past_the_top - whole.subject_extra_hops.size,
-    is_subjects: false,
-  )
+  ladder.add_other_parents(tie, shown, drawn, is_subjects: true)
+  ladder.add_other_parents(tie, shown, drawn, is_subjects: false)
   if has_labels { ladder.labels = labels(family, tie) }
   ladder
 }
@@ -70,25 +64,18 @@ fn point_on(tie: Tie, shown: Trace, sign: F64, row: Int) -> Point {
   Point { x: if is_in_middle { 0.0 } else { sign * reach }, y: F64(row) * step_height }
 }
 
-fn Ladder.add_line(
-  edit self,
-  tie: Tie,
-  shown: Trace,
-  hops: [Hop],
-  known: Int,
-  is_subjects: Bool = true,
-) {
+// `drawn` is what's `shown`, and the hop that's being asked for.
+fn Ladder.add_line(edit self, tie: Tie, shown: Trace, drawn: Trace, is_subjects: Bool = true) {
   side = if is_subjects { tie.subject } else { tie.other }
   sign = if is_subjects { -1.0 } else { 1.0 }
   var row: Int = side.steps()
   var at = point_on(tie, shown, sign, row)
   if side.is_by_marriage() { at = at.moved(sign * (beside + 16.0), 0.0) }
   @add_stop(shown, at, side.person)
-  for i, hop in hops {
-    if i > known { return }
+  for i, hop in drawn.line_of(is_subjects) {
     if hop.way == :parent { row -= 1 }
     crosses_over = hop.way == :partner and not side.is_by_marriage()
-    is_known = i < known
+    is_known = i < shown.line_of(is_subjects).size
 
     // The other line's top is already drawn, so a rail to it would give the answer away.
     if crosses_over and not is_known { return }
@@ -109,24 +96,21 @@ fn Ladder.add_other_parents(
   edit self,
   tie: Tie,
   shown: Trace,
-  hops: [Hop],
-  known: Int,
+  drawn: Trace,
   is_subjects: Bool = true,
 ) {
   sign = if is_subjects { -1.0 } else { 1.0 }
   child = point_on(tie, shown, sign, 1)
   var out = reach
     + beside * if shown.shared.is_empty() { 1.0 } else { F64(shown.shared.size - 1) / 2.0 }
-  for i, hop in hops {
-    if i > known { return }
-
+  for i, hop in drawn.other_parents_of(is_subjects) {
     // The child's own line already leads to everyone in the crown.
     if shown.shared.has(hop.to) { continue }
-    is_known = i < known
+    is_known = i < shown.other_parents_of(is_subjects).size
     var parent = Point { x: sign * out, y: 0.0 }
     if is_known
-        and @stops.first_where(stop => stop.person == hop.to and stop.at.y == 0.0) is some(drawn) {
-      parent = drawn.at
+        and @stops.first_where(stop => stop.person == hop.to and stop.at.y == 0.0) is some(placed) {
+      parent = placed.at
     } else {
       @add_stop(shown, parent, if is_known { hop.to } else { none })
       @half_width = max(@half_width, out + room_outside)

@@ -5,15 +5,15 @@ import ../kinship/terms { Term }
 
 const half_sibling = Term { role: :sibling, bond: :half }
 
-fn ladder_for(subject: Str, other: Str, known: Size = 99) -> Ladder {
+fn ladder_for(subject: Str, other: Str, known: Size? = none) -> Ladder {
   tie = first_tie(lindqvists, subject, other)
-  of(lindqvists, tie, trace.of(lindqvists.tree, tie), known, known == 99)
+  of(lindqvists, tie, trace.for_practice(lindqvists.tree, tie), known, known is none)
 }
 
 // The ladder of someone who called them half siblings.
-fn climbing(subject: Str, other: Str, known: Size = 99) -> Ladder {
+fn climbing(subject: Str, other: Str, known: Size? = none) -> Ladder {
   tie = first_tie(lindqvists, subject, other)
-  of(lindqvists, tie, trace.climb_after(lindqvists.tree, tie, half_sibling), known, false)
+  of(lindqvists, tie, trace.for_asking(lindqvists.tree, tie, half_sibling), known, false)
 }
 
 // Each tag's name and row, from left to right.
@@ -67,7 +67,7 @@ test "in any family, a ladder draws the links that were climbed, and any other l
 ) {
   family = samples.grown(seed)
   for tie in ties_of_person_1(family) {
-    whole = trace.of(family.tree, tie)
+    whole = trace.for_practice(family.tree, tie)
     hops = whole.hops()
     for known in 0..=hops.size {
       ladder = of(family, tie, whole, known, false)
@@ -96,7 +96,7 @@ test "in any family, a ladder gives away no parent that's still to be asked for,
 ) {
   family = samples.grown(seed)
   for tie in ties_of_person_1(family) {
-    whole = trace.climb_after(family.tree, tie, half_sibling)
+    whole = trace.for_asking(family.tree, tie, half_sibling)
     hops = whole.hops()
     for known in 0..=hops.size {
       ladder = of(family, tie, whole, known, false)

@@ -73,7 +73,7 @@ test "in any family, a climb says “other parent” just for those that come af
 ) {
   family = samples.grown(seed)
   for tie in ties_of_person_1(family) {
-    traced = trace.climb_after(family.tree, tie, Term { role: :sibling, bond: :half })
+    traced = trace.for_asking(family.tree, tie, Term { role: :sibling, bond: :half })
     (hops, lines) = (traced.hops(), traced.subject_hops.size + traced.other_hops.size)
     for at, hop in hops {
       noun = if at < lines { hop.way.name } else { "other parent" }

@@ -101,7 +101,8 @@ pub fn practices(tree: Tree, tie: Tie, focus: Focus) -> Bool {
 
   match focus {
     :shape(term) => tie.term(tree) == term or tie.term(tree) == term.reversed()
-    :link(hop) => trace.of(tree, tie).hops().any(asked => asked == hop or asked == hop.reversed())
+    :link(hop) =>
+      trace.for_practice(tree, tie).hops().any(asked => asked == hop or asked == hop.reversed())
   }
 }
 
@@ -184,7 +185,7 @@ pub fn through(family: Family, hop: Hop, recent: [Pair], edit rng: Rng) -> Pair 
 
 fn runs_through(tree: Tree, pair: Pair, hop: Hop) -> Bool {
   tie = ties.distinct(tree, pair.subject, pair.other).first() else return false
-  hops = trace.of(tree, tie).hops()
+  hops = trace.for_practice(tree, tie).hops()
   hops.size > 1 and (hops.has(hop) or hops.has(hop.reversed()))
 }
 

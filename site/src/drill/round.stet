@@ -112,12 +112,12 @@ pub fn Round.answer(edit self, tree: Tree, given: Term?) {
   // An answer is judged by the tie that it came nearest to.
   claim @tie == old @tie or (given is some(term) and not is_nearest(tree, old @tie, term))
   claim if old @stage == :asking and given is some(term) { is_nearest(tree, @tie, term) }
-  claim if old @stage == :asking { @hops == trace.climb_after(tree, @tie, given).hops() }
+  claim if old @stage == :asking { @hops == trace.for_asking(tree, @tie, given).hops() }
 
   if @stage != :asking { return }
   if given is some(term) { @tie = nearest(tree, @tie, term) }
   @first_answer = given
-  @hops = trace.climb_after(tree, @tie, given).hops()
+  @hops = trace.for_asking(tree, @tie, given).hops()
   @stage = if @accepts(tree, given) { :right } else { :climbing }
 }
 
@@ -153,7 +153,11 @@ spec fn is_nearest(tree: Tree, chosen: Tie, given: Term) -> Bool {
 
 // All that the round's pictures will have shown by its end.
 pub fn Round.lines(self, tree: Tree) -> Trace {
-  if @stage == :right { trace.of(tree, @tie) } else { trace.climb_after(tree, @tie, @first_answer) }
+  if @stage == :right {
+    trace.for_practice(tree, @tie)
+  } else {
+    trace.for_asking(tree, @tie, @first_answer)
+  }
 }
 
 // The link that's being asked for.

@@ -159,7 +159,9 @@ pub fn Session.practice(edit self, spot: Spot) {
     match @exercise {
       :link(quiz) => quiz == Quiz { hop } or quiz == Quiz { hop: hop.reversed() }
       :relation(played) => played.stage == :asking
-        and trace.of(tree, played.tie).hops().any(asked => asked == hop or asked == hop.reversed())
+        and trace.for_practice(tree, played.tie)
+          .hops()
+          .any(asked => asked == hop or asked == hop.reversed())
       :nothing => false
     }
   }
@@ -333,7 +335,7 @@ pub fn Session.outcome(self) -> Outcome? {
     played.first_answer_names(named)
       and (result?.practiced == focus) == match focus {
         :shape(term) => named == term or named == term.reversed()
-        :link(hop) => trace.of(@family.tree, played.tie)
+        :link(hop) => trace.for_practice(@family.tree, played.tie)
           .hops()
           .any(asked => asked == hop or asked == hop.reversed())
       }

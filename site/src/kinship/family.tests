@@ -52,7 +52,7 @@ test "the part of a family that's drawn for a question has all of that pair's ti
   for other in 2..=15 {
     found = ties.distinct(family.tree, 1, other)
     if found.is_empty() { continue }
-    hops = found.flat_map(tie => trace.of(family.tree, tie).hops())
+    hops = found.flat_map(tie => trace.for_practice(family.tree, tie).hops())
     part = family.around(hops.flat_map(hop => [hop.from, hop.to]))
     expect hops.all(hop => hop.holds(part.tree))
     expect part.words_for(1, other) == family.words_for(1, other)

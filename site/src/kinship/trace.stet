@@ -2,7 +2,7 @@
 import json { Json }
 import ./terms { Term }
 import ./ties { Side, Tie }
-import ./tree { Id, Link, Tree, each_step_of_a_line_is_a_link }
+import ./tree { Id, Link, Tree, each_step_of_a_line_is_a_link, nobody_is_on_a_line_twice }
 
 pub type Way is Json = parent | child | partner
 
@@ -61,10 +61,51 @@ pub data Trace {
   shared: List<Id> = [],
 }
 
-pub fn of(tree: Tree, tie: Tie) -> Trace {
+// The links that a relationship runs through, which are the ones that it gives practice of. Look up
+// and a right answer show these too.
+pub fn for_practice(tree: Tree, tie: Tie) -> Trace {
   claim result.subject == tie.subject.person and result.other == tie.other.person
   claim if ties.is_tie(tree, tie.subject.person, tie.other.person, tie) {
     is_climb_of(tree, tie, result.hops())
+  }
+
+  var traced = lines_of(tree, tie)
+  if tie.term(tree).bond == :half { traced.add_other_parents(tree, tie) }
+  traced
+}
+
+// The links that the climb asks for, after this first answer.
+pub fn for_asking(tree: Tree, tie: Tie, given: Term?) -> Trace {
+  claim if ties.is_tie(tree, tie.subject.person, tie.other.person, tie)
+      and result.hops() returns hops {
+    is_climb_after(tree, tie, given, hops)
+  }
+
+  var traced = lines_of(tree, tie)
+  if has_a_bond_to_settle(tree, tie, given) { traced.add_other_parents(tree, tie) }
+  traced
+}
+
+// Whether a "half" or a "step" is true, or was said of two who are related through plain siblings.
+fn has_a_bond_to_settle(tree: Tree, tie: Tie, given: Term?) -> Bool {
+  match tie.term(tree).bond {
+    :half | :step => true
+    :full => tie.shorter().steps() > 0 and given?.bond is some(:half | :step)
+    :in_law => false
+  }
+}
+
+// The two ways up, with no other parents.
+fn lines_of(tree: Tree, tie: Tie) -> Trace {
+  claim result.subject == tie.subject.person and result.other == tie.other.person
+  claim result.subject_extra_hops.is_empty() and result.other_extra_hops.is_empty()
+  claim if ties.is_tie(tree, tie.subject.person, tie.other.person, tie) {
+    lines = result.subject_hops + result.other_hops
+    if tie.term(tree).bond == :half {
+      lines == way_up(tie.subject) + way_up(tie.other)
+    } else {
+      is_climb_of(tree, tie, lines)
+    }
   }
 
   prove if ties.is_tie(tree, tie.subject.person, tie.other.person, tie) {
@@ -83,52 +124,44 @@ pub fn of(tree: Tree, tie: Tie) -> Trace {
     other_hops[other_hops.size - 1].to = second
   }
 
-  subject_hops = hops_up(tie.subject)
-  (subject_extra_hops, other_extra_hops) = half_hops(tree, tie)
   Trace {
     subject: tie.subject.person,
     other: tie.other.person,
-    subject_hops,
+    subject_hops: hops_up(tie.subject),
     other_hops,
-    subject_extra_hops,
-    other_extra_hops,
     shared,
   }
 }
 
-// What to ask of someone who gave this first answer.
-pub fn climb_after(tree: Tree, tie: Tie, given: Term?) -> Trace {
-  claim if ties.is_tie(tree, tie.subject.person, tie.other.person, tie)
-      and result.hops() returns hops {
-    is_climb_after(tree, tie, given, hops)
-  }
-
-  var climb = of(tree, tie)
-  asked = climb.hops()
-  if needs_every_parent(tree, tie, given) {
-    climb.subject_extra_hops = unasked_parents(tree, tie.subject, asked)
-    climb.other_extra_hops = unasked_parents(tree, tie.other, asked)
-  }
-
-  climb
+fn Trace.add_other_parents(edit self, tree: Tree, tie: Tie) {
+  lines = @subject_hops + @other_hops
+  @subject_extra_hops = other_parents(tree, tie.subject, lines)
+  @other_extra_hops = other_parents(tree, tie.other, lines)
+  proof the_other_parents_end_a_half_climb(tree, tie, @subject_extra_hops, @other_extra_hops)
 }
 
-// A half relationship isn't among these, since its own trace has every parent.
-fn needs_every_parent(tree: Tree, tie: Tie, given: Term?) -> Bool {
+// The hops from the child at the top of this side to each parent whom the lines leave out.
+fn other_parents(tree: Tree, side: Side, lines: [Hop]) -> List<Hop> {
+  claim are_left_out(tree, side, lines, result)
+
+  from = side.below_top() else return []
+  tree.parents(from).map(to => Hop { from, way: :parent, to }).filter(hop => not lines.has(hop))
+}
+
+spec fn are_left_out(tree: Tree, side: Side, lines: [Hop], hops: [Hop]) -> Bool {
+  every hop: Hop {
+    hops.has(hop) == (goes_to_a_parent(tree, side, hop) and not lines.has(hop))
+  }
+}
+
+// Whether the climb goes on past the tie's own links. A half relationship's doesn't, since its own
+// have every parent.
+spec fn needs_every_parent(tree: Tree, tie: Tie, given: Term?) -> Bool {
   match tie.term(tree).bond {
     :step => true
     :full => tie.shorter().steps() > 0 and given?.bond is some(:half | :step)
     :half | :in_law => false
   }
-}
-
-fn unasked_parents(tree: Tree, side: Side, asked: [Hop]) -> List<Hop> {
-  claim every hop: Hop {
-    result.has(hop) == (goes_to_a_parent(tree, side, hop) and not asked.has(hop))
-  }
-
-  from = side.below_top() else return []
-  tree.parents(from).map(to => Hop { from, way: :parent, to }).filter(hop => not asked.has(hop))
 }
 
 // Whether it goes from the child at the top of this line to one of their parents.
@@ -241,6 +274,43 @@ proof fn the_way_up_was_entered(tree: Tree, side: Side) {
   }
 }
 
+// The only parent of half siblings that their lines reach is the one whom they share.
+proof fn the_other_parents_end_a_half_climb(tree: Tree, tie: Tie, subjects: [Hop], others: [Hop]) {
+  ways = way_up(tie.subject) + way_up(tie.other)
+  applies = ties.is_tie(tree, tie.subject.person, tie.other.person, tie)
+    and tie.term(tree).bond == :half
+    and are_left_out(tree, tie.subject, ways, subjects)
+    and are_left_out(tree, tie.other, ways, others)
+  claim if applies { is_climb_of(tree, tie, ways + subjects + others) }
+
+  if applies {
+    the_way_up_was_entered(tree, tie.subject)
+    the_way_up_was_entered(tree, tie.other)
+    prove every hop: Hop {
+      if goes_to_a_parent(tree, tie.subject, hop) or goes_to_a_parent(tree, tie.other, hop) {
+        ways.has(hop) == (hop.to == tie.subject.top())
+      }
+    } by {
+      a_way_up_has_one_parent_at_the_top(tree, tie.subject, hop)
+      a_way_up_has_one_parent_at_the_top(tree, tie.other, hop)
+    }
+
+    prove go_to_the_other_parents(tree, tie, subjects + others)
+  }
+}
+
+proof fn a_way_up_has_one_parent_at_the_top(tree: Tree, side: Side, hop: Hop) {
+  require ties.is_side_of(tree, side.person, side)
+  claim if goes_to_a_parent(tree, side, hop) { way_up(side).has(hop) == (hop.to == side.top()) }
+
+  if side.steps() > 0 {
+    nobody_is_on_a_line_twice(tree, side.line[0], side.line, side.steps() - 1)
+    way = way_up(side)
+    prove way[way.size - 1]
+      == Hop { from: side.line[side.steps() - 1], way: :parent, to: side.top() }
+  }
+}
+
 fn hops_up(side: Side) -> List<Hop> {
   claim result == way_up(side)
 
@@ -254,23 +324,6 @@ fn hops_up(side: Side) -> List<Hop> {
   }
 
   hops
-}
-
-// The subject's side, and then the other's.
-fn half_hops(tree: Tree, tie: Tie) -> (List<Hop>, List<Hop>) {
-  claim if tie.term(tree).bond == :half {
-    go_to_the_other_parents(tree, tie, result.0 + result.1)
-  } else {
-    result.0.is_empty() and result.1.is_empty()
-  }
-
-  if tie.term(tree).bond != :half { return ([], []) }
-  (to_other_parents(tree, tie.subject), to_other_parents(tree, tie.other))
-}
-
-fn to_other_parents(tree: Tree, side: Side) -> List<Hop> {
-  from = side.line[side.steps() - 1]
-  tree.parents(from).filter(to => to != side.top()).map(to => Hop { from, way: :parent, to })
 }
 
 // The subject climbs first, and other parents come after both lines.
@@ -296,6 +349,14 @@ pub fn Trace.up_to(self, count: Size) -> Trace {
 }
 
 fn first(count: Int, hops: [Hop]) -> List<Hop> { hops[..count.clamp(0, hops.size)] }
+
+pub fn Trace.line_of(self, is_subjects: Bool) -> [Hop] {
+  if is_subjects { @subject_hops } else { @other_hops }
+}
+
+pub fn Trace.other_parents_of(self, is_subjects: Bool) -> [Hop] {
+  if is_subjects { @subject_extra_hops } else { @other_extra_hops }
+}
 
 pub fn Trace.on_subjects_side(self) -> List<Hop> { @subject_hops + @subject_extra_hops }
 

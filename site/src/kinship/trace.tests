@@ -4,7 +4,7 @@ import ./samples
 import ./terms { Bond }
 
 fn traced(subject: Str, other: Str) -> Trace {
-  of(lindqvists.tree, first_tie(lindqvists, subject, other))
+  for_practice(lindqvists.tree, first_tie(lindqvists, subject, other))
 }
 
 fn told(hops: [Hop]) -> List<Text> { hops.map(hop => "{hop.way.name} {lindqvists.name(hop.to)}") }
@@ -37,7 +37,7 @@ test "every hop of every trace was entered" {
   subject = each(1..=32)
   for other in lindqvists.ids() {
     for tie in ties.distinct(lindqvists.tree, subject, other) {
-      hops = of(lindqvists.tree, tie).hops()
+      hops = for_practice(lindqvists.tree, tie).hops()
       expect hops.size > 0
       expect hops.all(hop => hop.holds(lindqvists.tree) and hop.reversed().holds(lindqvists.tree))
     }
@@ -66,7 +66,7 @@ test "in any family, a climb asks for enough to tell the term from, and for noth
   family = samples.grown(seed)
   for one in family.ids() {
     for tie in family.ids().flat_map(other => ties.distinct(family.tree, one, other)) {
-      whole = of(family.tree, tie)
+      whole = for_practice(family.tree, tie)
       expect ties.is_true(known_from(tie, whole), one, whole.other, tie.term(family.tree))
       expect Set.of(whole.hops()).keys() == whole.hops()
     }
@@ -80,7 +80,7 @@ test "in any family, a climb ends with just the parents that settle a half or a 
     is_through_siblings = truth.role is :sibling | :aunt(_) | :niece(_) | :cousin(_, _)
     for given in Bond.all.map(bond => some(Term { role: :sibling, bond })) + [none] {
       says_so = given?.bond is some(:half | :step)
-      var expected = of(family.tree, tie).hops()
+      var expected = for_practice(family.tree, tie).hops()
       if truth.bond == :step or (truth.bond == :full and is_through_siblings and says_so) {
         for line in [tie.subject.line, tie.other.line] {
           from = line.get(line.size - 2) else continue
@@ -91,7 +91,7 @@ test "in any family, a climb ends with just the parents that settle a half or a 
         }
       }
 
-      expect climb_after(family.tree, tie, given).hops() == expected
+      expect for_asking(family.tree, tie, given).hops() == expected
     }
   }
 }

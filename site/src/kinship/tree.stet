@@ -269,6 +269,16 @@ pub proof fn nobody_is_their_own_ancestor(tree: Tree, person: Id, line: [Id], st
   }
 }
 
+pub proof fn nobody_is_on_a_line_twice(tree: Tree, person: Id, line: [Id], at: Int) {
+  require tree.is_line_from(person, line) and 0 <= at < line.size
+  claim every below in 0..at { line[below] != line[at] }
+
+  if at > 0 {
+    nobody_is_their_own_ancestor(tree, person, line, at)
+    nobody_is_on_a_line_twice(tree, line[1], line[1..], at - 1)
+  }
+}
+
 // Where someone first appears as a parent.
 spec fn seniority(tree: Tree, person: Id) -> Int {
   tree.links.find_where(link => link.parent == person) else tree.links.size

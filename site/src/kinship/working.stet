@@ -75,7 +75,7 @@ fn climb(family: Family, tie: Tie) -> Text {
 }
 
 fn adoption_steps(family: Family, tie: Tie) -> List<Step> {
-  links = trace.of(family.tree, tie).hops().filter_map(hop => hop.link())
+  links = trace.for_practice(family.tree, tie).hops().filter_map(hop => hop.link())
   links.filter(link => family.is_adoptive(link)).map(link => Step {
     title: "Adoption",
     text: "{family.name(link.parent)} adopted {family.name(link.child)}, and that counts in full.",

@@ -28,7 +28,7 @@ pub view RoundStage(family: Family, played: Round) {
   live drawn = part_to_draw(
     family,
     ties.distinct(family.tree, played.subject, played.other)
-      .flat_map(tie => trace.of(family.tree, tie).hops()),
+      .flat_map(tie => trace.for_practice(family.tree, tie).hops()),
   )
   live lines = played.lines(family.tree)
   live known: Size = if played.is_over() { played.hops.size } else { played.climbed }

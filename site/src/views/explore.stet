@@ -17,7 +17,7 @@ pub view Explore(family: Family, subject: Id, other: Id, on.ask: (Id, Id)) {
   live found = ties.distinct(family.tree, subject, other)
   live labels = way_labels(family, @found)
   live tie = copy @found.get(@chosen) else @found.first()
-  live lit = @tie.map(each => trace.of(family.tree, each)) else Trace { subject, other }
+  live lit = @tie.map(each => trace.for_practice(family.tree, each)) else Trace { subject, other }
   live captions = family.captions(other)
   live describer = Describer(family)
 

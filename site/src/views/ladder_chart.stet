@@ -13,7 +13,7 @@ pub view LadderChart(
   family: Family,
   tie: Tie,
   lines: Trace,
-  known: Size = 1000,
+  known: Size? = none,
   has_labels: Bool = true,
 ) {
   live shape = ladder.of(family, tie, lines, known, has_labels)
