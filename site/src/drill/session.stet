@@ -10,16 +10,9 @@ import ./questions
 import ./roll { Reply }
 import ./round { Round }
 import ./shapes
+import ./turns { Cause, Ended, Turn, Turns }
 
 const pairs_remembered = 12
-
-// Every third question goes back to a weak spot, if there is one.
-const review_every = 3
-
-// A question's place among those three. The review's is 0.
-pub type Turn = Int where 0 <= it < review_every
-
-pub const last_turn = review_every - 1
 
 // A question about one link by itself. `was_right` is none until it's answered.
 pub data Quiz { hop: Hop, was_right: Bool? = none }
@@ -35,7 +28,7 @@ pub type Session {
   pub readonly exercise: Exercise = :nothing,
   // This goes up with each exercise.
   pub readonly number: Int = 0,
-  turn: Turn,
+  turns: Turns,
   // The weak spot that the exercise is for, if any.
   pub readonly focus: Focus? = none,
   pub readonly is_roll_call: Bool = false,
@@ -53,56 +46,75 @@ pub type Session {
     }
   }
 
-pub fn Session.new(family: Family, seed: Int, turn: Turn = 0) -> Session {
-  Session { family, turn, rng: random.new(seed) }
+pub fn Session.new(family: Family, seed: Int, due: Turn = :first) -> Session {
+  Session { family, turns: Turns(due), rng: random.new(seed) }
 }
 
 // Goes on with another family, or with this one after an edit.
 pub fn Session.change_family(edit self, take family: Family) {
-  // This takes no turn, and a question that it cuts short leaves its own to the next.
-  claim @next_turn() == if old @outcome() is none { old @turn } else { old @next_turn() }
+  claim @turns.due == if old @outcome() is none { old @turns.current } else { old @turns.due }
 
-  turn = if @outcome() is none { (@turn + last_turn) % review_every } else { @turn }
+  @pass_turn(:family_change)
   @start(:nothing)
-  @turn = turn
   @family = family
   @recent.clear()
 }
 
 // Moves on to a new question or a review. `called` is the guest whom the roll call has come to.
 pub fn Session.next(edit self, spots: [Spot], called: Id? = none) {
-  claim @number == old @number + 1 and @turn == (old @turn + 1) % 3
-  claim @focus == if @turn == 0 { spots.first()?.focus } else { none }
+  claim @number == old @number + 1 and @has_turn(old @turns.due)
+  claim @focus == if @turns.current == :review { spots.first()?.focus } else { none }
   claim if @focus is none { @asks_new(called) } else { not @is_roll_call }
 
-  if @next_turn() == 0 and spots.first() is some(spot) { return @practice(spot) }
-  @ask_new(called)
+  @pass_turn(:next_question)
+  if @turns.current == :review and spots.first() is some(spot) { return @start_practice(spot) }
+  @start_new(called)
 }
 
-// Starts a new question at once. If that takes a review's turn, or cuts one short, the review comes
-// just after it.
+// Starts a new question at once.
 pub fn Session.interrupt(edit self, called: Id?) {
   claim @focus is none and @asks_new(called) and @number > old @number
-  claim @turn == if old @turn == 2 or old @is_in_review() { 2 } else { old @turn + 1 }
+  claim if old @turns.due == :review or old @is_in_review() {
+    @has_turn(:second) and @turns.due == :review
+  } else {
+    @has_turn(old @turns.due)
+  }
 
-  is_review_owed = @next_turn() == 0 or @is_in_review()
-  @ask_new(called)
-  if is_review_owed { @turn = last_turn }
+  @pass_turn(:interruption)
+  @start_new(called)
 }
 
-fn Session.next_turn(self) -> Turn { (@turn + 1) % review_every }
+// Moves on to a question about these two.
+pub fn Session.ask(edit self, pair: Pair) {
+  @pass_turn(:next_question)
+  @start_about(pair)
+}
+
+// Nothing else moves the turns.
+fn Session.pass_turn(edit self, cause: Cause) { @turns = @turns.after(cause, @how_it_ended()) }
+
+fn Session.how_it_ended(self) -> Ended {
+  if @outcome() is not none { return :finished }
+  if @turns.current == :review and @focus is not none { :unfinished_review } else { :unfinished }
+}
 
 // Whether a review is up, and hasn't been finished.
-fn Session.is_in_review(self) -> Bool { @turn == 0 and @focus is not none and @outcome() is none }
+spec fn Session.is_in_review(self) -> Bool {
+  @turns.current == :review and @focus is not none and @outcome() is none
+}
+
+spec fn Session.has_turn(self, turn: Turn) -> Bool {
+  @turns.current == turn and @turns.due == turn.following()
+}
 
 // Half of the ordinary questions are about the family's "me".
-fn Session.ask_new(edit self, called: Id?) {
+fn Session.start_new(edit self, called: Id?) {
   if called is some(guest) and @family.me is some(me) {
-    @ask(Pair { subject: guest, other: me })
+    @start_about(Pair { subject: guest, other: me })
     @is_roll_call = true
   } else {
     anchor = if @rng.chance(0.5) { @family.me } else { none }
-    @ask(questions.fresh(@family, anchor, @recent, edit @rng))
+    @start_about(questions.fresh(@family, anchor, @recent, edit @rng))
   }
 }
 
@@ -124,13 +136,13 @@ spec fn Session.asks_new(self, called: Id?) -> Bool {
   }
 }
 
-// A link is asked for from each end, and then inside a whole question.
+// Practices a spot now, whether or not a review is due.
 pub fn Session.practice(edit self, spot: Spot) {
   spec tree = old @family.tree
   claim @focus == spot.focus and not @is_roll_call and identical(@family, old @family)
 
   // It takes over the turn of a review that it cuts short.
-  claim @turn == if old @is_in_review() { 0 } else { old @next_turn() }
+  claim @has_turn(if old @is_in_review() { :review } else { old @turns.due })
 
   // A shape's question has that shape, and there is one if the shape is listed for practice.
   claim if spot.focus is :shape(term) {
@@ -166,28 +178,32 @@ pub fn Session.practice(edit self, spot: Spot) {
     }
   }
 
-  was_in_review = @is_in_review()
+  @pass_turn(:practice)
+  @start_practice(spot)
+}
+
+// A link is asked for from each end, and then inside a whole question.
+fn Session.start_practice(edit self, spot: Spot) {
   match spot.focus {
     :shape(term) =>
-      @ask_for(spot.focus, questions.of_shape(@family, term, spot.origin, @recent, edit @rng))
+      @start_for(spot.focus, questions.of_shape(@family, term, spot.origin, @recent, edit @rng))
     :link(hop) => match spot.streak {
       0 => @start(:link(Quiz { hop }))
       1 => @start(:link(Quiz { hop: hop.reversed() }))
-      else => @ask_for(spot.focus, questions.through(@family, hop, @recent, edit @rng))
+      else => @start_for(spot.focus, questions.through(@family, hop, @recent, edit @rng))
     }
   }
 
   @focus = spot.focus
-  if was_in_review { @turn = 0 }
 }
 
-pub fn Session.ask(edit self, pair: Pair?) {
+fn Session.start_about(edit self, pair: Pair?) {
   asked = pair else return @start(:nothing)
   opened = round.about(@family.tree, asked.subject, asked.other) else return @start(:nothing)
   @open(opened)
 }
 
-fn Session.ask_for(edit self, focus: Focus, pair: Pair?) {
+fn Session.start_for(edit self, focus: Focus, pair: Pair?) {
   asked = pair else return @start(:nothing)
   tie = questions.tie_for(@family.tree, asked, focus) else return @start(:nothing)
   @open(round.along(tie))
@@ -204,7 +220,6 @@ fn Session.open(edit self, take opened: Round) {
 fn Session.start(edit self, take exercise: Exercise) {
   proved require if exercise is :relation(played) { played.fits(@family.tree) }
 
-  @turn = @next_turn()
   @exercise = exercise
   @number += 1
   @focus = none
@@ -265,7 +280,7 @@ pub fn Session.play(edit self, move: Move) -> Outcome? {
   claim if old @outcome() is not none { result is none }
   claim if old @outcome() is none { result == @outcome() }
   claim @focus == old @focus and @number == old @number and identical(@family, old @family)
-  claim @turn == old @turn
+  claim @turns == old @turns
 
   // A first answer is scored as right just when it's true, and so is a link that's asked by itself.
   claim if old @exercise is :relation(played) and played.stage == :asking and move is :name(given) {

@@ -6,6 +6,7 @@ import ../drill/progress { Focus, Pair, Progress }
 import ../drill/questions
 import ../drill/roll { Roll }
 import ../drill/session { Move, Session }
+import ../drill/turns { opening_turn }
 import ../kinship/invented
 import ../kinship/tree { Id }
 import ./families
@@ -20,8 +21,7 @@ Settings is Json { is_calling_roll as "is_about_me" }
 live scores = storage.slot("scores", Scores {})
 live settings = storage.slot("settings", Settings {})
 
-// A visit's first question has the last turn before a review, so a saved weak spot comes second.
-pub var current = Session(families.current, Random.below(1 << 48), turn: session.last_turn)
+pub var current = Session(families.current, Random.below(1 << 48), due: opening_turn)
 
 pub live score = if families.is_own { @scores.value.own } else { @scores.value.invented }
 pub live spots = @score.spots.filter(spot => questions.can_practice(@current.family, spot.focus))
