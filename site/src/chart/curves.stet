@@ -1,5 +1,6 @@
 // The curves that lines are made of, and whether one touches a tag.
-import ./drawing { Point, card_corner, card_height, card_width }
+import ./cards { card_corner, card_height, card_width }
+import ./points { Point }
 
 // Half the width of a lit line, and a little for rounding.
 const line_reach = 3.0

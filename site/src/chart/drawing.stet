@@ -1,13 +1,12 @@
 // Turns a layout into the points and paths of a picture.
 import ../kinship/family { Family }
 import ../kinship/tree { Id, Link }
+import ./cards { card_height }
 import ./curves { Curve }
 import ./lanes
 import ./layout { Layout }
+import ./points { Point }
 
-pub const card_width = 92.0
-pub const card_height = 76.0
-pub const card_corner = 9.0
 pub const row_height = 156.0
 
 const column_width = 108.0
@@ -24,16 +23,6 @@ const passing = card_height / 2.0 + stub
 // A couple's detour leaves a tag this far from its middle. Its arch fits above the top row.
 const shoulder_width = 28.0
 const detour_lift = 36.0
-
-pub data Point { x: F64, y: F64 }
-
-pub fn Point.written(self) -> Text { "{@x.to_fixed(1)} {@y.to_fixed(1)}" }
-
-pub fn Point.moved(self, x: F64, y: F64) -> Point { Point { x: @x + x, y: @y + y } }
-
-pub fn Point.halfway_to(self, other: Point) -> Point {
-  Point { x: (@x + other.x) / 2.0, y: (@y + other.y) / 2.0 }
-}
 
 // Lines that may share a lane: those to the children of one parent or one couple, or a couple's
 // own.
@@ -214,36 +203,4 @@ fn Drawing.fellow_parent(self, link: Link) -> Id? {
       and @family.is_adoptive(Link { ..link, parent: partner }) == @family.is_adoptive(link)
       and @are_side_by_side(link.parent, partner)
   })
-}
-
-// Breaks text into lines at its spaces and hyphens, since SVG doesn't wrap. What won't fit ends in
-// an ellipsis.
-pub fn wrapped(text: Str, width: Int, most_lines: Int) -> List<Text> {
-  var lines = List<Text>()
-  for word in text.replace("-", "- ").replace("/", "/ ").split(' ') {
-    last = copy lines.last() else ""
-    joined = if last.ends_with("-") or last.ends_with("/") {
-      "{last}{word}"
-    } else {
-      "{last} {word}"
-    }
-
-    if not lines.is_empty() and (joined.char_count() <= width or lines.size == most_lines) {
-      lines[lines.size - 1] = joined
-    } else {
-      lines.push(word)
-    }
-  }
-
-  lines.map(line => shortened(line, width))
-}
-
-fn shortened(line: Str, width: Int) -> Text {
-  if line.char_count() <= width { return line }
-  var kept = ""
-  for char in line.chars {
-    if kept.char_count() < width - 1 { kept.push_char(char) }
-  }
-
-  "{kept}…"
 }

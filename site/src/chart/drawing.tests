@@ -7,13 +7,6 @@ import ../kinship/samples
 import ../kinship/tree { Couple }
 import ./paths
 
-test "text wraps at spaces and hyphens, and is cut short if it must be" {
-  expect wrapped("second cousin once removed", 14, 3) == ["second cousin", "once removed"]
-  expect wrapped("great-great-grandmother", 14, 3) == ["great-great-", "grandmother"]
-  expect wrapped("Mary-Jo", 10, 2) == ["Mary-Jo"]
-  expect wrapped("Éléonore de la Fontaine", 10, 2) == ["Éléonore", "de la Fon…"]
-}
-
 test "a couple's child hangs between them, but an adoption by one of them has its own line" {
   var family = Family()
   (ann, bo) = (family.add_person("Ann", :female), family.add_person("Bo", :male))

@@ -6,8 +6,9 @@ import ../kinship/ties { Side, Tie }
 import ../kinship/trace { Hop, Part, Trace }
 import ../kinship/tree { Id }
 import ../kinship/words
+import ./cards { card_height, card_width }
 import ./curves
-import ./drawing { Point, card_height, card_width }
+import ./points { Point }
 
 pub const step_height = 122.0
 

@@ -1,5 +1,5 @@
 // Finds room for lines to pass through a row of tags.
-import ./drawing { card_width }
+import ./cards { card_width }
 
 // This leaves one lane between two households, and none between partners, where a line would look
 // like their child's.

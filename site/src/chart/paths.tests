@@ -1,5 +1,5 @@
 // Reads a drawn path back, as a browser would, to see which tags it touches.
-import ./drawing { Point }
+import ./points { Point }
 
 // Points all along a path of M, L and C commands, no more than a few units apart.
 pub fn points_along(path: Str) -> List<Point> {

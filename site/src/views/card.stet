@@ -1,16 +1,18 @@
 // A person's name tag, as it's drawn in the charts.
-import ../chart/drawing { Point, card_corner, card_height, card_width }
+import ../chart/cards { card_corner, card_height, card_width }
+import ../chart/points { Point }
+import ../chart/wrapping { wrapped }
 import ../kinship/trace { Part }
 
 const stripe_height = 9.0
 const caption_line = 13.0
 
 pub view Card(name: Str, at: Point, part: Part = :plain, caption: Str = "", ...g) {
-  names = drawing.wrapped(name, 11, 2)
+  names = wrapped(name, 11, 2)
   captions = if caption.is_empty() {
     List<Text>()
   } else {
-    drawing.wrapped(caption, 14, 4 - names.size)
+    wrapped(caption, 14, 4 - names.size)
   }
   size = name_size(names, captions.size)
   top = (stripe_height - F64(names.size) * size - F64(captions.size) * caption_line) / 2.0 - 2.0

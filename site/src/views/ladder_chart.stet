@@ -1,5 +1,5 @@
 // Draws a ladder.
-import ../chart/drawing { card_height }
+import ../chart/cards { card_height }
 import ../chart/ladder { step_height }
 import ../kinship/family { Family }
 import ../kinship/ties { Tie }

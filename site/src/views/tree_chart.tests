@@ -1,6 +1,6 @@
 import test_tabs { BrowserTab, css, open_tab }
-import ../chart/drawing { Point }
 import ../chart/paths
+import ../chart/points { Point }
 import ../helpers { cys_marriage, flos_family_with_abe, open_file, open_with }
 import ../kinship/finders { id_in }
 import ../kinship/tree { Link }
