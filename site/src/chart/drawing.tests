@@ -6,6 +6,7 @@ import ../kinship/roster { Entry, Roster }
 import ../kinship/samples
 import ../kinship/tree { Couple }
 import ./paths
+import ./points { Point }
 
 test "a couple's child hangs between them, but an adoption by one of them has its own line" {
   var family = Family()
@@ -14,7 +15,7 @@ test "a couple's child hangs between them, but an adoption by one of them has it
   family.add_couple(ann, bo)
   for parent in [ann, bo] { family.add_parent(Link { child, parent }) }
   link = Link { child, parent: ann }
-  expect of(family).point(ann) == Point { x: 306.0, y: 78.0 }
+  expect of(family).plan.point(ann) == Point { x: 306.0, y: 78.0 }
   expect of(family).link_path(link).starts_with("M 360.0 78.0 L")
   expect of(family).link_path(link).ends_with("360.0 196.0")
   family.set_adoptive(link, true)
@@ -25,9 +26,11 @@ test "a couple's child hangs between them, but an adoption by one of them has it
 fn Drawing.expect_joins(self, path: Str, from: Id, to: Id) {
   points = paths.points_along(path)
   ends = [points[0], points[points.size - 1]]
-  expect points.all(point => 3.0 < point.x < @width - 3.0 and 3.0 < point.y < @height() - 3.0)
-  for id in @family.ids() {
-    tag = @point(id)
+  expect points.all(
+    point => 3.0 < point.x < @plan.width - 3.0 and 3.0 < point.y < @plan.height() - 3.0
+  )
+  for id in @plan.family.ids() {
+    tag = @plan.point(id)
     tested = if id == from or id == to { ends[..] } else { points[..] }
     expect tested.any(point => paths.touches(point, tag)) == (id == from or id == to)
   }
@@ -69,8 +72,8 @@ test "and in whatever order a file lists Cy's family" (seed: Int) {
 
 // Each line's path, with the two whom it joins.
 fn Drawing.lines(self) -> List<(Text, Id, Id)> {
-  @family.tree.links.map(link => (@link_path(link), link.parent, link.child))
-    + @family.tree.couples.map(
+  @plan.family.tree.links.map(link => (@link_path(link), link.parent, link.child))
+    + @plan.family.tree.couples.map(
       each => (@couple_path(each.first, each.second), each.first, each.second)
     )
 }
@@ -79,10 +82,10 @@ test "in any family, lines go the direct way unless one would touch someone else
   family = samples.grown(seed)
   for part in [family, family.around([1]), family.around([2, 3])] {
     picture = of(part)
-    if picture.detours is none { continue }
-    direct = Drawing { ..picture, detours: none }
+    if picture.routing is :direct { continue }
+    direct = Drawing { ..picture, routing: :direct }
     expect direct.lines().any(((path, from, to)) => {
-      others = part.ids().filter(id => id != from and id != to).map(id => direct.point(id))
+      others = part.ids().filter(id => id != from and id != to).map(id => direct.plan.point(id))
       paths.points_along(path)
         .any(point => others.any(tag => paths.touches(point, tag, slack: 1.0)))
     })
@@ -90,7 +93,7 @@ test "in any family, lines go the direct way unless one would touch someone else
 }
 
 test "the invented family has no detours, and nor has an arch over one partner to another" {
-  expect of(lindqvists).detours is none
+  expect of(lindqvists).routing is :direct
   people = [
     Entry { name: "Al", partners: ["Bo", "Cy", "Di"] },
     Entry { name: "Bo" },
@@ -106,15 +109,15 @@ test "in any family, detours from different people keep apart, and none parts a 
   seed: Int,
 ) {
   picture = of(samples.grown(seed))
-  detours = picture.detours else return
-  for key, lane in detours {
-    for other_key, other in detours {
+  :round_the_tags(detours) = picture.routing else return
+  for key, lane in detours.offsets {
+    for other_key, other in detours.offsets {
       expect key == other_key or key.1 != other_key.1 or (lane - other).abs() > 11.9
     }
 
-    for Couple { first, second } in picture.family.tree.couples {
-      if picture.row(first) == key.1 and picture.are_side_by_side(first, second) {
-        expect (picture.offset(first) < lane) == (picture.offset(second) < lane)
+    for Couple { first, second } in picture.plan.family.tree.couples {
+      if picture.plan.row(first) == key.1 and picture.plan.are_side_by_side(first, second) {
+        expect (picture.plan.offset(first) < lane) == (picture.plan.offset(second) < lane)
       }
     }
   }

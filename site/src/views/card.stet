@@ -9,11 +9,7 @@ const caption_line = 13.0
 
 pub view Card(name: Str, at: Point, part: Part = :plain, caption: Str = "", ...g) {
   names = wrapped(name, 11, 2)
-  captions = if caption.is_empty() {
-    List<Text>()
-  } else {
-    wrapped(caption, 14, 4 - names.size)
-  }
+  captions = if caption.is_empty() { List<Text>() } else { wrapped(caption, 14, 4 - names.size) }
   size = name_size(names, captions.size)
   top = (stripe_height - F64(names.size) * size - F64(captions.size) * caption_line) / 2.0 - 2.0
   (left, edge) = (-card_width / 2.0, -card_height / 2.0)

@@ -1,7 +1,8 @@
 // The whole family, drawn a generation to a row.
 import extra/zoomable { Zoomable }
 import extra/zoomable/zoom as zoom_rules
-import ../chart/drawing { Drawing, row_height }
+import ../chart/drawing { Drawing }
+import ../chart/plan { row_height }
 import ../kinship/family { Family }
 import ../kinship/trace { Hop, Trace }
 import ../kinship/tree { Id }
@@ -19,20 +20,20 @@ pub view TreeChart(
 
   // A tree to pick from opens close enough to read, and then keeps its subject in view.
   task open_close_up {
-    if is_pickable { look_at(lit.subject, @picture.width / readable_width()) }
+    if is_pickable { look_at(lit.subject, @picture.plan.width / readable_width()) }
   }
 
   task follow_subject {
     restart on lit.subject
 
-    across = @picture.point(lit.subject).x / @picture.width
+    across = @picture.plan.point(lit.subject).x / @picture.plan.width
     if (across - @zoom.x).abs() * @zoom.scale > 0.5 { look_at(lit.subject, @zoom.scale) }
   }
 
   // The view stops at the drawing's edge, so someone near it is off center.
   fn look_at(person: Id, wanted_scale: F64) {
     scale = max(wanted_scale, 1.0)
-    across = @picture.point(person).x / @picture.width
+    across = @picture.plan.point(person).x / @picture.plan.width
     @zoom = zoom_rules.Zoom.new(scale, across.clamp(0.5 / scale, 1.0 - 0.5 / scale))
   }
 
@@ -40,10 +41,10 @@ pub view TreeChart(
     label="Family tree"
     fills={true}
     zoom={edit @zoom}
-    most={@picture.width / 200.0}
+    most={@picture.plan.width / 200.0}
     class="tree"
   >
-    <svg viewBox="0 0 {@picture.width} {@picture.height()}">
+    <svg viewBox="0 0 {@picture.plan.width} {@picture.plan.height()}">
       <Branches family={family} picture={@picture}/>
       for hop in lit.on_subjects_side() key hop {
         <LitHop family={family} picture={@picture} hop={hop}/>
@@ -54,7 +55,7 @@ pub view TreeChart(
       for person in family.people {
         <Card
           name={person.name}
-          at={@picture.point(person.id)}
+          at={@picture.plan.point(person.id)}
           part={lit.part_of(person.id)}
           caption={captions.get(person.id) else ""}
           role={if is_pickable { "button" }}
@@ -73,7 +74,7 @@ pub view TreeChart(
 fn readable_width() -> F64 { (F64(Window.size().0) * 1.3).clamp(500.0, 1250.0) }
 
 view Branches(family: Family, picture: Drawing) {
-  for row in 0..picture.rows() if row % 2 == 1 {
+  for row in 0..picture.plan.rows() if row % 2 == 1 {
     <rect
       class="band"
       y={F64(row) * row_height + 20.0}
