@@ -70,8 +70,9 @@ view CurrentScreen() {
       on.ask={lookup.ask(value.0, value.1)}
     />
     :everyone => <Everyone
-      family={families.kin}
-      me={lookup.pair.1}
+      family={families.without_attendance}
+      coming={Set.of(families.current.coming())}
+      owner={lookup.pair.1}
       on.choose={lookup.ask(lookup.pair.0, value)}
       on.look_up={
         lookup.ask(value, lookup.pair.1)

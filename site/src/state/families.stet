@@ -15,8 +15,9 @@ pub live has_own = not @own.people.is_empty()
 pub live is_own = @prefers_own.value and @has_own
 pub live current = if @is_own { @own } else { invented.lindqvists }
 
-// What follows this is neither reset nor traced again when someone is marked as coming or not.
-pub live kin = @current.with_everyone_coming()
+// The same family with no marks of who isn't coming. What follows this is neither reset nor traced
+// again when someone is marked.
+pub live without_attendance = @current.with_everyone_coming()
 
 pub live can_undo = @history.can_undo()
 pub live can_redo = @history.can_redo()

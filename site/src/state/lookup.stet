@@ -8,16 +8,16 @@ var asked: (Id, Id)? = none
 
 // The subject and the other.
 pub live pair = if @asked is some((subject, other))
-    and families.kin.has(subject)
-    and families.kin.has(other) {
+    and families.without_attendance.has(subject)
+    and families.without_attendance.has(other) {
   (subject, other)
 } else {
-  opening_pair(families.kin)
+  opening_pair(families.without_attendance)
 }
 
 // An id means someone else in another family, and an edit may change who "me" is.
 task follow_family {
-  restart on families.kin
+  restart on families.without_attendance
 
   @asked = none
 }

@@ -1,18 +1,12 @@
 // The screen that lists what everyone is to one person, to study or to print.
-import fields
 import icons { Icon }
 import extra/data_table
-import ../kinship/descriptions { Describer, Description }
 import ../kinship/family { Family }
-import ../kinship/ties { Tie }
+import ../kinship/relatives
 import ../kinship/tree { Id }
-import ../kinship/working
 import ../state/families
 import ../state/sitting
 import ./person_select { PersonSelect }
-
-data Relative { id: Id, name: Text, is_to_me: Text, in_reverse: Text, ancestors: Text }
-Relative is fields.Fields
 
 table Narrowing | label: Str             | when_empty: Str {
   everyone      | "Everyone"             | "There’s nobody else in the family yet."
@@ -20,27 +14,28 @@ table Narrowing | label: Str             | when_empty: Str {
   unknown       | "Guests not yet known" | "There’s no guest left to learn."
 }
 
-// `family` doesn't say who's coming, so that a press on a row doesn't trace everyone again.
-pub view Everyone(family: Family, me: Id, on.choose: Id, on.look_up: Id) {
+// `owner` is whoever's list it is. Who's `coming` is given apart from the `family`, so that saying
+// so doesn't trace everyone again.
+pub view Everyone(family: Family, coming: Set<Id>, owner: Id, on.choose: Id, on.look_up: Id) {
   var chosen = Narrowing.everyone
 
   // Only my own list has standings.
-  live is_mine = me == family.me
+  live is_mine = owner == family.me
   live standings =
     Map.of(sitting.guest_list.guests, guest => (guest.id, sitting.my_roll.standing(guest)))
   live offered = Narrowing.all.filter(each => @is_mine or each != :unknown)
   live narrowing = if @offered.has(@chosen) { @chosen } else { Narrowing.everyone }
-  live relatives = relatives_of(family, me)
-  live shown = @relatives.filter(relative => match @narrowing {
+  live listed = relatives.of(family, owner)
+  live shown = @listed.filter(relative => match @narrowing {
     :everyone => true
-    :coming => families.current.is_coming(relative.id)
+    :coming => coming.has(relative.id)
     :unknown => @standings.get(relative.id) is some(:not_asked | :learning)
   })
 
   live columns = [
     data_table.column("name", "Name"),
-    data_table.column("is_to_me", "To {family.name(me)}", cell_class: "wrap"),
-    data_table.column("in_reverse", "{family.name(me)} to them", cell_class: "wrap"),
+    data_table.column("relationship", "To {family.name(owner)}", cell_class: "wrap"),
+    data_table.column("in_reverse", "{family.name(owner)} to them", cell_class: "wrap"),
     data_table.column("ancestors", "Shared ancestors", cell_class: "wrap"),
     data_table.column("coming", "Coming", sortable: false, width: 136, has_data: false),
     data_table.column("standing", "Standing", sortable: false, width: 104, has_data: false),
@@ -65,7 +60,7 @@ pub view Everyone(family: Family, me: Id, on.choose: Id, on.look_up: Id) {
         label="Whose list"
         class="other"
         family={family}
-        chosen={me}
+        chosen={owner}
         on.choose={on.choose(value)}
       />
       <div class="row end tools">
@@ -103,6 +98,8 @@ pub view Everyone(family: Family, me: Id, on.choose: Id, on.look_up: Id) {
           <Attendance
             id={relative.id}
             name={relative.name}
+            is_coming={coming.has(relative.id)}
+            can_change={families.is_own and relative.id != family.me}
             on.set={set_coming(relative.id, value)}
           />
         } else {
@@ -113,63 +110,17 @@ pub view Everyone(family: Family, me: Id, on.choose: Id, on.look_up: Id) {
   </section>
 }
 
-view Attendance(id: Id, name: Str, on.set: Bool) {
-  live is_coming = families.current.is_coming(id)
-
-  <label class="attendance" class.muted={not @is_coming}>
-    if families.is_own and id != families.current.me {
+view Attendance(id: Id, name: Str, is_coming: Bool, can_change: Bool, on.set: Bool) {
+  <label class="attendance" class.muted={not is_coming}>
+    if can_change {
       <input
         type="checkbox"
         id="coming-{id}"
         aria-label="{name} is coming"
-        checked={@is_coming}
+        checked={is_coming}
         on.change={on.set(checked)}
       />
     }
-    if @is_coming { "coming" } else { "not coming" }
+    if is_coming { "coming" } else { "not coming" }
   </label>
-}
-
-// Everyone else, with the closest relatives first.
-fn relatives_of(family: Family, me: Id) -> List<Relative> {
-  describer = Describer(family)
-  others = family.ids().filter(id => id != me).map(id => (id, ties.distinct(family.tree, id, me)))
-  others
-    .sorted_by(((_, found)) => distance(found))
-    .map(((id, found)) => relative(family, describer, id, me, found))
-}
-
-fn distance(found: [Tie]) -> (Int, Int, Bool) {
-  closest = found.first() else return (Int.max_value(), 0, true)
-  (closest.longer().steps(), closest.shorter().steps(), closest.is_by_marriage())
-}
-
-fn relative(family: Family, describer: Describer, id: Id, me: Id, found: [Tie]) -> Relative {
-  by_descent = found.filter(tie => not tie.is_by_marriage())
-  (is_to_me, in_reverse) = if found.is_empty() {
-    described(family, describer.describe(id, me))
-  } else {
-    reversed = found.map(tie => tie.reversed())
-    (family.words_for_each(found).join("; "), family.words_for_each(reversed).join("; "))
-  }
-
-  Relative {
-    id,
-    name: family.name(id),
-    is_to_me,
-    in_reverse,
-    ancestors: by_descent
-      .filter(tie => tie.shorter().steps() > 0)
-      .map(tie => working.names(family, tie.shared_ancestors(family.tree)))
-      .join("; "),
-  }
-}
-
-// What someone with no term is to me, and the reverse.
-fn described(family: Family, found: [Description]) -> (Text, Text) {
-  if found.is_empty() { return ("no word for it", "") }
-  (
-    found.map(each => each.words(family)).join("; "),
-    descriptions.in_reverse(found).map(each => each.words(family)).join("; "),
-  )
 }

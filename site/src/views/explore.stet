@@ -2,9 +2,10 @@
 import icons { Icon }
 import ../kinship/descriptions { Describer }
 import ../kinship/family { Family }
-import ../kinship/ties { Tie }
+import ../kinship/ties
 import ../kinship/trace { Trace }
 import ../kinship/tree { Id }
+import ../kinship/ways
 import ../kinship/working
 import ./ladder_chart { LadderChart }
 import ./person_select { PersonSelect }
@@ -15,7 +16,7 @@ pub view Explore(family: Family, subject: Id, other: Id, on.ask: (Id, Id)) {
   // Which of the ways is shown. Asking in reverse keeps it, since they come in the same order.
   var chosen = 0
   live found = ties.distinct(family.tree, subject, other)
-  live labels = way_labels(family, @found)
+  live labels = ways.labels_for(family, @found)
   live tie = copy @found.get(@chosen) else @found.first()
   live lit = @tie.map(each => trace.for_practice(family.tree, each)) else Trace { subject, other }
   live captions = family.captions(other)
@@ -92,24 +93,4 @@ pub view Explore(family: Family, subject: Id, other: Id, on.ask: (Id, Id)) {
       />
     </section>
   </div>
-}
-
-// Double cousins have the same word twice, so those are told apart by where their lines meet. Ways
-// that meet at the same person, too, are told apart by everyone along them.
-fn way_labels(family: Family, ways: [Tie]) -> List<Text> {
-  plain = ways.map(tie => family.word_for(tie))
-  by_top = told_apart(plain, i => "{plain[i]}, through {family.name(ways[i].subject.top())}")
-  told_apart(by_top, i => "{plain[i]}, along {working.names(family, people_along(ways[i]))}")
-}
-
-// Up the subject's line, and down the other's.
-fn people_along(tie: Tie) -> List<Id> {
-  Set.of(tie.subject.line + tie.other.line.reversed()).keys()
-}
-
-// Keeps each label that's the only one of its kind, and asks for a longer one for the rest.
-fn told_apart(labels: [Text], longer: fn(Int) -> Text) -> List<Text> {
-  var counts = Map<Text, Int>()
-  for label in labels { counts.get_or_insert(label, 0) += 1 }
-  List.filled_by(labels.size, i => if counts.get(labels[i]) == 1 { labels[i] } else { longer(i) })
 }

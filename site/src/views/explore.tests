@@ -199,22 +199,6 @@ test "a way's long label fits a phone" {
   expect tab.count(css(".chips button")) == 2 and not tab.overflows_horizontally(css(".panel"))
 }
 
-test "in any family, no two ways that a pair are related have the same label" (seed: Int) {
-  check_labels(samples.grown(seed))
-}
-
-// Two people here are each in a couple with their own parent, so two ways pass the same people.
-test "ways are told apart even if they differ only in which end is by marriage" {
-  check_labels(samples.grown(4084))
-}
-
-fn check_labels(family: Family) {
-  for other in family.ids() {
-    labels = way_labels(family, ties.distinct(family.tree, 1, other))
-    expect Set.of(labels).keys() == labels
-  }
-}
-
 test "a family whose people are related in a thousand ways doesn't freeze the page" {
   set_time_limit(60s)
   family = samples.village()
