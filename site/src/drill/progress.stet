@@ -61,6 +61,9 @@ pub fn Pair.reversed(self) -> Pair { Pair { subject: @other, other: @subject } }
 
 pub fn Pair.has(self, person: Id) -> Bool { person == @subject or person == @other }
 
+// Whether they're the same two, either way round.
+pub fn Pair.has_same_people(self, other: Pair) -> Bool { self == other or self == other.reversed() }
+
 pub fn Progress.record(edit self, outcome: Outcome) {
   // Whatever went wrong has to be practiced from the start.
   claim every fault in outcome.faults { @spots.has(Spot { focus: fault, origin: outcome.pair }) }

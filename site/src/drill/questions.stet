@@ -124,14 +124,14 @@ pub fn of_shape(family: Family, term: Term, origin: Pair, recent: [Pair], edit r
   pairs = candidates(family, term)
   ranked = shuffled(pairs, edit rng).sorted_by(
     pair => (
-      is_recent(pair, [origin]),
+      pair.has_same_people(origin),
       is_recent(pair, recent),
       origin.has(pair.subject) or origin.has(pair.other),
     )
   )
 
   var found = ranked.first_where(
-    pair => has_only_term(family.tree, pair, term) and not is_recent(pair, [origin])
+    pair => has_only_term(family.tree, pair, term) and not pair.has_same_people(origin)
   )
   if found is none {
     found = ranked.first_where(pair => has_term(family.tree, pair, term))
@@ -139,10 +139,10 @@ pub fn of_shape(family: Family, term: Term, origin: Pair, recent: [Pair], edit r
 
   pair = try found
   proof shapes.a_shape_is_the_same_in_reverse(family.tree, pair, term)
-  if is_recent(pair, [origin]) {
+  if pair.has_same_people(origin) {
     // The origin is ranked last, so no other pair has the term.
     prove every other in ranked {
-      is_recent(other, [origin]) or not is_so(family.tree, other, term)
+      other.has_same_people(origin) or not is_so(family.tree, other, term)
     }
 
     prove every other in pairs { ranked.has(other) }
@@ -150,7 +150,7 @@ pub fn of_shape(family: Family, term: Term, origin: Pair, recent: [Pair], edit r
       other == origin or other == origin.reversed() or not is_so(family.tree, other, term)
     }
 
-    return (recent.last_where(each => is_recent(each, [origin])) else origin).reversed()
+    return (recent.last_where(each => each.has_same_people(origin)) else origin).reversed()
   }
 
   if rng.chance(0.5) { pair.reversed() } else { pair }

@@ -53,7 +53,10 @@ type Deed =
   | reload
 
 // The model keeps the guests in a line, and each one's answers since the last wrong one as letters.
-test "it agrees with a plain model of the ticket's words" (deeds: List<Deed>, shuffle: Int) {
+test "the standings and the order of the roll call agree with a plain model" (
+  deeds: List<Deed>,
+  shuffle: Int,
+) {
   var roll = Roll(), guests = List.filled_by(4, id => Guest { ..ed, id })
   var line = List<Id>(), notes = Map<Id, (List<Term>, Text)>()
   for deed in deeds {

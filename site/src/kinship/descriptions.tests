@@ -83,8 +83,9 @@ test "in a list of 300, nobody else is traced before the best go-between" {
   expect described > 130
 }
 
-// The rest of this file is a plain model, written from the ticket. It tries everyone, takes each
-// half from what the page lists first, and counts the links and couples from that term alone.
+// The rest of this file is a plain model of README.md's rules for descriptions. It tries everyone,
+// takes each half from what the page lists first, and counts the links and couples from that term
+// alone.
 data Listed { word: Text, away: Int }
 
 fn first_listed(family: Family, subject: Id, other: Id) -> Listed? {

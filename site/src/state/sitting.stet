@@ -16,6 +16,9 @@ data Scores is Json { invented: Progress = Progress {}, own: Progress = Progress
 // `shuffle` orders the guests who have had no roll call answer, and is saved so that a reload keeps
 // it.
 data Settings { hides_tree: Bool = false, is_calling_roll: Bool = false, shuffle: Int = 0 }
+
+// The roll call took the place of a switch for asking just about "me". It's saved under that one's
+// name, so that older settings still open.
 Settings is Json { is_calling_roll as "is_about_me" }
 
 live scores = storage.slot("scores", Scores {})

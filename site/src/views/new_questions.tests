@@ -39,7 +39,7 @@ test "the drill says so if no two people who are coming are related" {
   expect heading(tab) == "What everyone is to"
 }
 
-test "new questions can all be about one person" {
+test "the roll call stays on after a reload, and asks what each guest is to me" {
   tab = open_tab("/")
   tab.click("Roll call")
   for _ in 0..6 {
@@ -49,7 +49,7 @@ test "new questions can all be about one person" {
   }
 }
 
-test "the roll call's switch keeps the setting of the one that it replaced" {
+test "the roll call's setting is read from its saved name, and a reload keeps the shuffle" {
   tab = open_tab("/")
   tab.store(:local, "settings", `{"hides_tree": false, "is_about_me": true}`)
   tab.reload()
