@@ -23,6 +23,7 @@ test "a right answer is scored, and shown on the ladder" {
   expect tab.is_disabled("Check")
 }
 
+// This is the example in README.md.
 test "someone who knows every link is told of the mix-up, and practices the shape elsewhere" {
   tab = open_tab("/")
   press_all(tab, swapped_answer + whole_climb)
