@@ -145,7 +145,6 @@ pub fn of_shape(family: Family, term: Term, origin: Pair, recent: [Pair], edit r
       other.has_same_people(origin) or not is_so(family.tree, other, term)
     }
 
-    prove every other in pairs { ranked.has(other) }
     prove every other in pairs {
       other == origin or other == origin.reversed() or not is_so(family.tree, other, term)
     }

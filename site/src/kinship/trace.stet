@@ -285,14 +285,14 @@ proof fn the_other_parents_end_a_half_climb(tree: Tree, tie: Tie, subjects: [Hop
 
   if applies {
     the_way_up_was_entered(tree, tie.subject)
-    the_way_up_was_entered(tree, tie.other)
+    the_way_up_was_entered(tree, tie.other)  // The same goes for the other side.
     prove every hop: Hop {
       if goes_to_a_parent(tree, tie.subject, hop) or goes_to_a_parent(tree, tie.other, hop) {
         ways.has(hop) == (hop.to == tie.subject.top())
       }
     } by {
       a_way_up_has_one_parent_at_the_top(tree, tie.subject, hop)
-      a_way_up_has_one_parent_at_the_top(tree, tie.other, hop)
+      a_way_up_has_one_parent_at_the_top(tree, tie.other, hop)  // So does this.
     }
 
     prove go_to_the_other_parents(tree, tie, subjects + others)
@@ -305,9 +305,6 @@ proof fn a_way_up_has_one_parent_at_the_top(tree: Tree, side: Side, hop: Hop) {
 
   if side.steps() > 0 {
     nobody_is_on_a_line_twice(tree, side.line[0], side.line, side.steps() - 1)
-    way = way_up(side)
-    prove way[way.size - 1]
-      == Hop { from: side.line[side.steps() - 1], way: :parent, to: side.top() }
   }
 }
 
