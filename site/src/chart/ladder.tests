@@ -1,5 +1,5 @@
 import ../kinship/finders { first_tie, ties_of_person_1 }
-import ../kinship/invented { id, lindqvists }
+import ../kinship/invented { lindqvists }
 import ../kinship/samples
 import ../kinship/terms { Term }
 

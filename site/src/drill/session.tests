@@ -1,11 +1,11 @@
+import ../chart/ladder
 import ../kinship/finders { ties_of_person_1 }
 import ../kinship/invented { id, lindqvists }
-import ../chart/ladder
 import ../kinship/roster { Entry, Roster }
 import ../kinship/samples
 import ../kinship/terms { Bond }
 import ../kinship/ties
-import ../kinship/tree { Link }
+import ../kinship/tree
 import ../kinship/words
 import ../kinship/working
 import ./advice

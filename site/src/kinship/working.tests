@@ -1,5 +1,5 @@
 import ./finders { first_tie, ties_of_person_1 }
-import ./invented { id, lindqvists }
+import ./invented { lindqvists }
 import ./samples
 
 fn shown(subject: Str, other: Str) -> List<Text> {

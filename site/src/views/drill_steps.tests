@@ -5,7 +5,7 @@ import ../drill/answers
 import ../drill/progress { Focus, Pair, Progress, Spot }
 import ../helpers { flos_family, flos_family_with_abe, heading, open_with, press_all }
 import ../kinship/family { Family }
-import ../kinship/finders { first_tie, id_in }
+import ../kinship/finders { first_tie }
 import ../kinship/invented { lindqvists }
 import ../kinship/roster
 

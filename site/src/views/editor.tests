@@ -1,6 +1,6 @@
 import json
 import random
-import test_tabs { BrowserTab, css, open_tab, role, wait }
+import test_tabs { BrowserTab, css, open_tab, role }
 import ../helpers {
   add, flos_family, flos_family_with_abe, heading, open_file, open_with, press_all, select, settle,
   start_family,

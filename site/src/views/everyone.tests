@@ -1,4 +1,4 @@
-import test_tabs { BrowserTab, css, open_tab, wait }
+import test_tabs { BrowserTab, css, open_tab }
 import ../helpers {
   add, flos_family, flos_family_with_abe, heading, open_file, open_with, press_all, select, settle,
 }

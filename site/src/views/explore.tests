@@ -1,4 +1,4 @@
-import test_tabs { BrowserTab, css, open_tab, wait }
+import test_tabs { BrowserTab, css, open_tab }
 import ../helpers { add, anns_family, flos_family, heading, open_file, open_with, select, settle }
 import ../kinship/roster
 import ../kinship/samples

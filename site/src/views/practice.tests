@@ -1,5 +1,5 @@
 // How the drill lists a weak spot, practices it and mends it.
-import test_tabs { BrowserTab, css, open_tab, role }
+import test_tabs { BrowserTab, css, open_tab }
 import ../drill/advice
 import ../drill/progress
 import ../helpers { heading, press_all, raised_by_gran }
